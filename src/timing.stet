@@ -1,0 +1,52 @@
+// The arithmetic of periodic windows, which decides how many slots a channel needs.
+
+must not panic
+
+// With this limit the sum of three times still fits in an Int. In nanoseconds, it's 73 years.
+pub const max_time = 1 << 61
+
+// Time is counted in ticks from the start of a run. The user decides how long a tick is.
+pub type Ticks = Int where 0 <= it <= max_time
+pub type PositiveTicks = Int where 1 <= it <= max_time
+
+// When something uses a channel: for `length` ticks in each period, from `offset` on. A task's
+// window runs from its release to its deadline. A sensor or a motor acts in an instant, so its
+// length is 0.
+pub data Windows { period: PositiveTicks, offset: Ticks, length: Ticks } where length <= period
+
+// When window number n opens and closes. The first is number 0.
+pub spec fn Windows.start(self, n: Int) -> Int { @offset + n * @period }
+pub spec fn Windows.end(self, n: Int) -> Int { @start(n) + @length }
+
+// Whether a write needs a slot during a read. A write that ends as the read starts is the value
+// that's read, and one that starts as the read ends comes too late to disturb it.
+pub spec fn overlaps(writer: Windows, write: Int, reader: Windows, reading: Int) -> Bool {
+  writer.end(write) > reader.start(reading) and writer.start(write) < reader.end(reading)
+}
+
+// Returns the largest number of the writer's windows that ever overlap one of the reader's.
+pub fn most_overlaps(writer: Windows, reader: Windows) -> Int {
+  claim 0 <= result <= max_time + 1
+
+  // The distance from a read's start to a write's start takes every value that differs from the
+  // distance between the offsets by a multiple of this, so no hyperperiod has to be searched.
+  stride = writer.period.gcd(reader.period)
+
+  // The worst case is when a write ends as soon after the read's start as it can.
+  first_end = 1 + (writer.offset + writer.length - reader.offset - 1).floor_mod(stride)
+  first_start = first_end - writer.length
+  if first_start >= reader.length { return 0 }
+  (reader.length - first_start).ceil_div(writer.period)
+}
+
+// Returns the fewest slots with which a ring never gives its writer a slot that a reader holds.
+pub fn slots_needed(writer: Windows, readers: [Windows]) -> Int {
+  claim 1 <= result <= max_time + 2
+
+  // A writer that takes time may be late, so it can't work in the slot that has the last value.
+  var slots = if writer.length > 0 { 2 } else { 1 }
+
+  // A reader holds one slot, and each write that overlaps it moves on to another.
+  for reader in readers { slots = max(slots, 1 + most_overlaps(writer, reader)) }
+  slots
+}
