@@ -41,7 +41,11 @@ pub fn most_overlaps(writer: Windows, reader: Windows) -> Int {
 
 // Returns the fewest slots with which a ring never gives its writer a slot that a reader holds.
 pub fn slots_needed(writer: Windows, readers: [Windows]) -> Int {
-  claim 1 <= result <= max_time + 2
+  spec least = if writer.length > 0 { 2 } else { 1 }
+
+  claim least <= result <= max_time + 2
+  claim every reader in readers { most_overlaps(writer, reader) < result }
+  claim result == least or any reader in readers { most_overlaps(writer, reader) == result - 1 }
 
   // A writer that takes time may be late, so it can't work in the slot that has the last value.
   var slots = if writer.length > 0 { 2 } else { 1 }
