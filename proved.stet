@@ -11,7 +11,8 @@ pub spec data Meeting { first: Int, last: Int, reading: Int }
 spec fn Meeting.write_count(self) -> Int { @last - @first + 1 }
 
 spec fn Meeting.happens(self, writer: Windows, reader: Windows) -> Bool {
-  0 <= @first <= @last and @reading >= 0
+  0 <= @first <= @last
+    and @reading >= 0
     and overlaps(writer, @first, reader, @reading)
     and overlaps(writer, @last, reader, @reading)
 }
@@ -30,7 +31,9 @@ pub proof fn no_slot_is_spare(writer: Windows, readers: [Windows]) {
   spec slots = slots_needed(writer, readers)
 
   claim slots == (if writer.length > 0 { 2 } else { 1 }) or any reader in readers {
-    any meeting: Meeting { meeting.happens(writer, reader) and meeting.write_count() == slots - 1 }
+    any meeting: Meeting {
+      meeting.happens(writer, reader) and meeting.write_count() == slots - 1
+    }
   }
 
   if readers.first_where(reader => most_overlaps(writer, reader) == slots - 1) is some(reader) {
