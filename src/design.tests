@@ -1,0 +1,86 @@
+fn idle(_job: Job, edit _outputs: Outputs) {}
+
+fn rover() -> Design {
+  Design {
+    channels: [Channel { name: "speed" }, Channel { name: "goal" }, Channel { name: "power" }],
+    sensors: [Sensor { name: "encoder", writes: "speed", period: 5 }],
+    tasks: [
+      Task { name: "plan", period: 50, reads: ["speed"], writes: ["goal"], compute: idle },
+      Task { name: "steer", period: 5, reads: ["speed", "goal"], writes: ["power"], compute: idle },
+    ],
+    motors: [Motor { name: "wheel", reads: "power", period: 5 }],
+  }
+}
+
+test "each channel gets the slots that its most demanding reader needs" {
+  var design = rover()
+  expect design.slots_needed() == Map.of_pairs([("speed", 10), ("goal", 2), ("power", 2)])
+
+  design.tasks[0].deadline = 11
+  expect design.slots_needed().get("speed") == 3
+}
+
+test "a task that reads its own output needs no extra slot" {
+  var design = rover()
+  design.tasks[1].reads.push("power")
+  expect design.slots_needed().get("power") == 2
+}
+
+test "an empty design needs nothing" { expect Design {}.slots_needed().is_empty() }
+
+test "two things of one kind can't share a name" {
+  var design = rover()
+  (name, kind) = each(("goal", 0), ("encoder", 1), ("plan", 2), ("wheel", 3))
+  match kind {
+    0 => design.channels.push(Channel { name })
+    1 => design.sensors.push(Sensor { name, writes: "speed", period: 1 })
+    2 => design.tasks.push(Task { name, period: 1, compute: idle })
+    else => design.motors.push(Motor { name, reads: "goal", period: 1 })
+  }
+
+  expect design.slots_needed() fails DesignError.duplicate_name(found) and found == name
+}
+
+test "a misspelled channel is refused wherever it's used" {
+  var design = rover()
+  match each(0..4) {
+    0 => design.sensors[0].writes = "sped"
+    1 => design.tasks[0].reads = ["sped"]
+    2 => design.tasks[0].writes = ["sped"]
+    else => design.motors[0].reads = "sped"
+  }
+
+  expect design.slots_needed() fails :unknown_channel("sped")
+}
+
+test "a channel needs a writer" {
+  var design = rover()
+  design.sensors.clear()
+  expect design.slots_needed() fails :no_writer("speed")
+}
+
+test "a channel can't have two writers, or be listed twice by one" {
+  var design = rover()
+  design.tasks[each(0, 1)].writes.push("goal")
+  expect design.slots_needed() fails :second_writer("goal")
+}
+
+test "a deadline may equal the period, but not exceed it" {
+  var design = rover()
+  design.tasks[1].deadline = 5
+  expect design.slots_needed() succeeds
+  design.tasks[1].deadline = 6
+  expect design.slots_needed() fails :deadline_after_period("steer")
+}
+
+test "each refusal names what's at fault" {
+  error = each(
+    DesignError.duplicate_name("lidar"),
+    :unknown_channel("lidar"),
+    :no_writer("lidar"),
+    :second_writer("lidar"),
+    :deadline_after_period("lidar"),
+  )
+
+  expect "{error}".contains("lidar")
+}
