@@ -5,6 +5,8 @@ pub module
 
 import ./src/design
 import ./src/job
+import ./src/kernel
+import ./src/runner
 import ./src/timing
 
 pub type Ticks = timing.Ticks
@@ -22,3 +24,12 @@ pub type DesignError = design.DesignError
 // Writing a task's computation.
 pub type Job = job.Job
 pub type Outputs = job.Outputs
+
+// Running it.
+pub type Kernel = kernel.Kernel
+pub trait Robot = kernel.Robot
+pub type Device = kernel.Device
+pub type Work = kernel.Work
+
+// What a run reports.
+pub type TaskReport = runner.TaskReport
