@@ -1,0 +1,87 @@
+// Random designs, with a robot and computations in which any wrong value shows at the motors.
+import letkernel { Channel, Design, Device, Job, Motor, Outputs, Robot, Sensor, Task, Ticks, Work }
+import random { Rng }
+
+pub fn mix(a: Int, b: Int) -> Int { (a * 31 + b * 17 + 1).floor_mod(1_000_003) }
+
+// Every step reads every input again, and builds on what the outputs already hold.
+fn stir(job: Job, edit outputs: Outputs, input_count: Int, output_count: Int) {
+  var digest = mix(mix(job.number, job.release), job.step)
+  for input in 0..input_count {
+    for value in job.input(input) { digest = mix(digest, value) }
+  }
+
+  for output in 0..output_count {
+    for edit value in outputs.at(output) { value = mix(value, digest + output) }
+  }
+}
+
+pub fn reading(sensor: Int, time: Int, position: Int) -> Int { mix(mix(sensor, time), position) }
+
+// Keeps the updates that each motor got, by its name.
+pub data Recorder { updates: Map<Text, List<(Int, List<Int>)>> = Map() }
+
+pub Recorder is Robot {
+  fn sample(edit self, sensor: Device, time: Ticks, edit values: [Int]) {
+    for position in 0..values.size { values[position] += reading(sensor.index, time, position) }
+  }
+
+  fn drive(edit self, motor: Device, time: Ticks, values: [Int]) {
+    @updates.get_or_insert(motor.name, []).push((time, copy values))
+  }
+}
+
+// Any task may read any channel, so these have feedback loops. Each channel has a motor.
+pub fn random_design(edit rng: Rng) -> Design {
+  var design = Design {}
+  for index in 0..1 + rng.below(3) {
+    writes = add_channel(edit design, edit rng)
+    design.sensors.push(Sensor {
+      name: "s{index}",
+      writes,
+      period: 1 + rng.below(8),
+      offset: rng.below(6),
+    })
+  }
+
+  outputs = List.filled_by(1 + rng.below(5), _ => {
+    List.filled_by(rng.below(3), _ => add_channel(edit design, edit rng))
+  })
+
+  for index, writes in outputs {
+    reads = List.filled_by(rng.below(4), _ => "c{rng.below(design.channels.size)}")
+    period = 2 + rng.below(15)
+    design.tasks.push(Task {
+      name: "t{index}",
+      period,
+      offset: rng.below(2) * rng.below(20),
+      deadline: if rng.below(2) == 0 { none } else { 1 + rng.below(period) },
+      priority: rng.below(2) * rng.below(3),
+      reads,
+      writes,
+      steps: 1 + rng.below(3),
+      compute: stir(_, _, reads.size, writes.size),
+    })
+  }
+
+  for index in 0..design.channels.size {
+    period = 1 + rng.below(5)
+    design.motors.push(Motor { name: "m{index}", reads: "c{index}", period, offset: rng.below(6) })
+  }
+
+  design
+}
+
+fn add_channel(edit design: Design, edit rng: Rng) -> Text {
+  name = "c{design.channels.size}"
+  design.channels.push(Channel { name, initial: List.filled_by(rng.below(4), i => 5 + i) })
+  name
+}
+
+// Execution times from 0 to `most`, which don't depend on the order in which they're asked for.
+pub data Jitter { seed: Int, most: Int }
+
+pub fn Jitter.of(self, work: Work) -> Ticks {
+  var rng = random.new(mix(mix(mix(@seed, work.task), work.job), work.step))
+  rng.below(@most + 1)
+}
