@@ -3,6 +3,7 @@
 
 pub module
 
+import ./src/ages
 import ./src/design
 import ./src/job
 import ./src/kernel
@@ -33,3 +34,5 @@ pub type Work = kernel.Work
 
 // What a run reports.
 pub type TaskReport = runner.TaskReport
+pub type DataAge = ages.DataAge
+pub type AgeRange = ages.AgeRange

@@ -1,5 +1,6 @@
 // The kernel: it acts on the calendar's events, and gives the time between them to the most urgent
 // job.
+import ./ages { Ages, DataAge }
 import ./calendar { Calendar, Event }
 import ./design { Design, DesignError, Task }
 import ./queue { Queue }
@@ -41,6 +42,7 @@ pub type Kernel {
   runners: List<Runner>,
   contenders: List<Contender>,
   ready: Queue,
+  ages: Ages,
 }
 
 // Checks a design, and sets aside all the memory that running it takes.
@@ -60,6 +62,7 @@ pub fn Kernel.new(design: Design) -> Kernel fails DesignError {
     runners: List.filled_by(design.tasks.size, i => Runner.new(design.tasks[i], wiring.tasks[i])),
     contenders: contenders_for(design.tasks),
     ready: Queue.new(design.tasks.size),
+    ages: Ages.new(design, wiring),
   }
 }
 
@@ -90,6 +93,9 @@ pub fn Kernel.simulate(
 
 // Returns a report for each task, in the design's order.
 pub fn Kernel.task_reports(self) -> List<TaskReport> { @runners.map(runner => runner.report) }
+
+// Returns an entry for each motor and each sensor that can reach it, in the design's order.
+pub fn Kernel.data_ages(self) -> List<DataAge> { @ages.report() }
 
 fn Kernel.work_until(edit self, end: Ticks, duration: fn(Work) -> Ticks) {
   while @ready.first() is some(entry) {
@@ -130,13 +136,14 @@ fn Kernel.handle(edit self, event: Event, edit robot: any Robot) {
 
 fn Kernel.release_job(edit self, task: Size, time: Ticks) {
   @runners[task].release_job(time, edit @rings)
+  @ages.release(task)
   @contenders[task].remaining = none
   @ready.put(task, @runners[task].deadline(), @contenders[task].level)
 }
 
 fn Kernel.close_job(edit self, task: Size) {
   is_on_time = @runners[task].close_job(edit @rings)
-  if not is_on_time { @ready.remove(task) }
+  if is_on_time { @ages.publish(task) } else { @ready.remove(task) }
 }
 
 fn Kernel.sample(edit self, index: Size, time: Ticks, edit robot: any Robot) {
@@ -146,9 +153,11 @@ fn Kernel.sample(edit self, index: Size, time: Ticks, edit robot: any Robot) {
   ring.begin_write(time, edit draft)
   robot.sample(Device { name: sensor.name, index }, time, edit draft)
   ring.publish(edit draft)
+  @ages.sample(index, time)
 }
 
 fn Kernel.drive(edit self, index: Size, time: Ticks, edit robot: any Robot) {
   motor = @motors[index]
   robot.drive(Device { name: motor.name, index }, time, @rings[motor.channel].latest())
+  @ages.drive(index, time)
 }

@@ -1,21 +1,36 @@
 // The spec's rules in the plainest form: one tick at a time, with a copy at every handover, and no
 // slots, queues or calendar. It takes only the declarations from the package.
-import letkernel { Design, Task, TaskReport, Work }
+import letkernel { AgeRange, DataAge, Design, Task, TaskReport, Work }
 import ./worlds { Jitter, mix, reading }
 
-pub data Outcome { updates: Map<Text, List<(Int, List<Int>)>>, reports: List<TaskReport> }
+pub data Outcome {
+  updates: Map<Text, List<(Int, List<Int>)>>,
+  reports: List<TaskReport>,
+  // By motor and sensor, for the pairs between which a sample has passed.
+  ages: Map<(Text, Text), DataAge> = Map(),
+}
+
+// Every sample that a value came from, as its sensor's position and its time.
+type Samples = Set<(Int, Int)>
 
 data ModelJob {
   number: Int,
   release: Int,
   deadline: Int,
   inputs: List<Int>,
+  samples: Samples,
   // The ticks that the job still needs, in all of its steps.
   needs: Int,
   finish: Int? = none,
 }
 
-data Model { design: Design, values: Map<Text, List<Int>>, jobs: List<ModelJob?>, outcome: Outcome }
+data Model {
+  design: Design,
+  values: Map<Text, List<Int>>,
+  samples: Map<Text, Samples> = Map(),
+  jobs: List<ModelJob?>,
+  outcome: Outcome,
+}
 
 pub fn run_model(design: Design, jitter: Jitter, until: Int) -> Outcome {
   var model = Model {
@@ -54,6 +69,7 @@ fn Model.publish(edit self, now: Int) {
       report.worst_response = max(report.worst_response else 0, finish - job.release)
       for output, name in task.writes {
         @values[name] = List.filled(@value(name).size, stirred(job, task, output))
+        @samples[name] = job.samples
       }
     } else {
       report.late += 1
@@ -85,6 +101,7 @@ fn Model.sample(edit self, now: Int) {
     if not is_due(now, sensor.offset, sensor.period) { continue }
     size = @value(sensor.writes).size
     @values[sensor.writes] = List.filled_by(size, position => reading(index, now, position))
+    @samples[sensor.writes] = Set.of([(index, now)])
   }
 }
 
@@ -93,6 +110,27 @@ fn Model.drive(edit self, now: Int) {
     if not is_due(now, motor.offset, motor.period) { continue }
     values = @value(motor.reads)
     @outcome.updates.get_or_insert(motor.name, []).push((now, values))
+    for index, sensor in @design.sensors {
+      times = @samples_in(motor.reads).filter(sample => sample.0 == index).map(sample => sample.1)
+      newest = times.max() else continue
+      oldest = times.min() else continue
+      unseen = DataAge { motor: motor.name, sensor: sensor.name }
+      edit age = @outcome.ages.get_or_insert((motor.name, sensor.name), unseen)
+      age.newest_sample = widened(age.newest_sample, now - newest)
+      age.oldest_sample = widened(age.oldest_sample, now - oldest)
+    }
+  }
+}
+
+fn Model.samples_in(self, channel: Str) -> List<(Int, Int)> {
+  if @samples.get(channel) is some(samples) { samples.keys() } else { [] }
+}
+
+fn widened(range: AgeRange?, age: Int) -> AgeRange {
+  AgeRange {
+    latest: age,
+    least: min(range?.least else age, age),
+    most: max(range?.most else age, age),
   }
 }
 
@@ -102,11 +140,13 @@ fn Model.release(edit self, now: Int, jitter: Jitter) {
     number = (now - task.offset) / task.period
     var needs = 0
     for step in 0..task.steps { needs += jitter.of(Work { task: index, job: number, step }) }
+    others = task.reads.filter(name => not task.writes.has(name))
     @jobs[index] = ModelJob {
       number,
       release: now,
       deadline: now + (task.deadline else task.period),
       inputs: task.reads.flat_map(name => @value(name)),
+      samples: Set.of(others.flat_map(name => @samples_in(name))),
       needs,
     }
   }

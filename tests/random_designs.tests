@@ -21,6 +21,9 @@ test "any design runs as the plain model does, however the run is cut up" (seed:
   expected = run_model(design, jitter, run_length)
   expect robot.updates == expected.updates
   expect kernel.task_reports() == expected.reports
+
+  arrived = kernel.data_ages().filter(age => age.newest_sample is not none)
+  expect Map.of(arrived, age => ((age.motor, age.sensor), age)) == expected.ages
 }
 
 // Returns what the motors got, or none if a job was late.

@@ -1,0 +1,135 @@
+// Follows sample times along the channels, to say how old the sensor data is at each motor.
+//
+// A source is a sensor or a task, and the sensors are numbered first. Each source keeps a stamp for
+// each sensor that can reach it. A job merges its inputs' stamps at its release, and the result is
+// published with its outputs, so a late job leaves the old stamps as it leaves the old values.
+import ./design { Design, Node, Wiring }
+import ./timing { Ticks }
+
+// An age in ticks, at a motor's latest update and over all of its updates so far.
+pub data AgeRange { latest: Ticks, least: Ticks, most: Ticks }
+
+// How old one sensor's data was when one motor got it. The two ages differ where the data takes
+// several routes, and both are none until a sample has arrived.
+pub data DataAge {
+  motor: Text,
+  sensor: Text,
+  newest_sample: AgeRange? = none,
+  oldest_sample: AgeRange? = none,
+}
+
+// When one sensor took the newest and the oldest of the samples behind a value.
+data Stamp { newest: Int, oldest: Int }
+
+// Merging this with another stamp gives that other stamp.
+const no_samples = Stamp { newest: -1, oldest: Int.max_value() }
+
+// A source that a task reads, and the position among the task's stamps of each of the source's.
+data Feed { source: Size, positions: List<u32> }
+
+data TaskStamps { feeds: List<Feed>, pending: List<Stamp> }
+data MotorAges { source: Size, ages: List<DataAge> }
+
+internal type Ages {
+  sensor_count: Size,
+  published: List<List<Stamp>>,
+  tasks: List<TaskStamps>,
+  motors: List<MotorAges>,
+}
+
+internal fn Ages.new(design: Design, wiring: Wiring) -> Ages {
+  sources = wiring.sensors + wiring.tasks
+  var writers = List.filled(design.channels.size, 0)
+  for source, node in sources {
+    for channel in node.writes { writers[channel] = source }
+  }
+
+  suppliers = List.filled_by(sources.size, source => suppliers_of(source, sources[source], writers))
+  upstream = upstream_sensors(wiring.sensors.size, suppliers)
+  published = upstream.map(sensors => List.filled(sensors.size, no_samples))
+
+  tasks = List.filled_by(wiring.tasks.size, task => {
+    source = wiring.sensors.size + task
+    feeds = suppliers[source].map(supplier => {
+      Feed { source: supplier, positions: positions_in(upstream[source], upstream[supplier]) }
+    })
+
+    TaskStamps { feeds, pending: published[source] }
+  })
+
+  motors = List.filled_by(wiring.motors.size, index => {
+    source = writers[wiring.motors[index].reads[0]]
+    motor = design.motors[index].name
+    ages = upstream[source].map(sensor => DataAge { motor, sensor: design.sensors[sensor].name })
+    MotorAges { source, ages }
+  })
+
+  Ages { sensor_count: wiring.sensors.size, published, tasks, motors }
+}
+
+// Returns the other sources that a source reads. A task's own memory is left out: it never has a
+// newer sample than the task's other inputs, and would keep the very first one forever.
+fn suppliers_of(source: Size, node: Node, writers: [Int]) -> List<Size> {
+  Set.of(node.reads.map(channel => Size(writers[channel]))).keys().filter(other => other != source)
+}
+
+// Returns the sensors that can reach each source, in ascending order.
+fn upstream_sensors(sensor_count: Size, suppliers: [List<Size>]) -> List<List<Size>> {
+  var readers = List.filled(suppliers.size, List<Size>())
+  for source, others in suppliers {
+    for other in others { readers[other].push(source) }
+  }
+
+  var upstream = List.filled(suppliers.size, List<Size>())
+  for sensor in 0..sensor_count {
+    var to_visit: List<Size> = [sensor]
+    while to_visit.pop() is some(source) {
+      if upstream[source].last() == sensor { continue }
+      upstream[source].push(sensor)
+      to_visit.extend(readers[source])
+    }
+  }
+
+  upstream
+}
+
+fn positions_in(ascending: [Size], wanted: [Size]) -> List<u32> {
+  wanted.map(sensor => u32(ascending.partition_point(other => other < sensor)))
+}
+
+internal fn Ages.sample(edit self, sensor: Size, time: Ticks) {
+  @published[sensor][0] = Stamp { newest: time, oldest: time }
+}
+
+internal fn Ages.release(edit self, task: Size) {
+  edit stamps = @tasks[task]
+  stamps.pending.fill(no_samples)
+  for feed in stamps.feeds {
+    for at, input in @published[feed.source] {
+      edit merged = stamps.pending[feed.positions[at]]
+      merged.newest = max(merged.newest, input.newest)
+      merged.oldest = min(merged.oldest, input.oldest)
+    }
+  }
+}
+
+internal fn Ages.publish(edit self, task: Size) {
+  swap(edit @published[@sensor_count + task], edit @tasks[task].pending)
+}
+
+internal fn Ages.drive(edit self, motor: Size, time: Ticks) {
+  edit entry = @motors[motor]
+  for at, stamp in @published[entry.source] {
+    if stamp == no_samples { continue }
+    edit age = entry.ages[at]
+    age.newest_sample = including(age.newest_sample, time - stamp.newest)
+    age.oldest_sample = including(age.oldest_sample, time - stamp.oldest)
+  }
+}
+
+fn including(range: AgeRange?, age: Ticks) -> AgeRange {
+  before = range else return AgeRange { latest: age, least: age, most: age }
+  AgeRange { latest: age, least: min(before.least, age), most: max(before.most, age) }
+}
+
+internal fn Ages.report(self) -> List<DataAge> { @motors.flat_map(motor => motor.ages) }
