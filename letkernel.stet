@@ -29,6 +29,7 @@ pub type Outputs = job.Outputs
 // Running it.
 pub type Kernel = kernel.Kernel
 pub trait Robot = kernel.Robot
+pub trait TimeSource = kernel.TimeSource
 pub type Device = kernel.Device
 pub type Work = kernel.Work
 

@@ -18,6 +18,14 @@ pub trait Robot {
   drive(edit self, motor: Device, time: Ticks, values: [Int])
 }
 
+// A real clock, which counts ticks from the start of the run and never goes backward.
+pub trait TimeSource {
+  now(edit self) -> Ticks
+
+  // Idles until this time. It may return sooner.
+  wait_until(edit self, time: Ticks)
+}
+
 // One call of a task's computation. `task` is its position in the design, and the rest count
 // from 0.
 pub data Work { task: Size, job: Int, step: Int }
@@ -35,6 +43,8 @@ type Contender {
 pub type Kernel {
   // Everything before this instant has happened.
   pub readonly now: Ticks = 0,
+  // The longest that `run` has been behind its clock, when it came to act on an instant.
+  pub readonly worst_lag: Ticks = 0,
   calendar: Calendar,
   rings: List<Ring>,
   sensors: List<Attachment>,
@@ -91,6 +101,40 @@ pub fn Kernel.simulate(
   }
 }
 
+// Runs in real time up to `until`, leaving that instant's events for the next call. Each step takes
+// as long as its code does, and a job is preempted between steps. An instant that falls within a
+// step is acted on after it, with its declared time, and `worst_lag` records the delay.
+pub fn Kernel.run(edit self, edit robot: any Robot, until: Ticks, edit clock: any TimeSource) {
+  require until >= @now
+
+  var time = read_clock(edit clock, @now)
+  loop {
+    if @calendar.take_before(min(time + 1, until)) is some(event) {
+      @worst_lag = max(@worst_lag, time - event.time)
+      @handle(event, edit robot)
+    } else if time >= until {
+      break
+    } else if @ready.first() is some(entry) {
+      @runners[entry.member].compute_step(@rings)
+      time = read_clock(edit clock, time)
+      @end_step(entry.member, time)
+      continue
+    } else {
+      clock.wait_until(@calendar.next_time(limit: until))
+    }
+
+    time = read_clock(edit clock, time)
+  }
+
+  @now = until
+}
+
+fn read_clock(edit clock: any TimeSource, last: Ticks) -> Ticks {
+  time = clock.now()
+  if time < last { panic("the clock went backward") }
+  time
+}
+
 // Returns a report for each task, in the design's order.
 pub fn Kernel.task_reports(self) -> List<TaskReport> { @runners.map(runner => runner.report) }
 
@@ -100,7 +144,7 @@ pub fn Kernel.data_ages(self) -> List<DataAge> { @ages.report() }
 fn Kernel.work_until(edit self, end: Ticks, duration: fn(Work) -> Ticks) {
   while @ready.first() is some(entry) {
     task = entry.member
-    needed = @contenders[task].remaining.take() else duration(@next_work(task))
+    needed = @contenders[task].remaining else duration(@next_work(task))
     available = end - @now
     if needed > available {
       @contenders[task].remaining = needed - available
@@ -109,7 +153,7 @@ fn Kernel.work_until(edit self, end: Ticks, duration: fn(Work) -> Ticks) {
 
     @now += needed
     @runners[task].compute_step(@rings)
-    @finish_if_done(task)
+    @end_step(task, @now)
   }
 
   @now = end
@@ -119,9 +163,10 @@ fn Kernel.next_work(self, task: Size) -> Work {
   Work { task, job: @runners[task].job_number(), step: @runners[task].step }
 }
 
-fn Kernel.finish_if_done(edit self, task: Size) {
+fn Kernel.end_step(edit self, task: Size, time: Ticks) {
+  @contenders[task].remaining = none
   if @runners[task].has_steps_left() { return }
-  @runners[task].finish_job(@now)
+  @runners[task].finish_job(time)
   @ready.remove(task)
 }
 
