@@ -1,0 +1,17 @@
+import system { FakeLog, FakeStdout }
+
+test "the rover gets the same commands in each trial that has no late job" {
+  var stdout = FakeStdout.new()
+  code = with Console = edit stdout, Log = FakeLog.new() { main() }
+  expect code == 0
+
+  lines = stdout.out.utf8_lossy().lines().map(line => "{line}")
+  expect lines.has("scan needs 3 slots")
+  expect lines.has("  lidar data is 115 to 215 ms old at the wheel")
+  expect lines.filter(line => line.ends_with("from the wall")) == [
+    "Steps of up to 2 ms: 0 late, the same commands, 200 mm from the wall",
+    "Steps of up to 6 ms: 0 late, the same commands, 200 mm from the wall",
+    "Steps of up to 17 ms: 43 late, different commands, 184 mm from the wall",
+    "In real time: 0 late, the same commands, 200 mm from the wall",
+  ]
+}
