@@ -1,0 +1,75 @@
+// Times the kernel's own work, on chains of tasks whose computations do next to nothing. It also
+// checks each run's results, and panics if they're wrong. A tick is a microsecond.
+import letkernel {
+  Channel, Design, Device, Job, Kernel, Motor, Outputs, Robot, Sensor, Task, Ticks,
+}
+
+const periods = [1000, 2000, 5000, 10_000, 20_000, 50_000, 100_000, 200_000]
+
+// Each chain runs from a sensor through ten tasks to a motor.
+const chain_length = 10
+
+fn pass_on(job: Job, edit outputs: Outputs) { outputs.at(0)[0] = job.input(0)[0] }
+
+// The tasks of a chain share a period, which `period_of` gives for the chain's number.
+fn chains(count: Size, period_of: fn(Int) -> Int) -> Design {
+  var design = Design {}
+  for chain in 0..count {
+    period = period_of(chain)
+    for link in 0..=chain_length { design.channels.push(Channel { name: "{chain}.{link}" }) }
+    design.sensors.push(Sensor { name: "{chain}", writes: "{chain}.0", period })
+    design.motors.push(Motor { name: "{chain}", reads: "{chain}.{chain_length}", period })
+    for link in 0..chain_length {
+      (input, output) = ("{chain}.{link}", "{chain}.{link + 1}")
+      design.tasks.push(Task {
+        name: output,
+        period,
+        reads: [input],
+        writes: [output],
+        compute: pass_on,
+      })
+    }
+  }
+
+  design
+}
+
+// Each sensor reads the time, so a motor's value shows how old it is.
+data Stopwatch { ages: List<Int> }
+
+Stopwatch is Robot {
+  fn sample(edit self, _sensor: Device, time: Ticks, edit values: [Int]) { values[0] = time }
+
+  fn drive(edit self, motor: Device, time: Ticks, values: [Int]) {
+    @ages[motor.index] = time - values[0]
+  }
+}
+
+fn measure(title: Str, design: Design, until: Ticks, duration: Ticks) {
+  start = Clock.monotonic_micros()
+  var kernel = Kernel.new(design), robot = Stopwatch { ages: List.filled(design.motors.size, 0) }
+  ready = Clock.monotonic_micros()
+  kernel.simulate(edit robot, until, _ => duration)
+  end = Clock.monotonic_micros()
+
+  reports = kernel.task_reports()
+  if reports.any(report => report.late > 0) { panic("a job was late") }
+  for chain, age in kernel.data_ages() {
+    expected = chain_length * design.motors[chain].period
+    if robot.ages[chain] != expected or age.newest_sample?.most != expected {
+      panic("a motor's data has the wrong age")
+    }
+  }
+
+  jobs = reports.sum(report => report.on_time)
+  Console.print(
+    "{title}: set up in {(ready - start) / 1000} ms, {jobs.with_commas()} jobs at {(end - ready) * 1000 / jobs} ns each"
+  )
+}
+
+fn main() {
+  hour = 3600 * 1_000_000
+  measure("40 tasks, 4 rates", chains(4, chain => periods[chain]), hour, 40)
+  measure("1,000 tasks, 8 rates", chains(100, chain => periods[chain % 8]), hour / 60, 4)
+  measure("100,000 tasks, 10,000 rates", chains(10_000, chain => 200_000 + chain), hour / 100, 1)
+}
