@@ -50,6 +50,9 @@ internal fn Runner.deadline(self) -> Int { @release + @length }
 internal fn Runner.has_steps_left(self) -> Bool { @step < @steps }
 
 internal fn Runner.release_job(edit self, now: Ticks, edit rings: [Ring]) {
+  claim keeps_latest(old rings, rings)
+  claim never allocates
+
   @release = now
   @step = 0
   @finished_at = none
@@ -71,6 +74,10 @@ internal fn Runner.finish_job(edit self, now: Ticks) { @finished_at = now }
 
 // Publishes all of the job's outputs, or none if it's late. Returns whether it was on time.
 internal fn Runner.close_job(edit self, edit rings: [Ring]) -> Bool {
+  claim result == (old @finished_at is some(finish) and finish <= old @release + old @length)
+  claim if not result { keeps_latest(old rings, rings) }
+  claim never allocates
+
   if @finished_at is some(finish) and finish <= @deadline() {
     for position, channel in @writes { rings[channel].publish(edit @outputs.drafts[position]) }
     @report.on_time += 1
@@ -78,8 +85,20 @@ internal fn Runner.close_job(edit self, edit rings: [Ring]) -> Bool {
     return true
   }
 
-  for position, channel in @writes { rings[channel].discard(edit @outputs.drafts[position]) }
+  for position, channel in @writes {
+    invariant keeps_latest(old rings, rings)
+
+    rings[channel].discard(edit @outputs.drafts[position])
+  }
+
   @report.late += 1
   if @report.first_miss is none { @report.first_miss = @deadline() }
   false
+}
+
+// Whether each channel still has the same value. Only a sensor's ring can have a single slot.
+spec fn keeps_latest(before: [Ring], after: [Ring]) -> Bool {
+  after.size == before.size and every i, ring in before {
+    after[i].size() == ring.size() and (ring.size() == 1 or after[i].latest() == ring.latest())
+  }
 }
