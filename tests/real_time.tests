@@ -1,5 +1,7 @@
 import letkernel { Design, Kernel, Ticks, TimeSource }
-import random { Rng }
+import random
+import sim
+import tasks
 import ./rig { Rig, busy, relay }
 import ./worlds { Recorder, random_design }
 
@@ -71,4 +73,12 @@ test "if no job is late, a run in real time gives the motors what a simulation d
   }
 
   expect compared >= 30
+}
+
+test "a clock that goes backward is a panic, since a late job could then pass as on time" {
+  sim.allow_panics(1)
+  expect tasks.isolated(() => {
+    var kernel = Kernel.new(relay()), rig = Rig {}, clock = ScriptedClock { delays: [5, -1] }
+    kernel.run(edit rig, 10, edit clock)
+  }) fails tasks.StopReport { .. }
 }
