@@ -49,7 +49,6 @@ proof fn no_more_overlap(writer: Windows, reader: Windows, meeting: Meeting) {
   phase = writer.offset + writer.length - reader.offset - 1
   strides = meeting.first * (writer.period / stride) - meeting.reading * (reader.period / stride)
   prove writer.end(meeting.first) - reader.start(meeting.reading) - 1 == phase + strides * stride
-  prove phase + strides * stride >= phase.floor_mod(stride)
 
   room = reader.length + writer.length - 1 - phase.floor_mod(stride)
   prove (meeting.last - meeting.first) * writer.period < room

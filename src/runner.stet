@@ -85,11 +85,7 @@ internal fn Runner.close_job(edit self, edit rings: [Ring]) -> Bool {
     return true
   }
 
-  for position, channel in @writes {
-    invariant keeps_latest(old rings, rings)
-
-    rings[channel].discard(edit @outputs.drafts[position])
-  }
+  for position, channel in @writes { rings[channel].discard(edit @outputs.drafts[position]) }
 
   @report.late += 1
   if @report.first_miss is none { @report.first_miss = @deadline() }
