@@ -8,6 +8,8 @@
   next job or keep its input slots.
 - **What is an integer computation?** A Stet function from integer arrays to integer arrays. The
   language keeps such a stored function from reading a clock or any other port.
+- **Does it run in real time?** It can, by a clock that the user provides. A package has no interrupts,
+  so there it preempts only between a job's declared steps. A simulation preempts at any tick.
 - **Which sample gives the age, when several routes lead from one sensor to a motor?** Both the newest
   and the oldest are reported.
 
@@ -18,5 +20,22 @@
 3. A late job publishes nothing, and leaves the previous value in place.
 4. A buffer slot is never rewritten while a reader holds it.
 5. No channel has a slot more than its rotation needs.
-6. The most urgent job has the processor, so a long job never makes a more urgent one late.
+6. The most urgent job has the processor, so a long job delays a more urgent one by at most a step
+   in real time, and not at all in a simulation.
 7. The age reported at a motor is the true age of the sensor data behind its value, late jobs included.
+
+## Other rules
+- At one instant, tasks publish, then sensors sample, then motors are driven, and then jobs are
+  released. The order among sensors, or among motors, is fixed by the design but not specified.
+- A job that finishes exactly at its deadline is on time.
+- A step of duration 0 still has to get the processor, so a starved job is late even if it needs no time.
+- A run up to `until` leaves that instant's events for the next call, and a job is counted in the
+  reports only once its deadline has been acted on.
+- Names are unique among the channels, among the sensors, among the tasks and among the motors.
+- A channel with no writer is refused, and one with no reader is allowed.
+- A sensor's slot is all zeros when the robot is asked to fill it in.
+- When `run` falls behind its clock, it acts on every instant that it missed, in order, and the robot
+  is given each one's declared time.
+- A panic in a computation, such as an overflow, ends the run. So does a clock that goes backward, or
+  an `until` that's before `kernel.now`.
+- The slots have no limit but memory. `slots_needed` says what a design would take.
