@@ -180,6 +180,8 @@ fn Kernel.handle(edit self, event: Event, edit robot: any Robot) {
 }
 
 fn Kernel.release_job(edit self, task: Size, time: Ticks) {
+  claim never allocates
+
   @runners[task].release_job(time, edit @rings)
   @ages.release(task)
   @contenders[task].remaining = none
@@ -187,6 +189,8 @@ fn Kernel.release_job(edit self, task: Size, time: Ticks) {
 }
 
 fn Kernel.close_job(edit self, task: Size) {
+  claim never allocates
+
   is_on_time = @runners[task].close_job(edit @rings)
   if is_on_time { @ages.publish(task) } else { @ready.remove(task) }
 }
