@@ -45,6 +45,8 @@ pub type Kernel {
   pub readonly now: Ticks = 0,
   // The longest that `run` has been behind its clock, when it came to act on an instant.
   pub readonly worst_lag: Ticks = 0,
+  // What the clock said as `run` last returned, which is past `now` if a step overran the end.
+  last_reading: Ticks = 0,
   calendar: Calendar,
   rings: List<Ring>,
   sensors: List<Attachment>,
@@ -107,7 +109,7 @@ pub fn Kernel.simulate(
 pub fn Kernel.run(edit self, edit robot: any Robot, until: Ticks, edit clock: any TimeSource) {
   require until >= @now
 
-  var time = read_clock(edit clock, @now)
+  var time = read_clock(edit clock, max(@now, @last_reading))
   loop {
     if @calendar.take_before(min(time + 1, until)) is some(event) {
       @worst_lag = max(@worst_lag, time - event.time)
@@ -127,6 +129,7 @@ pub fn Kernel.run(edit self, edit robot: any Robot, until: Ticks, edit clock: an
   }
 
   @now = until
+  @last_reading = time
 }
 
 fn read_clock(edit clock: any TimeSource, last: Ticks) -> Ticks {

@@ -114,6 +114,22 @@ test "a run can't start from a clock that's behind the kernel" {
   expect is_refused == (start < 20)
 }
 
+test "a clock can't go backward between two runs, even if it stays ahead of the kernel" {
+  sim.allow_panics(1)
+  restart = each(30, 54, 55)
+  is_refused = tasks.isolated(() => {
+    var kernel = Kernel.new(relay()), rig = Rig {}, clock = clock_with_first_step_of(55)
+    kernel.run(edit rig, 30, edit clock)
+    clock.time = restart
+    kernel.run(edit rig, 60, edit clock)
+    false
+  }) catch tasks.StopReport(_) {
+    true
+  }
+
+  expect is_refused == (restart < 55)
+}
+
 test "neither way of running can go back to an earlier time" {
   sim.allow_panics(1)
   is_simulated = each(true, false)
