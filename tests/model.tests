@@ -1,6 +1,7 @@
 // The spec's rules in the plainest form: one tick at a time, with a copy at every handover, and no
 // slots, queues or calendar. It takes only the declarations from the package.
-import letkernel { AgeRange, DataAge, Design, Task, TaskReport, Work }
+import letkernel { AgeRange, DataAge, Design, Task, TaskReport, TimeSource, Work }
+import ./clocks { ScriptedClock }
 import ./worlds { Jitter, mix, reading }
 
 pub data Outcome {
@@ -8,6 +9,7 @@ pub data Outcome {
   reports: List<TaskReport>,
   // By motor and sensor, for the pairs between which a sample has passed.
   ages: Map<(Text, Text), DataAge> = Map(),
+  worst_lag: Int = 0,
 }
 
 // Every sample that a value came from, as its sensor's position and its time.
@@ -19,7 +21,7 @@ data ModelJob {
   deadline: Int,
   inputs: List<Int>,
   samples: Samples,
-  // The ticks that the job still needs, in all of its steps.
+  // The ticks that the job still needs, in all of its steps. In real time, the steps themselves.
   needs: Int,
   finish: Int? = none,
 }
@@ -32,8 +34,8 @@ data Model {
   outcome: Outcome,
 }
 
-pub fn run_model(design: Design, jitter: Jitter, until: Int) -> Outcome {
-  var model = Model {
+fn Model.new(design: Design) -> Model {
+  Model {
     design,
     values: Map.of(design.channels, channel => (channel.name, channel.initial)),
     jobs: design.tasks.map(_ => none),
@@ -42,16 +44,64 @@ pub fn run_model(design: Design, jitter: Jitter, until: Int) -> Outcome {
       reports: design.tasks.map(task => TaskReport { name: task.name }),
     },
   }
+}
 
+pub fn run_model(design: Design, jitter: Jitter, until: Int) -> Outcome {
+  var model = Model.new(design)
   for now in 0..until {
-    model.publish(now)
-    model.sample(now)
-    model.drive(now)
-    model.release(now, jitter)
+    model.act(now, work => jitter.of(work))
     model.work_one_tick(now)
   }
 
   model.outcome
+}
+
+// Runs in real time, up to each of `stops` in turn. It reads the clock at the start of each run,
+// and after each event, step and wait, so a script gives it the same delays as it gives the kernel.
+pub fn run_model_by_clock(design: Design, edit clock: ScriptedClock, stops: [Int]) -> Outcome {
+  var model = Model.new(design), instant = 0
+  for until in stops {
+    var time = clock.now()
+    while instant < until or time < until {
+      if instant <= time {
+        model.act(instant, _ => 1)
+        for _ in 0..event_count(design, instant) {
+          model.outcome.worst_lag = max(model.outcome.worst_lag, time - instant)
+          time = clock.now()
+        }
+
+        instant += 1
+      } else if model.most_urgent() is some(index) and edit model.jobs[index] is some(job) {
+        time = clock.now()
+        job.needs -= 1
+        if job.needs == 0 { job.finish = time }
+      } else {
+        var next = instant
+        while next < until and event_count(design, next) == 0 { next += 1 }
+        clock.wait_until(next)
+        time = clock.now()
+      }
+    }
+  }
+
+  model.outcome
+}
+
+// Counts the deadlines, samples, motor updates and releases at this instant.
+pub fn event_count(design: Design, now: Int) -> Int {
+  design.tasks.count(
+    task => is_due(now, task.offset + (task.deadline else task.period), task.period)
+  )
+    + design.sensors.count(sensor => is_due(now, sensor.offset, sensor.period))
+    + design.motors.count(motor => is_due(now, motor.offset, motor.period))
+    + design.tasks.count(task => is_due(now, task.offset, task.period))
+}
+
+fn Model.act(edit self, now: Int, duration: fn(Work) -> Int) {
+  @publish(now)
+  @sample(now)
+  @drive(now)
+  @release(now, duration)
 }
 
 fn is_due(now: Int, offset: Int, period: Int) -> Bool {
@@ -64,7 +114,7 @@ fn Model.publish(edit self, now: Int) {
     if job.deadline != now { continue }
 
     edit report = @outcome.reports[index]
-    if job.finish is some(finish) {
+    if job.finish is some(finish) and finish <= job.deadline {
       report.on_time += 1
       report.worst_response = max(report.worst_response else 0, finish - job.release)
       for output, name in task.writes {
@@ -134,12 +184,12 @@ fn widened(range: AgeRange?, age: Int) -> AgeRange {
   }
 }
 
-fn Model.release(edit self, now: Int, jitter: Jitter) {
+fn Model.release(edit self, now: Int, duration: fn(Work) -> Int) {
   for index, task in @design.tasks {
     if not is_due(now, task.offset, task.period) { continue }
     number = (now - task.offset) / task.period
     var needs = 0
-    for step in 0..task.steps { needs += jitter.of(Work { task: index, job: number, step }) }
+    for step in 0..task.steps { needs += duration(Work { task: index, job: number, step }) }
     others = task.reads.filter(name => not task.writes.has(name))
     @jobs[index] = ModelJob {
       number,

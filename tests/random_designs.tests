@@ -1,6 +1,7 @@
 import letkernel { Design, Kernel }
 import random
-import ./model { run_model }
+import ./clocks { ScriptedClock }
+import ./model { Outcome, event_count, run_model, run_model_by_clock }
 import ./worlds { Jitter, Recorder, random_design }
 
 const run_length = 120
@@ -18,9 +19,61 @@ test "any design runs as the plain model does, however the run is cut up" (seed:
     )
   }
 
-  expected = run_model(design, jitter, run_length)
+  expect_outcome(kernel, robot, run_model(design, jitter, run_length))
+}
+
+test "any design runs in real time as the model does, with stalls and inexact waits" (seed: u32) {
+  var rng = random.new(seed)
+  design = random_design(edit rng)
+  (rarity, longest) = (1 + rng.below(20), 1 + rng.below(12))
+  script = ScriptedClock {
+    delays: List.filled_by(2000, _ => if rng.below(rarity) == 0 {
+      rng.below(longest + 1)
+    } else {
+      0
+    }),
+    oversleeps: List.filled_by(200, _ => rng.below(2) * (rng.below(7) - 3)),
+  }
+
+  stops = (List.filled_by(rng.below(6), _ => rng.below(run_length)) + [run_length]).sorted()
+  var kernel = Kernel.new(design)
+  var robot = Recorder {}
+  var clock = copy script
+  var model_clock = copy script
+  for until in stops { kernel.run(edit robot, until, edit clock) }
+  expect_outcome(kernel, robot, run_model_by_clock(design, edit model_clock, stops))
+}
+
+test "if each step takes a tick, a run in real time has a simulation's late jobs and commands" {
+  var rng = random.new(3), mixed_count = 0
+  for _ in 0..60 {
+    design = random_design(edit rng)
+
+    // Events take no time. The reading that follows them ends a step, or a wait of one tick.
+    var clock = ScriptedClock { delays: [0], oversleeps: List.filled(run_length, -run_length) }
+    for now in 0..run_length {
+      clock.delays += List.filled(event_count(design, now), 0) + [1]
+    }
+
+    var kernel = Kernel.new(design), robot = Recorder {}
+    kernel.run(edit robot, run_length, edit clock)
+    var twin = Kernel.new(design), twin_robot = Recorder {}
+    twin.simulate(edit twin_robot, run_length, _ => 1)
+    expect robot == twin_robot and kernel.data_ages() == twin.data_ages()
+    expect kernel.task_reports() == twin.task_reports()
+    if kernel.task_reports().any(report => report.late > 0 and report.on_time > 0) {
+      mixed_count += 1
+    }
+  }
+
+  // What matters here is a task that's late only some of the time.
+  expect mixed_count >= 20
+}
+
+fn expect_outcome(kernel: Kernel, robot: Recorder, expected: Outcome) {
   expect robot.updates == expected.updates
   expect kernel.task_reports() == expected.reports
+  expect kernel.worst_lag == expected.worst_lag
 
   arrived = kernel.data_ages().filter(age => age.newest_sample is not none)
   expect Map.of(arrived, age => ((age.motor, age.sensor), age)) == expected.ages
