@@ -39,12 +39,8 @@ internal type Ages {
 
 internal fn Ages.new(design: Design, wiring: Wiring) -> Ages {
   sources = wiring.sensors + wiring.tasks
-  var writers = List.filled(design.channels.size, 0)
-  for source, node in sources {
-    for channel in node.writes { writers[channel] = source }
-  }
-
-  suppliers = List.filled_by(sources.size, source => suppliers_of(source, sources[source], writers))
+  suppliers =
+    List.filled_by(sources.size, source => suppliers_of(source, sources[source], wiring.writers))
   upstream = upstream_sensors(wiring.sensors.size, suppliers)
   published = upstream.map(sensors => List.filled(sensors.size, no_samples))
 
@@ -58,7 +54,7 @@ internal fn Ages.new(design: Design, wiring: Wiring) -> Ages {
   })
 
   motors = List.filled_by(wiring.motors.size, index => {
-    source = writers[wiring.motors[index].reads[0]]
+    source = wiring.writers[wiring.motors[index].reads[0]]
     motor = design.motors[index].name
     ages = upstream[source].map(sensor => DataAge { motor, sensor: design.sensors[sensor].name })
     MotorAges { source, ages }
@@ -69,8 +65,8 @@ internal fn Ages.new(design: Design, wiring: Wiring) -> Ages {
 
 // Returns the other sources that a source reads. A task's own memory is left out: it never has a
 // newer sample than the task's other inputs, and would keep the very first one forever.
-fn suppliers_of(source: Size, node: Node, writers: [Int]) -> List<Size> {
-  Set.of(node.reads.map(channel => Size(writers[channel]))).keys().filter(other => other != source)
+fn suppliers_of(source: Size, node: Node, writers: [Size]) -> List<Size> {
+  Set.of(node.reads.map(channel => writers[channel])).keys().filter(other => other != source)
 }
 
 // Returns the sensors that can reach each source, in ascending order.

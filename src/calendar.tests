@@ -19,6 +19,7 @@ test "at each instant the writes come before the reads" {
     sensors: [node(4, 0, 0)],
     tasks: [node(4, 0, 4), node(3, 1, 1), node(4, 0, 2)],
     motors: [node(9, 4, 0)],
+    writers: [],
     slots: [],
   }
 
@@ -29,11 +30,11 @@ test "at each instant the writes come before the reads" {
 
 test "the longest periods and offsets don't overflow" {
   tasks = [node(max_time, max_time - 1, max_time), node(max_time, max_time, max_time)].list()
-  wiring = Wiring { sensors: [], tasks, motors: [], slots: [] }
+  wiring = Wiring { sensors: [], tasks, motors: [], writers: [], slots: [] }
   expect events_before(wiring, max_time) == "{max_time - 1} release 0"
 }
 
 test "an empty calendar has nothing before any limit" {
-  var calendar = Calendar.new(Wiring { sensors: [], tasks: [], motors: [], slots: [] })
+  var calendar = Calendar.new(Wiring { sensors: [], tasks: [], motors: [], writers: [], slots: [] })
   expect calendar.next_time(50) == 50 and calendar.take_before(50) is none
 }

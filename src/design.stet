@@ -1,6 +1,6 @@
 // What a user declares, and the check that joins its parts by their channels' names.
 import ./job { Job, Outputs }
-import ./timing { PositiveTicks, Ticks, Windows }
+import ./timing { PositiveTicks, Ticks, Windows, most_overlaps }
 
 // An array of integers with one writer and any number of readers. It holds `initial` until its
 // first publication, and always has that size.
@@ -75,10 +75,91 @@ internal data Wiring {
   sensors: List<Node>,
   tasks: List<Node>,
   motors: List<Node>,
+  // Each channel's writer, as a position among the sensors and then the tasks.
+  writers: List<Size>,
   slots: List<Int>,
 }
 
+internal spec fn Wiring.nodes(self) -> [Node] { @sensors + @tasks + @motors }
+
+// What the kernel relies on: each channel has one writer, and just the slots that its readers need.
+internal spec fn Wiring.is_valid(self) -> Bool {
+  @sensors.all(node => node.windows.length == 0 and node.writes.size == 1)
+    and @tasks.all(node => node.windows.length > 0)
+    and @motors.all(node => node.reads.size == 1 and node.writes.size == 0)
+    and are_the_writers(@writers, @nodes())
+    and are_the_slots(@slots, @writers, @nodes())
+}
+
+// Whether each channel is written by the node that's listed for it, once, and by no other.
+spec fn are_the_writers(writers: [Size], nodes: [Node]) -> Bool {
+  (every channel, writer in writers { writer < nodes.size and nodes[writer].writes.has(channel) })
+    and every number, node in nodes {
+      node.writes_each_once() and every channel in node.writes { writers.get(channel) == number }
+    }
+}
+
+internal spec fn Node.writes_each_once(self) -> Bool {
+  every later in 0..@writes.size {
+    every earlier in 0..later { @writes[earlier] != @writes[later] }
+  }
+}
+
+spec fn are_the_slots(slots: [Int], writers: [Size], nodes: [Node]) -> Bool {
+  slots.size == writers.size
+    and (every node in nodes {
+      every channel in node.reads { channel < slots.size }
+    })
+    and every channel, writer in writers {
+      writer < nodes.size and is_just_enough(slots[channel], channel, nodes[writer].windows, nodes)
+    }
+}
+
+// Whether this many slots suit each reader of the channel, and it's the minimum or one needs them
+// all.
+spec fn is_just_enough(slots: Int, channel: Int, writer: Windows, nodes: [Node]) -> Bool {
+  least = if writer.length > 0 { 2 } else { 1 }
+  slots >= least
+    and (every node in nodes {
+      if node.reads.has(channel) { most_overlaps(writer, node.windows) < slots }
+    })
+    and (slots == least or any node in nodes {
+      node.reads.has(channel) and most_overlaps(writer, node.windows) == slots - 1
+    })
+}
+
+// Whether each node has the times that were declared for it, and the channels that were named.
+internal spec fn Wiring.follows(self, design: Design) -> Bool {
+  @slots.size == design.channels.size
+    and @sensors.size == design.sensors.size
+    and @tasks.size == design.tasks.size
+    and @motors.size == design.motors.size
+    and (every i, sensor in design.sensors {
+      @sensors[i].has_times(sensor.period, sensor.offset, 0)
+        and are_named(@sensors[i].writes, [sensor.writes], design.channels)
+    })
+    and (every i, motor in design.motors {
+      @motors[i].has_times(motor.period, motor.offset, 0)
+        and are_named(@motors[i].reads, [motor.reads], design.channels)
+    })
+    and every i, task in design.tasks {
+      @tasks[i].has_times(task.period, task.offset, task.deadline else task.period)
+        and are_named(@tasks[i].reads, task.reads, design.channels)
+        and are_named(@tasks[i].writes, task.writes, design.channels)
+    }
+}
+
+spec fn Node.has_times(self, period: Int, offset: Int, length: Int) -> Bool {
+  @windows.period == period and @windows.offset == offset and @windows.length == length
+}
+
+spec fn are_named(numbers: [Size], names: [Text], channels: [Channel]) -> Bool {
+  numbers.size == names.size and every i, name in names { channels.get(numbers[i])?.name == name }
+}
+
 internal fn Design.wiring(self) -> Wiring fails DesignError {
+  claim if succeeds { result.is_valid() and result.follows(self) }
+
   channels = positions(@channels.map(channel => channel.name))
   _ = positions(@sensors.map(sensor => sensor.name))
   _ = positions(@tasks.map(task => task.name))
@@ -87,11 +168,25 @@ internal fn Design.wiring(self) -> Wiring fails DesignError {
   sensors = @sensors.map(sensor => sensor.node(channels))
   tasks = @tasks.map(task => task.node(channels))
   motors = @motors.map(motor => motor.node(channels))
-  slots = count_slots(@channels, sensors + tasks + motors)
-  Wiring { sensors, tasks, motors, slots }
+  prove every i, task in @tasks {
+    tasks[i].has_times(task.period, task.offset, task.deadline else task.period)
+  }
+
+  prove every i, task in @tasks {
+    are_found(tasks[i].reads, task.reads, channels)
+      and are_found(tasks[i].writes, task.writes, channels)
+  }
+
+  nodes = sensors + tasks + motors
+  writers = find_writers(@channels, nodes)
+  Wiring { sensors, tasks, motors, writers, slots: count_slots(writers, nodes) }
 }
 
 fn positions(names: [Text]) -> Map<Text, Size> {
+  claim if succeeds {
+    every name, position in result { names.get(position) == name }
+  }
+
   var found = Map<Text, Size>()
   for position, name in names {
     if found.has(name) { fail DesignError.duplicate_name(name) }
@@ -116,6 +211,11 @@ fn Motor.node(self, channels: Map<Text, Size>) -> Node {
 }
 
 fn Task.node(self, channels: Map<Text, Size>) -> Node {
+  claim if succeeds { result.has_times(@period, @offset, @deadline else @period) }
+  claim if succeeds {
+    are_found(result.reads, @reads, channels) and are_found(result.writes, @writes, channels)
+  }
+
   // A longer deadline would let two jobs of one task work on the same output slot.
   length = @deadline else @period
   if length > @period { fail DesignError.deadline_after_period(@name) }
@@ -127,17 +227,91 @@ fn Task.node(self, channels: Map<Text, Size>) -> Node {
   }
 }
 
-fn count_slots(channels: [Channel], nodes: [Node]) -> List<Int> {
-  var writers = List.filled(channels.size, List<Windows>())
-  var readers = List.filled(channels.size, List<Windows>())
-  for node in nodes {
-    for channel in node.writes { writers[channel].push(node.windows) }
-    for channel in node.reads { readers[channel].push(node.windows) }
+spec fn are_found(numbers: [Size], names: [Text], channels: Map<Text, Size>) -> Bool {
+  numbers.size == names.size and every i, name in names { channels.get(name) == numbers[i] }
+}
+
+fn find_writers(channels: [Channel], nodes: [Node]) -> List<Size> {
+  claim if succeeds {
+    result.size == channels.size and are_the_writers(result, nodes)
+  }
+
+  var writers = List.filled(channels.size, List<Size>())
+  for number, node in nodes {
+    invariant writers.size == channels.size
+    invariant lists_writes(writers, nodes, number, 0)
+
+    for position, channel in node.writes {
+      invariant writers.size == channels.size
+      invariant lists_writes(writers, nodes, number, position)
+
+      writers[channel].push(number)
+    }
   }
 
   List.filled_by(channels.size, index => match writers[index] {
-    [writer] => timing.slots_needed(writer, readers[index])
+    [writer] => writer
     [] => fail DesignError.no_writer(channels[index].name)
     else => fail DesignError.second_writer(channels[index].name)
   })
+}
+
+// Whether each channel lists the nodes that write it, up to this position in this node's writes.
+spec fn lists_writes(writers: [List<Size>], nodes: [Node], at_node: Int, at_position: Int) -> Bool {
+  (every channel, listed in writers {
+    every number in listed { number < nodes.size and nodes[number].writes.has(channel) }
+  })
+    and every number, node in nodes {
+      every position, channel in node.writes {
+        if number < at_node or (number == at_node and position < at_position) {
+          channel < writers.size
+            and writers[channel].has(number)
+            and (writers[channel].size > 1
+              or every earlier in 0..position { node.writes[earlier] != channel })
+        }
+      }
+    }
+}
+
+fn count_slots(writers: [Size], nodes: [Node]) -> List<Int> {
+  claim are_the_slots(result, writers, nodes)
+
+  var readers = List.filled(writers.size, List<Windows>())
+  for number, node in nodes {
+    invariant readers.size == writers.size
+    invariant lists_reads(readers, nodes, number, 0)
+
+    for position, channel in node.reads {
+      invariant readers.size == writers.size
+      invariant lists_reads(readers, nodes, number, position)
+
+      readers[channel].push(node.windows)
+    }
+  }
+
+  List.filled_by(
+    writers.size,
+    index => timing.slots_needed(nodes[writers[index]].windows, readers[index]),
+  )
+}
+
+// Whether each channel lists the windows of its readers, up to this position in this node's reads.
+spec fn lists_reads(
+  readers: [List<Windows>],
+  nodes: [Node],
+  at_node: Int,
+  at_position: Int,
+) -> Bool {
+  (every channel, listed in readers {
+    every windows in listed {
+      any node in nodes { node.windows == windows and node.reads.has(channel) }
+    }
+  })
+    and every number, node in nodes {
+      every position, channel in node.reads {
+        if number < at_node or (number == at_node and position < at_position) {
+          channel < readers.size and readers[channel].has(node.windows)
+        }
+      }
+    }
 }
