@@ -5,6 +5,7 @@ pub module
 
 import ./src/ages
 import ./src/design
+import ./src/exchange
 import ./src/job
 import ./src/kernel
 import ./src/runner
@@ -28,9 +29,9 @@ pub type Outputs = job.Outputs
 
 // Running it.
 pub type Kernel = kernel.Kernel
-pub trait Robot = kernel.Robot
+pub trait Robot = exchange.Robot
 pub trait TimeSource = kernel.TimeSource
-pub type Device = kernel.Device
+pub type Device = exchange.Device
 pub type Work = kernel.Work
 
 // What a run reports.

@@ -3,20 +3,10 @@
 import ./ages { Ages, DataAge }
 import ./calendar { Calendar, Event }
 import ./design { Design, DesignError, Task }
+import ./exchange { Exchange, Robot }
 import ./queue { Queue }
-import ./ring { Ring }
-import ./runner { Runner, TaskReport }
+import ./runner { TaskReport }
 import ./timing { Ticks }
-
-// A sensor or a motor, with its position in the design's list of them.
-pub data Device { name: Str, index: Size }
-
-// The hardware, or a model of it. `values` is the channel's own slot.
-pub trait Robot {
-  // Fills in a sensor's reading. The values start at zero.
-  sample(edit self, sensor: Device, time: Ticks, edit values: [Int])
-  drive(edit self, motor: Device, time: Ticks, values: [Int])
-}
 
 // A real clock, which counts ticks from the start of the run and never goes backward.
 pub trait TimeSource {
@@ -29,8 +19,6 @@ pub trait TimeSource {
 // One call of a task's computation. `task` is its position in the design, and the rest count
 // from 0.
 pub data Work { task: Size, job: Int, step: Int }
-
-type Attachment { name: Text, channel: Size }
 
 // Where a task stands in the competition for the processor.
 type Contender {
@@ -48,10 +36,7 @@ pub type Kernel {
   // What the clock said as `run` last returned, which is past `now` if a step overran the end.
   last_reading: Ticks = 0,
   calendar: Calendar,
-  rings: List<Ring>,
-  sensors: List<Attachment>,
-  motors: List<Attachment>,
-  runners: List<Runner>,
+  exchange: Exchange,
   contenders: List<Contender>,
   ready: Queue,
   ages: Ages,
@@ -62,16 +47,7 @@ pub fn Kernel.new(design: Design) -> Kernel fails DesignError {
   wiring = design.wiring()
   Kernel {
     calendar: Calendar.new(wiring),
-    rings: List.filled_by(design.channels.size, i => {
-      Ring.new(wiring.slots[i], design.channels[i].initial)
-    }),
-    sensors: List.filled_by(design.sensors.size, i => {
-      Attachment { name: design.sensors[i].name, channel: wiring.sensors[i].writes[0] }
-    }),
-    motors: List.filled_by(design.motors.size, i => {
-      Attachment { name: design.motors[i].name, channel: wiring.motors[i].reads[0] }
-    }),
-    runners: List.filled_by(design.tasks.size, i => Runner.new(design.tasks[i], wiring.tasks[i])),
+    exchange: Exchange.new(design, wiring),
     contenders: contenders_for(design.tasks),
     ready: Queue.new(design.tasks.size),
     ages: Ages.new(design, wiring),
@@ -98,7 +74,7 @@ pub fn Kernel.simulate(
   require until >= @now
 
   while @now < until {
-    while @calendar.take_before(@now + 1) is some(event) { @handle(event, edit robot) }
+    while @act_before(@now + 1, edit robot) is not none {}
     @work_until(@calendar.next_time(limit: until), duration)
   }
 }
@@ -111,13 +87,12 @@ pub fn Kernel.run(edit self, edit robot: any Robot, until: Ticks, edit clock: an
 
   var time = read_clock(edit clock, max(@now, @last_reading))
   loop {
-    if @calendar.take_before(min(time + 1, until)) is some(event) {
+    if @act_before(min(time + 1, until), edit robot) is some(event) {
       @worst_lag = max(@worst_lag, time - event.time)
-      @handle(event, edit robot)
     } else if time >= until {
       break
     } else if @ready.first() is some(entry) {
-      @runners[entry.member].compute_step(@rings)
+      @exchange.compute_step(entry.member)
       time = read_clock(edit clock, time)
       @end_step(entry.member, time)
       continue
@@ -139,7 +114,9 @@ fn read_clock(edit clock: any TimeSource, last: Ticks) -> Ticks {
 }
 
 // Returns a report for each task, in the design's order.
-pub fn Kernel.task_reports(self) -> List<TaskReport> { @runners.map(runner => runner.report) }
+pub fn Kernel.task_reports(self) -> List<TaskReport> {
+  @exchange.runners.map(runner => runner.report)
+}
 
 // Returns an entry for each motor and each sensor that can reach it, in the design's order.
 pub fn Kernel.data_ages(self) -> List<DataAge> { @ages.report() }
@@ -155,7 +132,7 @@ fn Kernel.work_until(edit self, end: Ticks, duration: fn(Work) -> Ticks) {
     }
 
     @now += needed
-    @runners[task].compute_step(@rings)
+    @exchange.compute_step(task)
     @end_step(task, @now)
   }
 
@@ -163,53 +140,42 @@ fn Kernel.work_until(edit self, end: Ticks, duration: fn(Work) -> Ticks) {
 }
 
 fn Kernel.next_work(self, task: Size) -> Work {
-  Work { task, job: @runners[task].job_number(), step: @runners[task].step }
+  runner = @exchange.runners[task]
+  Work { task, job: runner.job_number(), step: runner.step }
 }
 
 fn Kernel.end_step(edit self, task: Size, time: Ticks) {
   @contenders[task].remaining = none
-  if @runners[task].has_steps_left() { return }
-  @runners[task].finish_job(time)
+  if @exchange.runners[task].has_steps_left() { return }
+  @exchange.finish_job(task, time)
   @ready.remove(task)
 }
 
-fn Kernel.handle(edit self, event: Event, edit robot: any Robot) {
-  match event.action {
-    :publish => @close_job(event.member)
-    :sample => @sample(event.member, event.time, edit robot)
-    :drive => @drive(event.member, event.time, edit robot)
-    :release => @release_job(event.member, event.time)
+// Acts on the next event and returns it, if it comes before `end`.
+fn Kernel.act_before(edit self, end: Ticks, edit robot: any Robot) -> Event? {
+  event = try @calendar.take_before(end)
+  Event { action, member, time } = event
+  match action {
+    :publish => if @exchange.close_job(member) {
+      @ages.publish(member)
+    } else {
+      @ready.remove(member)
+    }
+    :sample => {
+      @exchange.sample(member, time, edit robot)
+      @ages.sample(member, time)
+    }
+    :drive => {
+      @exchange.drive(member, time, edit robot)
+      @ages.drive(member, time)
+    }
+    :release => {
+      @exchange.release_job(member, time)
+      @ages.release(member)
+      @contenders[member].remaining = none
+      @ready.put(member, @exchange.runners[member].deadline(), @contenders[member].level)
+    }
   }
-}
 
-fn Kernel.release_job(edit self, task: Size, time: Ticks) {
-  claim never allocates
-
-  @runners[task].release_job(time, edit @rings)
-  @ages.release(task)
-  @contenders[task].remaining = none
-  @ready.put(task, @runners[task].deadline(), @contenders[task].level)
-}
-
-fn Kernel.close_job(edit self, task: Size) {
-  claim never allocates
-
-  is_on_time = @runners[task].close_job(edit @rings)
-  if is_on_time { @ages.publish(task) } else { @ready.remove(task) }
-}
-
-fn Kernel.sample(edit self, index: Size, time: Ticks, edit robot: any Robot) {
-  sensor = @sensors[index]
-  edit ring = @rings[sensor.channel]
-  var draft = List<Int>()
-  ring.begin_write(time, edit draft)
-  robot.sample(Device { name: sensor.name, index }, time, edit draft)
-  ring.publish(edit draft)
-  @ages.sample(index, time)
-}
-
-fn Kernel.drive(edit self, index: Size, time: Ticks, edit robot: any Robot) {
-  motor = @motors[index]
-  robot.drive(Device { name: motor.name, index }, time, @rings[motor.channel].latest())
-  @ages.drive(index, time)
+  event
 }

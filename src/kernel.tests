@@ -1,6 +1,7 @@
 import sim
 import tasks
 import ./design { Channel, Sensor }
+import ./exchange { Device }
 import ./job { Job, Outputs }
 
 data Nothing {}
@@ -16,7 +17,9 @@ fn idle(_job: Job, edit _outputs: Outputs) {}
 fn collides(design: Design, slot_count: Size) -> Bool {
   tasks.isolated(() => {
     var kernel = Kernel.new(design), robot = Nothing {}
-    kernel.rings[0] = Ring.new(slot_count, [0])
+    var wiring = design.wiring()
+    wiring.slots[0] = slot_count
+    kernel.exchange = Exchange.new(design, wiring)
     kernel.simulate(edit robot, 100, _ => 0)
     false
   }) catch tasks.StopReport(_) {
@@ -38,7 +41,7 @@ test "the kernel's rings are large enough, and one slot fewer would collide" {
     design.tasks.push(Task { name: "w", period, deadline: length, writes: ["c"], compute: idle })
   }
 
-  slot_count = Kernel.new(design).rings[0].size()
+  slot_count = Kernel.new(design).exchange.rings[0].size()
   expect not collides(design, slot_count)
 
   // A task's second slot is needed for late jobs, whatever its readers do.
