@@ -24,14 +24,21 @@ internal type Runner {
   writes: List<Size>,
   outputs: Outputs,
   internal readonly report: TaskReport,
+  internal readonly node: ProofOnly<Node>,
 
   // These describe the job that was released last.
   release: Ticks = 0,
   internal readonly step: Int = 0,
   finished_at: Ticks? = none,
 }
+  claim @length == @node.windows.length and @writes == @node.writes and @node.writes_each_once()
+  claim @holds.size == @node.reads.size
+    and every i, hold in @holds { hold.channel == @node.reads[i] }
 
 internal fn Runner.new(task: Task, node: Node) -> Runner {
+  proved require node.writes_each_once()
+  claim result.node == node
+
   Runner {
     compute: task.compute,
     steps: task.steps,
@@ -40,6 +47,7 @@ internal fn Runner.new(task: Task, node: Node) -> Runner {
     writes: node.writes,
     outputs: Outputs { drafts: List.filled(node.writes.size, List<Int>()) },
     report: TaskReport { name: task.name },
+    node: proof_only(node),
   }
 }
 
@@ -50,6 +58,7 @@ internal fn Runner.deadline(self) -> Int { @release + @length }
 internal fn Runner.has_steps_left(self) -> Bool { @step < @steps }
 
 internal fn Runner.release_job(edit self, now: Ticks, edit rings: [Ring]) {
+  proved require @has_room_in(rings)
   claim keeps_latest(old rings, rings)
   claim never allocates
 
@@ -74,12 +83,22 @@ internal fn Runner.finish_job(edit self, now: Ticks) { @finished_at = now }
 
 // Publishes all of the job's outputs, or none if it's late. Returns whether it was on time.
 internal fn Runner.close_job(edit self, edit rings: [Ring]) -> Bool {
-  claim result == (old @finished_at is some(finish) and finish <= old @release + old @length)
-  claim if not result { keeps_latest(old rings, rings) }
+  proved require @has_room_in(rings)
+  claim result == (old self).is_on_time()
+  claim (old self).has_closed(old rings, rings)
   claim never allocates
 
   if @finished_at is some(finish) and finish <= @deadline() {
-    for position, channel in @writes { rings[channel].publish(edit @outputs.drafts[position]) }
+    for position, channel in @writes {
+      invariant has_published(old rings, rings, @writes[..position], old @outputs.drafts)
+      invariant @outputs.drafts.size == old @outputs.drafts.size
+      invariant every later in position..@outputs.drafts.size {
+        @outputs.drafts[later] == (old @outputs.drafts)[later]
+      }
+
+      rings[channel].publish(edit @outputs.drafts[position])
+    }
+
     @report.on_time += 1
     @report.worst_response = max(@report.worst_response else 0, finish - @release)
     return true
@@ -92,9 +111,44 @@ internal fn Runner.close_job(edit self, edit rings: [Ring]) -> Bool {
   false
 }
 
-// Whether each channel still has the same value. Only a sensor's ring can have a single slot.
-spec fn keeps_latest(before: [Ring], after: [Ring]) -> Bool {
+internal spec fn Runner.is_on_time(self) -> Bool {
+  @finished_at is some(finish) and finish <= @release + @node.windows.length
+}
+
+// Whether the job can write each of its outputs while that channel keeps its last value.
+internal spec fn Runner.has_room_in(self, rings: [Ring]) -> Bool {
+  every channel in @node.writes { channel < rings.size and rings[channel].size() >= 2 }
+}
+
+// What this job's deadline does to the channels: each gets the job's output, or none of them
+// changes.
+internal spec fn Runner.has_closed(self, before: [Ring], after: [Ring]) -> Bool {
+  if @is_on_time() {
+    has_published(before, after, @node.writes, @outputs.drafts)
+  } else {
+    keeps_latest(before, after)
+  }
+}
+
+// Whether these channels now have these values, and every other has the one that it had.
+internal spec fn has_published(
+  before: [Ring],
+  after: [Ring],
+  channels: [Size],
+  values: [List<Int>],
+) -> Bool {
+  after.size == before.size
+    and (every i, channel in channels {
+      channel < after.size and i < values.size and after[channel].latest() == values[i]
+    })
+    and every i, ring in before {
+      after[i].size() == ring.size() and (channels.has(i) or after[i].latest() == ring.latest())
+    }
+}
+
+// Whether each channel still has the same value.
+internal spec fn keeps_latest(before: [Ring], after: [Ring]) -> Bool {
   after.size == before.size and every i, ring in before {
-    after[i].size() == ring.size() and (ring.size() == 1 or after[i].latest() == ring.latest())
+    after[i].size() == ring.size() and after[i].latest() == ring.latest()
   }
 }
