@@ -1,9 +1,10 @@
 // The channels, and everything that reads or writes them. All data changes hands here, and nothing
 // here knows which job has the processor.
+import ./calendar { Action, Plan, first_plan }
 import ./design { Design, Wiring }
 import ./ring { Ring }
 import ./runner { Runner, keeps_latest }
-import ./timing { Ticks }
+import ./timing { Ticks, Windows }
 
 // A sensor or a motor, with its position in the design's list of them.
 pub data Device { name: Str, index: Size }
@@ -15,7 +16,13 @@ pub trait Robot {
   drive(edit self, motor: Device, time: Ticks, values: [Int])
 }
 
-type Attachment { name: Text, channel: Size }
+spec data Count { value: Int }
+
+type Attachment {
+  name: Text,
+  channel: Size,
+  uses: ProofOnly<Count> = proof_only(Count { value: 0 }),
+}
 
 internal type Exchange {
   internal readonly rings: List<Ring>,
@@ -35,9 +42,73 @@ internal type Exchange {
   claim @motors.size == @wiring.motors.size
     and every i, motor in @motors { @wiring.motors[i].reads == [motor.channel] }
 
+// When a member has to take an action next, going by the design and by how often it has so far.
+internal spec fn Exchange.plan(self, action: Action, member: Size) -> Plan? {
+  opaque
+  match action {
+    :publish => {
+      runner = try @runners.get(member)
+      Plan {
+        next: runner.node.windows.end(runner.closed_count()),
+        period: runner.node.windows.period,
+      }
+    }
+    :sample =>
+      plan_for((try @wiring.sensors.get(member)).windows, (try @sensors.get(member)).uses.value)
+    :drive =>
+      plan_for((try @wiring.motors.get(member)).windows, (try @motors.get(member)).uses.value)
+    :release => {
+      runner = try @runners.get(member)
+      plan_for(runner.node.windows, runner.closed_count() + Int(runner.is_open))
+    }
+  }
+}
+
+spec fn plan_for(windows: Windows, count: Int) -> Plan {
+  Plan { next: windows.start(count), period: windows.period }
+}
+
+// Whether this action is due at this time, and all that should come before it has happened.
+internal spec fn Exchange.is_next(self, action: Action, member: Size, time: Int) -> Bool {
+  @plan(action, member)?.next == time and every other: Action {
+    every another: Size {
+      if @plan(other, another) is some(plan) {
+        plan.next > time or (plan.next == time and Int(other) >= Int(action))
+      }
+    }
+  }
+}
+
+// Whether the member has taken the action once more, and nobody has taken any other.
+internal spec fn Exchange.has_acted(self, before: Exchange, action: Action, member: Size) -> Bool {
+  @wiring == before.wiring and every other: Action {
+    every another: Size {
+      @plan(other, another)
+        == if other == action and another == member {
+          before.plan(other, another).map(plan => Plan { ..plan, next: plan.next + plan.period })
+        } else {
+          before.plan(other, another)
+        }
+    }
+  }
+}
+
+// Whether nobody has taken an action.
+internal spec fn Exchange.has_waited(self, before: Exchange) -> Bool {
+  @wiring == before.wiring and every action: Action {
+    every member: Size { @plan(action, member) == before.plan(action, member) }
+  }
+}
+
 internal fn Exchange.new(design: Design, wiring: Wiring) -> Exchange {
   proved require wiring.is_valid() and wiring.follows(design)
   claim result.wiring == wiring
+  claim every action: Action {
+    every member: Size {
+      result.plan(action, member) == first_plan(wiring, action, member)
+    }
+  }
+
   claim every i, channel in design.channels { result.rings[i].latest() == channel.initial }
 
   Exchange {
@@ -56,28 +127,42 @@ internal fn Exchange.new(design: Design, wiring: Wiring) -> Exchange {
 }
 
 internal fn Exchange.release_job(edit self, task: Size, time: Ticks) {
+  proved require @is_next(:release, task, time)
+  claim @has_acted(old self, :release, task)
   claim keeps_latest(old @rings, @rings)
   claim never allocates
 
+  prove @plan(:publish, task) is some(plan) and plan.next > time
   @runners[task].release_job(time, edit @rings)
 }
 
-internal fn Exchange.compute_step(edit self, task: Size) { @runners[task].compute_step(@rings) }
+internal fn Exchange.compute_step(edit self, task: Size) {
+  claim @has_waited(old self) and @rings == old @rings
+
+  @runners[task].compute_step(@rings)
+}
 
 internal fn Exchange.finish_job(edit self, task: Size, time: Ticks) {
+  claim @has_waited(old self) and @rings == old @rings
+
   @runners[task].finish_job(time)
 }
 
 // Returns whether the job was on time.
-internal fn Exchange.close_job(edit self, task: Size) -> Bool {
+internal fn Exchange.close_job(edit self, task: Size, time: ProofOnly<Ticks>) -> Bool {
+  proved require @is_next(:publish, task, time)
+  claim @has_acted(old self, :publish, task)
   claim task < @runners.size and result == (old @runners)[task].is_on_time()
   claim (old @runners)[task].has_closed(old @rings, @rings)
   claim never allocates
 
+  prove @plan(:release, task) is some(plan) and plan.next >= time
   @runners[task].close_job(edit @rings)
 }
 
 internal fn Exchange.sample(edit self, index: Size, time: Ticks, edit robot: any Robot) {
+  proved require @is_next(:sample, index, time)
+  claim @has_acted(old self, :sample, index)
   claim every i, ring in old @rings {
     @wiring.writers[i] == index or @rings[i].latest() == ring.latest()
   }
@@ -88,9 +173,14 @@ internal fn Exchange.sample(edit self, index: Size, time: Ticks, edit robot: any
   ring.begin_write(time, edit draft)
   robot.sample(Device { name: sensor.name, index }, time, edit draft)
   ring.publish(edit draft)
+  @sensors[index].uses = proof_only(Count { value: @sensors[index].uses.value + 1 })
 }
 
-internal fn Exchange.drive(self, index: Size, time: Ticks, edit robot: any Robot) {
+internal fn Exchange.drive(edit self, index: Size, time: Ticks, edit robot: any Robot) {
+  proved require @is_next(:drive, index, time)
+  claim @has_acted(old self, :drive, index) and @rings == old @rings
+
   motor = @motors[index]
   robot.drive(Device { name: motor.name, index }, time, @rings[motor.channel].latest())
+  @motors[index].uses = proof_only(Count { value: @motors[index].uses.value + 1 })
 }

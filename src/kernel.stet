@@ -1,7 +1,7 @@
 // The kernel: it acts on the calendar's events, and gives the time between them to the most urgent
 // job.
 import ./ages { Ages, DataAge }
-import ./calendar { Calendar, Event }
+import ./calendar { Action, Calendar, Event }
 import ./design { Design, DesignError, Task }
 import ./exchange { Exchange, Robot }
 import ./queue { Queue }
@@ -41,9 +41,17 @@ pub type Kernel {
   ready: Queue,
   ages: Ages,
 }
+  // The calendar has each member down for its first declared instant that hasn't been acted on.
+  claim every action: Action {
+    every member: Size {
+      @calendar.plan(action, member) == @exchange.plan(action, member)
+    }
+  }
 
 // Checks a design, and sets aside all the memory that running it takes.
 pub fn Kernel.new(design: Design) -> Kernel fails DesignError {
+  claim if succeeds { result.exchange.wiring.follows(design) }
+
   wiring = design.wiring()
   Kernel {
     calendar: Calendar.new(wiring),
@@ -156,7 +164,7 @@ fn Kernel.act_before(edit self, end: Ticks, edit robot: any Robot) -> Event? {
   event = try @calendar.take_before(end)
   Event { action, member, time } = event
   match action {
-    :publish => if @exchange.close_job(member) {
+    :publish => if @exchange.close_job(member, proof_only(time)) {
       @ages.publish(member)
     } else {
       @ready.remove(member)

@@ -30,14 +30,20 @@ internal type Runner {
   release: Ticks = 0,
   internal readonly step: Int = 0,
   finished_at: Ticks? = none,
+  // Whether it has been released, and its deadline hasn't been acted on.
+  internal readonly is_open: ProofOnly<Bool> = proof_only(false),
 }
+  claim @report.on_time >= 0 and @report.late >= 0
+  claim if @is_open {
+    @release == @node.windows.start(@report.on_time + @report.late)
+  }
   claim @length == @node.windows.length and @writes == @node.writes and @node.writes_each_once()
   claim @holds.size == @node.reads.size
     and every i, hold in @holds { hold.channel == @node.reads[i] }
 
 internal fn Runner.new(task: Task, node: Node) -> Runner {
   proved require node.writes_each_once()
-  claim result.node == node
+  claim result.node == node and result.closed_count() == 0 and not result.is_open
 
   Runner {
     compute: task.compute,
@@ -53,18 +59,22 @@ internal fn Runner.new(task: Task, node: Node) -> Runner {
 
 internal fn Runner.job_number(self) -> Int { @report.on_time + @report.late }
 
+internal spec fn Runner.closed_count(self) -> Int { @report.on_time + @report.late }
+
 internal fn Runner.deadline(self) -> Int { @release + @length }
 
 internal fn Runner.has_steps_left(self) -> Bool { @step < @steps }
 
 internal fn Runner.release_job(edit self, now: Ticks, edit rings: [Ring]) {
-  proved require @has_room_in(rings)
+  proved require @has_room_in(rings), not @is_open, now == @node.windows.start(@closed_count())
+  claim @is_open and @node == old @node and @report == old @report
   claim keeps_latest(old rings, rings)
   claim never allocates
 
   @release = now
   @step = 0
   @finished_at = none
+  @is_open = proof_only(true)
 
   deadline = @deadline()
   for edit hold in @holds { hold.slot = rings[hold.channel].hold(until: deadline) }
@@ -83,11 +93,13 @@ internal fn Runner.finish_job(edit self, now: Ticks) { @finished_at = now }
 
 // Publishes all of the job's outputs, or none if it's late. Returns whether it was on time.
 internal fn Runner.close_job(edit self, edit rings: [Ring]) -> Bool {
-  proved require @has_room_in(rings)
+  proved require @has_room_in(rings), @is_open
+  claim not @is_open and @node == old @node and @closed_count() == (old self).closed_count() + 1
   claim result == (old self).is_on_time()
   claim (old self).has_closed(old rings, rings)
   claim never allocates
 
+  @is_open = proof_only(false)
   if @finished_at is some(finish) and finish <= @deadline() {
     for position, channel in @writes {
       invariant has_published(old rings, rings, @writes[..position], old @outputs.drafts)
