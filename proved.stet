@@ -3,19 +3,7 @@
 // A reader holds the slot that was published last. Each write that overlaps the read then takes the
 // next slot of the ring, unless the write before it was late and left its slot to be used again. So
 // the ring comes back to the held slot only if as many writes overlap the read as it has slots.
-import ./src/timing { Windows, most_overlaps, overlaps, slots_needed }
-
-// Window numbers, which may be too large for an Int: the writes from `first` to `last`, and a read.
-pub spec data Meeting { first: Int, last: Int, reading: Int }
-
-spec fn Meeting.write_count(self) -> Int { @last - @first + 1 }
-
-spec fn Meeting.happens(self, writer: Windows, reader: Windows) -> Bool {
-  0 <= @first <= @last
-    and @reading >= 0
-    and overlaps(writer, @first, reader, @reading)
-    and overlaps(writer, @last, reader, @reading)
-}
+import ./src/timing { Meeting, Windows, most_overlaps, no_more_overlap, slots_needed }
 
 // However long the system runs, fewer writes overlap a read than the ring has slots.
 pub proof fn slots_are_enough(writer: Windows, readers: [Windows], at: Size, meeting: Meeting) {
@@ -39,20 +27,6 @@ pub proof fn no_slot_is_spare(writer: Windows, readers: [Windows]) {
   if readers.first_where(reader => most_overlaps(writer, reader) == slots - 1) is some(reader) {
     if slots > 1 { that_many_overlap(writer, reader) }
   }
-}
-
-proof fn no_more_overlap(writer: Windows, reader: Windows, meeting: Meeting) {
-  require meeting.happens(writer, reader)
-  claim meeting.write_count() <= most_overlaps(writer, reader)
-
-  stride = writer.period.gcd(reader.period)
-  phase = writer.offset + writer.length - reader.offset - 1
-  strides = meeting.first * (writer.period / stride) - meeting.reading * (reader.period / stride)
-  prove writer.end(meeting.first) - reader.start(meeting.reading) - 1 == phase + strides * stride
-
-  room = reader.length + writer.length - 1 - phase.floor_mod(stride)
-  prove (meeting.last - meeting.first) * writer.period < room
-  prove room <= most_overlaps(writer, reader) * writer.period
 }
 
 proof fn that_many_overlap(writer: Windows, reader: Windows) {

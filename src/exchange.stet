@@ -2,9 +2,9 @@
 // here knows which job has the processor.
 import ./calendar { Action, Plan, first_plan }
 import ./design { Design, Wiring }
-import ./ring { Ring }
+import ./ring { Ring, Writer }
 import ./runner { Runner, keeps_latest }
-import ./timing { Ticks, Windows }
+import ./timing { Ticks, Windows, read_ends_in_time }
 
 // A sensor or a motor, with its position in the design's list of them.
 pub data Device { name: Str, index: Size }
@@ -41,6 +41,12 @@ internal type Exchange {
     and every i, sensor in @sensors { @wiring.sensors[i].writes == [sensor.channel] }
   claim @motors.size == @wiring.motors.size
     and every i, motor in @motors { @wiring.motors[i].reads == [motor.channel] }
+  // Each ring has seen as many writes end as its writer has made.
+  claim every i, sensor in @sensors {
+    @rings.get(sensor.channel)?.writer
+      == Writer { windows: @wiring.sensors[i].windows, ended: sensor.uses.value }
+  }
+  claim every runner in @runners { runner.has_room_in(@rings) }
 
 // When a member has to take an action next, going by the design and by how often it has so far.
 internal spec fn Exchange.plan(self, action: Action, member: Size) -> Plan? {
@@ -112,9 +118,10 @@ internal fn Exchange.new(design: Design, wiring: Wiring) -> Exchange {
   claim every i, channel in design.channels { result.rings[i].latest() == channel.initial }
 
   Exchange {
-    rings: List.filled_by(design.channels.size, i => {
-      Ring.new(wiring.slots[i], design.channels[i].initial)
-    }),
+    rings: List.filled_by(
+      design.channels.size,
+      i => ring_for(wiring, i, design.channels[i].initial),
+    ),
     sensors: List.filled_by(design.sensors.size, i => {
       Attachment { name: design.sensors[i].name, channel: wiring.sensors[i].writes[0] }
     }),
@@ -126,6 +133,19 @@ internal fn Exchange.new(design: Design, wiring: Wiring) -> Exchange {
   }
 }
 
+fn ring_for(wiring: Wiring, channel: Size, initial: [Int]) -> Ring {
+  proved require wiring.is_valid() and channel < wiring.slots.size
+  claim result.size() == wiring.slots[channel] and result.latest() == initial
+  claim result.writer
+    == Writer { windows: wiring.nodes()[wiring.writers[channel]].windows, ended: 0 }
+
+  Ring.new(
+    wiring.slots[channel],
+    initial,
+    proof_only(wiring.nodes()[wiring.writers[channel]].windows),
+  )
+}
+
 internal fn Exchange.release_job(edit self, task: Size, time: Ticks) {
   proved require @is_next(:release, task, time)
   claim @has_acted(old self, :release, task)
@@ -133,6 +153,23 @@ internal fn Exchange.release_job(edit self, task: Size, time: Ticks) {
   claim never allocates
 
   prove @plan(:publish, task) is some(plan) and plan.next > time
+  spec runner = @runners[task]
+  prove every channel in runner.node.reads {
+    runner.node.windows.end(runner.closed_count())
+      <= @rings[channel].writer.start(@rings[channel].size() - 1)
+  } by {
+    writer = @rings[channel].writer
+    writer_is_ahead(self, channel, task, time)
+    prove @wiring.nodes()[@sensors.size + task] == runner.node
+    read_ends_in_time(
+      writer.windows,
+      writer.ended,
+      runner.node.windows,
+      runner.closed_count(),
+      @rings[channel].size(),
+    )
+  }
+
   @runners[task].release_job(time, edit @rings)
 }
 
@@ -183,4 +220,24 @@ internal fn Exchange.drive(edit self, index: Size, time: Ticks, edit robot: any 
   motor = @motors[index]
   robot.drive(Device { name: motor.name, index }, time, @rings[motor.channel].latest())
   @motors[index].uses = proof_only(Count { value: @motors[index].uses.value + 1 })
+}
+
+// Publications and samples come before releases, so a job's inputs have no write left to end then.
+proof fn writer_is_ahead(exchange: Exchange, channel: Size, task: Size, time: Int) {
+  spec writer = exchange.rings[channel].writer
+
+  require channel < exchange.rings.size, exchange.is_next(:release, task, time)
+
+  claim writer.windows == exchange.wiring.nodes()[exchange.wiring.writers[channel]].windows
+  claim writer.windows.end(writer.ended) > time
+
+  source = exchange.wiring.writers[channel]
+  if source < exchange.sensors.size {
+    prove exchange.sensors[source].channel == channel
+    prove exchange.plan(:sample, Size(source)) is some(plan) and plan.next > time
+  } else {
+    other = source - exchange.sensors.size
+    prove other < exchange.runners.size and exchange.runners[other].node.writes.has(channel)
+    prove exchange.plan(:publish, Size(other)) is some(plan) and plan.next > time
+  }
 }

@@ -2,7 +2,7 @@
 // back at its deadline.
 import ./design { Node, StepCount, Task }
 import ./job { Hold, Job, Outputs }
-import ./ring { Ring }
+import ./ring { Ring, Writer }
 import ./timing { Ticks }
 
 // What became of a task's jobs. A job is counted when its deadline comes.
@@ -67,6 +67,8 @@ internal fn Runner.has_steps_left(self) -> Bool { @step < @steps }
 
 internal fn Runner.release_job(edit self, now: Ticks, edit rings: [Ring]) {
   proved require @has_room_in(rings), not @is_open, now == @node.windows.start(@closed_count())
+  proved require @can_hold(rings)
+  claim every i, ring in old rings { rings[i].writer == ring.writer }
   claim @is_open and @node == old @node and @report == old @report
   claim keeps_latest(old rings, rings)
   claim never allocates
@@ -77,8 +79,17 @@ internal fn Runner.release_job(edit self, now: Ticks, edit rings: [Ring]) {
   @is_open = proof_only(true)
 
   deadline = @deadline()
-  for edit hold in @holds { hold.slot = rings[hold.channel].hold(until: deadline) }
+  for edit hold in @holds {
+    invariant keeps_latest(old rings, rings)
+      and every i, ring in old rings { rings[i].writer == ring.writer }
+
+    hold.slot = rings[hold.channel].hold(until: deadline)
+  }
+
   for position, channel in @writes {
+    invariant keeps_latest(old rings, rings)
+      and every i, ring in old rings { rings[i].writer == ring.writer }
+
     rings[channel].begin_write(now, edit @outputs.drafts[position])
   }
 }
@@ -95,6 +106,7 @@ internal fn Runner.finish_job(edit self, now: Ticks) { @finished_at = now }
 internal fn Runner.close_job(edit self, edit rings: [Ring]) -> Bool {
   proved require @has_room_in(rings), @is_open
   claim not @is_open and @node == old @node and @closed_count() == (old self).closed_count() + 1
+  claim have_ended(old rings, rings, @node.writes)
   claim result == (old self).is_on_time()
   claim (old self).has_closed(old rings, rings)
   claim never allocates
@@ -102,6 +114,7 @@ internal fn Runner.close_job(edit self, edit rings: [Ring]) -> Bool {
   @is_open = proof_only(false)
   if @finished_at is some(finish) and finish <= @deadline() {
     for position, channel in @writes {
+      invariant have_ended(old rings, rings, @writes[..position])
       invariant has_published(old rings, rings, @writes[..position], old @outputs.drafts)
       invariant @outputs.drafts.size == old @outputs.drafts.size
       invariant every later in position..@outputs.drafts.size {
@@ -116,7 +129,11 @@ internal fn Runner.close_job(edit self, edit rings: [Ring]) -> Bool {
     return true
   }
 
-  for position, channel in @writes { rings[channel].discard(edit @outputs.drafts[position]) }
+  for position, channel in @writes {
+    invariant have_ended(old rings, rings, @writes[..position]) and keeps_latest(old rings, rings)
+
+    rings[channel].discard(edit @outputs.drafts[position])
+  }
 
   @report.late += 1
   if @report.first_miss is none { @report.first_miss = @deadline() }
@@ -127,9 +144,22 @@ internal spec fn Runner.is_on_time(self) -> Bool {
   @finished_at is some(finish) and finish <= @release + @node.windows.length
 }
 
-// Whether the job can write each of its outputs while that channel keeps its last value.
+// Whether the writer of each input stays off its latest slot until this job's deadline.
+internal spec fn Runner.can_hold(self, rings: [Ring]) -> Bool {
+  every channel in @node.reads {
+    channel < rings.size
+      and @node.windows.end(@closed_count())
+        <= rings[channel].writer.start(rings[channel].size() - 1)
+  }
+}
+
+// Whether each output's ring expects this job's write, and can keep its last value meanwhile.
 internal spec fn Runner.has_room_in(self, rings: [Ring]) -> Bool {
-  every channel in @node.writes { channel < rings.size and rings[channel].size() >= 2 }
+  every channel in @node.writes {
+    channel < rings.size
+      and rings[channel].size() >= 2
+      and rings[channel].writer == Writer { windows: @node.windows, ended: @closed_count() }
+  }
 }
 
 // What this job's deadline does to the channels: each gets the job's output, or none of them
@@ -162,5 +192,12 @@ internal spec fn has_published(
 internal spec fn keeps_latest(before: [Ring], after: [Ring]) -> Bool {
   after.size == before.size and every i, ring in before {
     after[i].size() == ring.size() and after[i].latest() == ring.latest()
+  }
+}
+
+// Whether one more write has ended in just these channels.
+spec fn have_ended(before: [Ring], after: [Ring], channels: [Size]) -> Bool {
+  after.size == before.size and every i, ring in before {
+    after[i].writer == if channels.has(i) { ring.writer.after_write() } else { ring.writer }
   }
 }

@@ -54,3 +54,46 @@ pub fn slots_needed(writer: Windows, readers: [Windows]) -> Int {
   for reader in readers { slots = max(slots, 1 + most_overlaps(writer, reader)) }
   slots
 }
+
+// Window numbers, which may be too large for an Int: the writes from `first` to `last`, and a read.
+pub spec data Meeting { first: Int, last: Int, reading: Int }
+
+pub spec fn Meeting.write_count(self) -> Int { @last - @first + 1 }
+
+pub spec fn Meeting.happens(self, writer: Windows, reader: Windows) -> Bool {
+  0 <= @first <= @last
+    and @reading >= 0
+    and overlaps(writer, @first, reader, @reading)
+    and overlaps(writer, @last, reader, @reading)
+}
+
+pub proof fn no_more_overlap(writer: Windows, reader: Windows, meeting: Meeting) {
+  require meeting.happens(writer, reader)
+  claim meeting.write_count() <= most_overlaps(writer, reader)
+
+  stride = writer.period.gcd(reader.period)
+  phase = writer.offset + writer.length - reader.offset - 1
+  strides = meeting.first * (writer.period / stride) - meeting.reading * (reader.period / stride)
+  prove writer.end(meeting.first) - reader.start(meeting.reading) - 1 == phase + strides * stride
+
+  room = reader.length + writer.length - 1 - phase.floor_mod(stride)
+  prove (meeting.last - meeting.first) * writer.period < room
+  prove room <= most_overlaps(writer, reader) * writer.period
+}
+
+// If a write hasn't ended as a read starts, the read is over before the writes from that one on
+// come round to the slot that it holds.
+pub proof fn read_ends_in_time(
+  writer: Windows,
+  write: Int,
+  reader: Windows,
+  reading: Int,
+  slots: Int,
+) {
+  require write >= 0, reading >= 0, writer.end(write) > reader.start(reading)
+  require most_overlaps(writer, reader) < slots
+  claim reader.end(reading) <= writer.start(write + slots - 1)
+
+  meeting = Meeting { first: write, last: write + slots - 1, reading }
+  if meeting.happens(writer, reader) { no_more_overlap(writer, reader, meeting) }
+}
