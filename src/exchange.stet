@@ -47,6 +47,10 @@ internal type Exchange {
       == Writer { windows: @wiring.sensors[i].windows, ended: sensor.uses.value }
   }
   claim every runner in @runners { runner.has_room_in(@rings) }
+  // From a job's release to its deadline, nothing changes the slots that it reads.
+  claim every runner in @runners {
+    if runner.is_open { runner.has_inputs_in(@rings) }
+  }
 
 // When a member has to take an action next, going by the design and by how often it has so far.
 internal spec fn Exchange.plan(self, action: Action, member: Size) -> Plan? {
@@ -106,6 +110,12 @@ internal spec fn Exchange.has_waited(self, before: Exchange) -> Bool {
   }
 }
 
+// Whether every other task's job is as it was, with whatever it has written so far.
+internal spec fn Exchange.has_same_jobs(self, before: Exchange, but: Size) -> Bool {
+  @runners.size == before.runners.size
+    and every task, runner in before.runners { task == but or identical(@runners[task], runner) }
+}
+
 internal fn Exchange.new(design: Design, wiring: Wiring) -> Exchange {
   proved require wiring.is_valid() and wiring.follows(design)
   claim result.wiring == wiring
@@ -148,7 +158,8 @@ fn ring_for(wiring: Wiring, channel: Size, initial: [Int]) -> Ring {
 
 internal fn Exchange.release_job(edit self, task: Size, time: Ticks) {
   proved require @is_next(:release, task, time)
-  claim @has_acted(old self, :release, task)
+  claim @has_acted(old self, :release, task) and @has_same_jobs(old self, but: task)
+  claim task < @runners.size and @runners[task].is_open and @runners[task].finished_at is none
   claim keeps_latest(old @rings, @rings)
   claim never allocates
 
@@ -170,17 +181,19 @@ internal fn Exchange.release_job(edit self, task: Size, time: Ticks) {
     )
   }
 
+  proof deadlines_are_ahead(self, :release, task, time)
   @runners[task].release_job(time, edit @rings)
 }
 
 internal fn Exchange.compute_step(edit self, task: Size) {
-  claim @has_waited(old self) and @rings == old @rings
+  proved require @runners.get(task)?.is_open == true
+  claim @has_waited(old self) and @rings == old @rings and @has_same_jobs(old self, but: task)
 
   @runners[task].compute_step(@rings)
 }
 
 internal fn Exchange.finish_job(edit self, task: Size, time: Ticks) {
-  claim @has_waited(old self) and @rings == old @rings
+  claim @has_waited(old self) and @rings == old @rings and @has_same_jobs(old self, but: task)
 
   @runners[task].finish_job(time)
 }
@@ -188,22 +201,24 @@ internal fn Exchange.finish_job(edit self, task: Size, time: Ticks) {
 // Returns whether the job was on time.
 internal fn Exchange.close_job(edit self, task: Size, time: ProofOnly<Ticks>) -> Bool {
   proved require @is_next(:publish, task, time)
-  claim @has_acted(old self, :publish, task)
+  claim @has_acted(old self, :publish, task) and @has_same_jobs(old self, but: task)
   claim task < @runners.size and result == (old @runners)[task].is_on_time()
   claim (old @runners)[task].has_closed(old @rings, @rings)
   claim never allocates
 
   prove @plan(:release, task) is some(plan) and plan.next >= time
+  proof deadlines_are_ahead(self, :publish, task, time)
   @runners[task].close_job(edit @rings)
 }
 
 internal fn Exchange.sample(edit self, index: Size, time: Ticks, edit robot: any Robot) {
   proved require @is_next(:sample, index, time)
-  claim @has_acted(old self, :sample, index)
+  claim @has_acted(old self, :sample, index) and identical(@runners, old @runners)
   claim every i, ring in old @rings {
     @wiring.writers[i] == index or @rings[i].latest() == ring.latest()
   }
 
+  proof deadlines_are_ahead(self, :sample, index, time)
   sensor = @sensors[index]
   edit ring = @rings[sensor.channel]
   var draft = List<Int>()
@@ -215,7 +230,8 @@ internal fn Exchange.sample(edit self, index: Size, time: Ticks, edit robot: any
 
 internal fn Exchange.drive(edit self, index: Size, time: Ticks, edit robot: any Robot) {
   proved require @is_next(:drive, index, time)
-  claim @has_acted(old self, :drive, index) and @rings == old @rings
+  claim @has_acted(old self, :drive, index) and identical(@runners, old @runners)
+  claim @rings == old @rings
 
   motor = @motors[index]
   robot.drive(Device { name: motor.name, index }, time, @rings[motor.channel].latest())
@@ -239,5 +255,17 @@ proof fn writer_is_ahead(exchange: Exchange, channel: Size, task: Size, time: In
     other = source - exchange.sensors.size
     prove other < exchange.runners.size and exchange.runners[other].node.writes.has(channel)
     prove exchange.plan(:publish, Size(other)) is some(plan) and plan.next > time
+  }
+}
+
+// Publications come first at each instant, so after them no job has that instant as its deadline.
+proof fn deadlines_are_ahead(exchange: Exchange, action: Action, member: Size, time: Int) {
+  require exchange.is_next(action, member, time)
+  claim every task, runner in exchange.runners {
+    runner.node.windows.end(runner.closed_count())
+      >= if action is :publish { time } else { time + 1 }
+  } by {
+    prove exchange.plan(:publish, task) is some(plan)
+      and plan.next == runner.node.windows.end(runner.closed_count())
   }
 }

@@ -13,14 +13,36 @@ pub type Job {
   pub readonly step: Int,
   rings: [Ring],
   holds: [Hold],
+  // What each of the task's inputs held at the job's release.
+  inputs: ProofOnly<List<List<Int>>>,
+}
+  claim are_in_place(@inputs, @rings, @holds)
+
+internal spec fn are_in_place(inputs: [List<Int>], rings: [Ring], holds: [Hold]) -> Bool {
+  inputs.size == holds.size and every i, hold in holds {
+    rings.get(hold.channel) is some(ring)
+      and hold.slot < ring.size()
+      and ring.values(hold.slot) == inputs[i]
+  }
 }
 
-internal fn Job.new(number: Int, release: Ticks, step: Int, rings: [Ring], holds: [Hold]) -> Job {
-  Job { number, release, step, rings, holds }
+internal fn Job.new(
+  number: Int,
+  release: Ticks,
+  step: Int,
+  rings: [Ring],
+  holds: [Hold],
+  inputs: ProofOnly<List<List<Int>>>,
+) -> Job {
+  proved require are_in_place(inputs, rings, holds)
+
+  Job { number, release, step, rings, holds, inputs }
 }
 
 // Returns what the channel at this position in the task's `reads` held at the job's release.
 pub fn Job.input(self, position: Int) -> [Int] {
+  claim result == @inputs[position]
+
   hold = @holds[position]
   @rings[hold.channel].values(hold.slot)
 }

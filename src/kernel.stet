@@ -47,6 +47,12 @@ pub type Kernel {
       @calendar.plan(action, member) == @exchange.plan(action, member)
     }
   }
+  // A job only gets the processor between its release and its deadline.
+  claim every task: Size {
+    if @ready.rank(task) is not none {
+      @exchange.runners.get(task) is some(runner) and runner.is_open and runner.finished_at is none
+    }
+  }
 
 // Checks a design, and sets aside all the memory that running it takes.
 pub fn Kernel.new(design: Design) -> Kernel fails DesignError {

@@ -69,10 +69,7 @@ pub fn Ring.begin_write(edit self, now: Int, edit draft: List<Int>) {
   // So the slot that the writer gets is never held.
   claim never panics
   claim @writer == old @writer
-  claim every i, slot in old @slots {
-    if (old self).is_held(i, now) { @values(i) == slot.values }
-  }
-
+  claim @keeps_holds(old self, now)
   claim @only_next_differs_from(old self) and @current == old @current
   claim every value in draft { value == 0 }
 
@@ -84,7 +81,7 @@ pub fn Ring.begin_write(edit self, now: Int, edit draft: List<Int>) {
 
 // Ends a write, and makes the draft the latest value.
 pub fn Ring.publish(edit self, edit draft: List<Int>) {
-  claim @writer == (old @writer).after_write()
+  claim @writer == (old @writer).after_write() and @keeps_holds(old self, (old @writer).start(0))
   claim @latest() == old draft and @current == (old self).next()
   claim @only_next_differs_from(old self)
 
@@ -97,7 +94,7 @@ pub fn Ring.publish(edit self, edit draft: List<Int>) {
 // Ends a write without publishing it. The ring doesn't turn, so the next write gets the same slot,
 // and the latest value is safe however many jobs in a row are late.
 pub fn Ring.discard(edit self, edit draft: List<Int>) {
-  claim @writer == (old @writer).after_write()
+  claim @writer == (old @writer).after_write() and @keeps_holds(old self, (old @writer).start(0))
   claim if @size() > 1 { @latest() == (old self).latest() }
   claim @only_next_differs_from(old self) and @current == old @current
 
@@ -113,6 +110,20 @@ fn Ring.next(self) -> Size {
 
 spec fn Ring.is_held(self, slot: Int, now: Int) -> Bool {
   0 <= slot < @slots.size and @slots[slot].held_until > now
+}
+
+// Whether each slot that was held at this time still has its values, and is held for as long.
+pub spec fn Ring.keeps_holds(self, before: Ring, now: Int) -> Bool {
+  @slots.size == before.slots.size and every i, slot in before.slots {
+    if before.is_held(i, now) {
+      @slots[i].values == slot.values and @slots[i].held_until >= slot.held_until
+    }
+  }
+}
+
+// Whether a reader can count on finding these values in the slot, up to this time.
+pub spec fn Ring.keeps(self, slot: Int, values: [Int], until: Int) -> Bool {
+  @is_held(slot, until - 1) and @slots[slot].values == values
 }
 
 spec fn Ring.only_next_differs_from(self, before: Ring) -> Bool {

@@ -29,10 +29,13 @@ internal type Runner {
   // These describe the job that was released last.
   release: Ticks = 0,
   internal readonly step: Int = 0,
-  finished_at: Ticks? = none,
+  internal readonly finished_at: Ticks? = none,
   // Whether it has been released, and its deadline hasn't been acted on.
   internal readonly is_open: ProofOnly<Bool> = proof_only(false),
+  // What each input's channel held at the release.
+  inputs: ProofOnly<List<List<Int>>> = proof_only([]),
 }
+  claim @length > 0
   claim @report.on_time >= 0 and @report.late >= 0
   claim if @is_open {
     @release == @node.windows.start(@report.on_time + @report.late)
@@ -42,7 +45,7 @@ internal type Runner {
     and every i, hold in @holds { hold.channel == @node.reads[i] }
 
 internal fn Runner.new(task: Task, node: Node) -> Runner {
-  proved require node.writes_each_once()
+  proved require node.writes_each_once() and node.windows.length > 0
   claim result.node == node and result.closed_count() == 0 and not result.is_open
 
   Runner {
@@ -69,7 +72,10 @@ internal fn Runner.release_job(edit self, now: Ticks, edit rings: [Ring]) {
   proved require @has_room_in(rings), not @is_open, now == @node.windows.start(@closed_count())
   proved require @can_hold(rings)
   claim every i, ring in old rings { rings[i].writer == ring.writer }
-  claim @is_open and @node == old @node and @report == old @report
+  claim @is_open and @finished_at is none and @node == old @node and @report == old @report
+  claim @inputs.size == @node.reads.size
+    and every i, channel in @node.reads { @inputs[i] == (old rings)[channel].latest() }
+  claim @has_inputs_in(rings) and keeps_holds(old rings, rings, now)
   claim keeps_latest(old rings, rings)
   claim never allocates
 
@@ -77,9 +83,12 @@ internal fn Runner.release_job(edit self, now: Ticks, edit rings: [Ring]) {
   @step = 0
   @finished_at = none
   @is_open = proof_only(true)
+  @inputs = proof_only(@node.reads.map(channel => rings[channel].latest()))
 
   deadline = @deadline()
-  for edit hold in @holds {
+  for position, edit hold in @holds {
+    invariant keeps_holds(old rings, rings, now)
+      and are_held(@inputs, rings, @holds[..position], deadline)
     invariant keeps_latest(old rings, rings)
       and every i, ring in old rings { rings[i].writer == ring.writer }
 
@@ -87,6 +96,7 @@ internal fn Runner.release_job(edit self, now: Ticks, edit rings: [Ring]) {
   }
 
   for position, channel in @writes {
+    invariant keeps_holds(old rings, rings, now) and are_held(@inputs, rings, @holds, deadline)
     invariant keeps_latest(old rings, rings)
       and every i, ring in old rings { rings[i].writer == ring.writer }
 
@@ -95,7 +105,11 @@ internal fn Runner.release_job(edit self, now: Ticks, edit rings: [Ring]) {
 }
 
 internal fn Runner.compute_step(edit self, rings: [Ring]) {
-  job = Job.new(@job_number(), @release, @step, rings, @holds)
+  proved require @has_inputs_in(rings)
+  claim identical(self, Runner { ..old self, outputs: @outputs, step: @step })
+    and @step == old @step + 1
+
+  job = Job.new(@job_number(), @release, @step, rings, @holds, @inputs)
   @compute(job, edit @outputs)
   @step += 1
 }
@@ -106,7 +120,7 @@ internal fn Runner.finish_job(edit self, now: Ticks) { @finished_at = now }
 internal fn Runner.close_job(edit self, edit rings: [Ring]) -> Bool {
   proved require @has_room_in(rings), @is_open
   claim not @is_open and @node == old @node and @closed_count() == (old self).closed_count() + 1
-  claim have_ended(old rings, rings, @node.writes)
+  claim have_ended(old rings, rings, @node.writes) and keeps_holds(old rings, rings, @release)
   claim result == (old self).is_on_time()
   claim (old self).has_closed(old rings, rings)
   claim never allocates
@@ -115,6 +129,7 @@ internal fn Runner.close_job(edit self, edit rings: [Ring]) -> Bool {
   if @finished_at is some(finish) and finish <= @deadline() {
     for position, channel in @writes {
       invariant have_ended(old rings, rings, @writes[..position])
+      invariant keeps_holds(old rings, rings, @release)
       invariant has_published(old rings, rings, @writes[..position], old @outputs.drafts)
       invariant @outputs.drafts.size == old @outputs.drafts.size
       invariant every later in position..@outputs.drafts.size {
@@ -131,6 +146,7 @@ internal fn Runner.close_job(edit self, edit rings: [Ring]) -> Bool {
 
   for position, channel in @writes {
     invariant have_ended(old rings, rings, @writes[..position]) and keeps_latest(old rings, rings)
+    invariant keeps_holds(old rings, rings, @release)
 
     rings[channel].discard(edit @outputs.drafts[position])
   }
@@ -142,6 +158,19 @@ internal fn Runner.close_job(edit self, edit rings: [Ring]) -> Bool {
 
 internal spec fn Runner.is_on_time(self) -> Bool {
   @finished_at is some(finish) and finish <= @release + @node.windows.length
+}
+
+// Whether the job's slots have what its inputs held at its release, and are held to its deadline.
+internal spec fn Runner.has_inputs_in(self, rings: [Ring]) -> Bool {
+  @inputs.size == @holds.size and are_held(@inputs, rings, @holds, @release + @length)
+}
+
+spec fn are_held(inputs: [List<Int>], rings: [Ring], holds: [Hold], until: Int) -> Bool {
+  every i, hold in holds {
+    i < inputs.size
+      and hold.channel < rings.size
+      and rings[hold.channel].keeps(hold.slot, inputs[i], until)
+  }
 }
 
 // Whether the writer of each input stays off its latest slot until this job's deadline.
@@ -200,4 +229,8 @@ spec fn have_ended(before: [Ring], after: [Ring], channels: [Size]) -> Bool {
   after.size == before.size and every i, ring in before {
     after[i].writer == if channels.has(i) { ring.writer.after_write() } else { ring.writer }
   }
+}
+
+spec fn keeps_holds(before: [Ring], after: [Ring], now: Int) -> Bool {
+  after.size == before.size and every i, ring in before { after[i].keeps_holds(ring, now) }
 }
