@@ -58,10 +58,7 @@ internal spec fn Exchange.plan(self, action: Action, member: Size) -> Plan? {
   match action {
     :publish => {
       runner = try @runners.get(member)
-      Plan {
-        next: runner.node.windows.end(runner.closed_count()),
-        period: runner.node.windows.period,
-      }
+      Plan { next: runner.due(), period: runner.node.windows.period }
     }
     :sample =>
       plan_for((try @wiring.sensors.get(member)).windows, (try @sensors.get(member)).uses.value)
@@ -159,15 +156,14 @@ fn ring_for(wiring: Wiring, channel: Size, initial: [Int]) -> Ring {
 internal fn Exchange.release_job(edit self, task: Size, time: Ticks) {
   proved require @is_next(:release, task, time)
   claim @has_acted(old self, :release, task) and @has_same_jobs(old self, but: task)
-  claim task < @runners.size and @runners[task].is_open and @runners[task].finished_at is none
+  claim task < @runners.size and @runners[task].is_waiting()
   claim keeps_latest(old @rings, @rings)
   claim never allocates
 
   prove @plan(:publish, task) is some(plan) and plan.next > time
   spec runner = @runners[task]
   prove every channel in runner.node.reads {
-    runner.node.windows.end(runner.closed_count())
-      <= @rings[channel].writer.start(@rings[channel].size() - 1)
+    runner.due() <= @rings[channel].writer.start(@rings[channel].size() - 1)
   } by {
     writer = @rings[channel].writer
     writer_is_ahead(self, channel, task, time)
@@ -188,12 +184,14 @@ internal fn Exchange.release_job(edit self, task: Size, time: Ticks) {
 internal fn Exchange.compute_step(edit self, task: Size) {
   proved require @runners.get(task)?.is_open == true
   claim @has_waited(old self) and @rings == old @rings and @has_same_jobs(old self, but: task)
+  claim @runners[task].is_one_step_after((old @runners)[task])
 
   @runners[task].compute_step(@rings)
 }
 
 internal fn Exchange.finish_job(edit self, task: Size, time: Ticks) {
   claim @has_waited(old self) and @rings == old @rings and @has_same_jobs(old self, but: task)
+  claim task < @runners.size and @runners[task].finished_at == time
 
   @runners[task].finish_job(time)
 }
@@ -262,10 +260,8 @@ proof fn writer_is_ahead(exchange: Exchange, channel: Size, task: Size, time: In
 proof fn deadlines_are_ahead(exchange: Exchange, action: Action, member: Size, time: Int) {
   require exchange.is_next(action, member, time)
   claim every task, runner in exchange.runners {
-    runner.node.windows.end(runner.closed_count())
-      >= if action is :publish { time } else { time + 1 }
+    runner.due() >= if action is :publish { time } else { time + 1 }
   } by {
-    prove exchange.plan(:publish, task) is some(plan)
-      and plan.next == runner.node.windows.end(runner.closed_count())
+    prove exchange.plan(:publish, task) is some(plan) and plan.next == runner.due()
   }
 }

@@ -4,7 +4,7 @@ import ./ages { Ages, DataAge }
 import ./calendar { Action, Calendar, Event }
 import ./design { Design, DesignError, Task }
 import ./exchange { Exchange, Robot }
-import ./queue { Queue }
+import ./queue { Queue, Rank }
 import ./runner { TaskReport }
 import ./timing { Ticks }
 
@@ -24,6 +24,7 @@ pub data Work { task: Size, job: Int, step: Int }
 type Contender {
   // 0 is the highest priority in the design.
   level: u32,
+  priority: ProofOnly<Int>,
   // In a simulation, the ticks that its step still needs, once that has started.
   remaining: Ticks? = none,
 }
@@ -47,16 +48,45 @@ pub type Kernel {
       @calendar.plan(action, member) == @exchange.plan(action, member)
     }
   }
-  // A job only gets the processor between its release and its deadline.
+  claim @calendar.is_clear_before(@now)
+  // The queue has just the jobs that are between their release and their deadline, and unfinished.
+  claim @contenders.size == @exchange.runners.size and are_ranked(@contenders)
   claim every task: Size {
-    if @ready.rank(task) is not none {
-      @exchange.runners.get(task) is some(runner) and runner.is_open and runner.finished_at is none
-    }
+    @ready.rank(task)
+      == if @exchange.runners.get(task) is some(runner) and runner.is_waiting() {
+        Rank { level: @contenders[task].level, time: runner.due() }
+      } else {
+        none
+      }
   }
+
+// Whether a higher priority always has a lower level.
+spec fn are_ranked(contenders: [Contender]) -> Bool {
+  every one in contenders {
+    every other in contenders { (one.priority > other.priority) == (one.level < other.level) }
+  }
+}
+
+// Whether this task has a job waiting, and no other such job has a higher priority, or the same
+// priority and an earlier deadline, or both of those the same and an earlier place in the design.
+spec fn Kernel.is_most_urgent(self, task: Size) -> Bool {
+  @exchange.runners.get(task) is some(runner)
+    and runner.is_waiting()
+    and every other, rival in @exchange.runners {
+      lead = @contenders[task].priority - @contenders[other].priority
+      not rival.is_waiting()
+        or lead > 0
+        or (lead == 0
+          and (runner.due() < rival.due() or (runner.due() == rival.due() and task <= other)))
+    }
+}
 
 // Checks a design, and sets aside all the memory that running it takes.
 pub fn Kernel.new(design: Design) -> Kernel fails DesignError {
   claim if succeeds { result.exchange.wiring.follows(design) }
+  claim if succeeds {
+    every i, task in design.tasks { result.contenders[i].priority == task.priority }
+  }
 
   wiring = design.wiring()
   Kernel {
@@ -69,11 +99,16 @@ pub fn Kernel.new(design: Design) -> Kernel fails DesignError {
 }
 
 fn contenders_for(tasks: [Task]) -> List<Contender> {
+  claim result.size == tasks.size and every i, task in tasks { result[i].priority == task.priority }
+  claim are_ranked(result)
+
   ascending = tasks.map(task => task.priority).sorted()
-  tasks.map(task => {
-    higher_count = ascending.size - ascending.partition_point(other => other <= task.priority)
-    Contender { level: u32(higher_count) }
-  })
+  tasks.map(task => Contender.new(task.priority, ascending))
+}
+
+fn Contender.new(priority: Int, ascending: [Int]) -> Contender {
+  higher_count = ascending.size - ascending.partition_point(other => other <= priority)
+  Contender { level: u32(higher_count), priority: proof_only(priority) }
 }
 
 // Runs on a simulated processor up to `until`, leaving that instant's events for the next call.
@@ -86,6 +121,7 @@ pub fn Kernel.simulate(
   duration: fn(Work) -> Ticks,
 ) {
   require until >= @now
+  claim @now == until
 
   while @now < until {
     while @act_before(@now + 1, edit robot) is not none {}
@@ -98,6 +134,7 @@ pub fn Kernel.simulate(
 // step is acted on after it, with its declared time, and `worst_lag` records the delay.
 pub fn Kernel.run(edit self, edit robot: any Robot, until: Ticks, edit clock: any TimeSource) {
   require until >= @now
+  claim @now == until
 
   var time = read_clock(edit clock, max(@now, @last_reading))
   loop {
@@ -106,7 +143,7 @@ pub fn Kernel.run(edit self, edit robot: any Robot, until: Ticks, edit clock: an
     } else if time >= until {
       break
     } else if @ready.first() is some(entry) {
-      @exchange.compute_step(entry.member)
+      @compute_step(entry.member)
       time = read_clock(edit clock, time)
       @end_step(entry.member, time)
       continue
@@ -136,7 +173,13 @@ pub fn Kernel.task_reports(self) -> List<TaskReport> {
 pub fn Kernel.data_ages(self) -> List<DataAge> { @ages.report() }
 
 fn Kernel.work_until(edit self, end: Ticks, duration: fn(Work) -> Ticks) {
+  // No job is released or dropped before `end`, so none could preempt a step.
+  proved require @now <= end and @calendar.is_clear_before(end)
+  claim @now == end
+
   while @ready.first() is some(entry) {
+    invariant @now <= end and @calendar.is_clear_before(end)
+
     task = entry.member
     needed = @contenders[task].remaining else duration(@next_work(task))
     available = end - @now
@@ -146,7 +189,7 @@ fn Kernel.work_until(edit self, end: Ticks, duration: fn(Work) -> Ticks) {
     }
 
     @now += needed
-    @exchange.compute_step(task)
+    @compute_step(task)
     @end_step(task, @now)
   }
 
@@ -158,7 +201,16 @@ fn Kernel.next_work(self, task: Size) -> Work {
   Work { task, job: runner.job_number(), step: runner.step }
 }
 
+fn Kernel.compute_step(edit self, task: Size) {
+  proved require @is_most_urgent(task)
+  claim identical(self, Kernel { ..old self, exchange: @exchange })
+
+  @exchange.compute_step(task)
+}
+
 fn Kernel.end_step(edit self, task: Size, time: Ticks) {
+  claim @now == old @now and @calendar == old @calendar
+
   @contenders[task].remaining = none
   if @exchange.runners[task].has_steps_left() { return }
   @exchange.finish_job(task, time)
@@ -167,8 +219,14 @@ fn Kernel.end_step(edit self, task: Size, time: Ticks) {
 
 // Acts on the next event and returns it, if it comes before `end`.
 fn Kernel.act_before(edit self, end: Ticks, edit robot: any Robot) -> Event? {
+  claim @now == old @now and if result is none { @calendar.is_clear_before(end) }
+  claim if result is some(event) {
+    event.time < end and (old @exchange).is_next(event.action, event.member, event.time)
+  }
+
   event = try @calendar.take_before(end)
   Event { action, member, time } = event
+  prove (old @exchange).is_next(action, member, time)
   match action {
     :publish => if @exchange.close_job(member, proof_only(time)) {
       @ages.publish(member)
@@ -191,5 +249,6 @@ fn Kernel.act_before(edit self, end: Ticks, edit robot: any Robot) -> Event? {
     }
   }
 
+  prove @exchange.has_acted(old @exchange, action, member)
   event
 }

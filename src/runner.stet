@@ -64,6 +64,11 @@ internal fn Runner.job_number(self) -> Int { @report.on_time + @report.late }
 
 internal spec fn Runner.closed_count(self) -> Int { @report.on_time + @report.late }
 
+// The deadline of the job that's open, or else of the next one.
+internal spec fn Runner.due(self) -> Int { @node.windows.end(@closed_count()) }
+
+internal spec fn Runner.is_waiting(self) -> Bool { @is_open and @finished_at is none }
+
 internal fn Runner.deadline(self) -> Int { @release + @length }
 
 internal fn Runner.has_steps_left(self) -> Bool { @step < @steps }
@@ -72,7 +77,7 @@ internal fn Runner.release_job(edit self, now: Ticks, edit rings: [Ring]) {
   proved require @has_room_in(rings), not @is_open, now == @node.windows.start(@closed_count())
   proved require @can_hold(rings)
   claim every i, ring in old rings { rings[i].writer == ring.writer }
-  claim @is_open and @finished_at is none and @node == old @node and @report == old @report
+  claim @is_waiting() and @node == old @node and @report == old @report
   claim @inputs.size == @node.reads.size
     and every i, channel in @node.reads { @inputs[i] == (old rings)[channel].latest() }
   claim @has_inputs_in(rings) and keeps_holds(old rings, rings, now)
@@ -106,8 +111,7 @@ internal fn Runner.release_job(edit self, now: Ticks, edit rings: [Ring]) {
 
 internal fn Runner.compute_step(edit self, rings: [Ring]) {
   proved require @has_inputs_in(rings)
-  claim identical(self, Runner { ..old self, outputs: @outputs, step: @step })
-    and @step == old @step + 1
+  claim @is_one_step_after(old self)
 
   job = Job.new(@job_number(), @release, @step, rings, @holds, @inputs)
   @compute(job, edit @outputs)
@@ -156,6 +160,11 @@ internal fn Runner.close_job(edit self, edit rings: [Ring]) -> Bool {
   false
 }
 
+// Whether the job has taken one more step, which changed nothing but its outputs.
+internal spec fn Runner.is_one_step_after(self, before: Runner) -> Bool {
+  @step == before.step + 1 and identical(self, Runner { ..before, outputs: @outputs, step: @step })
+}
+
 internal spec fn Runner.is_on_time(self) -> Bool {
   @finished_at is some(finish) and finish <= @release + @node.windows.length
 }
@@ -176,9 +185,7 @@ spec fn are_held(inputs: [List<Int>], rings: [Ring], holds: [Hold], until: Int) 
 // Whether the writer of each input stays off its latest slot until this job's deadline.
 internal spec fn Runner.can_hold(self, rings: [Ring]) -> Bool {
   every channel in @node.reads {
-    channel < rings.size
-      and @node.windows.end(@closed_count())
-        <= rings[channel].writer.start(rings[channel].size() - 1)
+    channel < rings.size and @due() <= rings[channel].writer.start(rings[channel].size() - 1)
   }
 }
 

@@ -1,0 +1,48 @@
+// Proves that a run in real time looks at the clock between any two steps. Nothing here is built.
+import ./exchange { Device, Robot }
+import ./kernel { Kernel, TimeSource }
+import ./runner { Runner }
+import ./timing { Ticks }
+
+// A claim about the order of calls needs a known robot and clock. This clock can give any readings.
+pub data Readings { times: List<Ticks> }
+pub data Bystander {}
+
+Readings is TimeSource {
+  fn now(edit self) -> Ticks { @times.pop() else panic("the readings ran out") }
+  fn wait_until(edit self, _time: Ticks) {}
+}
+
+Bystander is Robot {
+  fn sample(edit self, _sensor: Device, _time: Ticks, edit _values: [Int]) {}
+  fn drive(edit self, _motor: Device, _time: Ticks, _values: [Int]) {}
+}
+
+pub fn run_by_readings(
+  edit kernel: Kernel,
+  edit robot: Bystander,
+  until: Ticks,
+  edit clock: Readings,
+) {
+  // No step follows another until the clock has been read, and every due event has been acted on.
+  claim before Runner.compute_step {
+    after Runner.compute_step returned _ { Readings.now called }
+  }
+
+  claim before Runner.compute_step {
+    after Readings.now returned _ { Kernel.act_before returned none }
+  }
+
+  // Nothing is acted on after a wait until the clock has been read.
+  claim before Kernel.act_before {
+    after Readings.wait_until returned _ { Readings.now called }
+  }
+
+  // A job's finish is a reading that was taken after its last step.
+  claim before Runner.finish_job(_, finish) { last Readings.now returned time and finish == time }
+  claim before Runner.finish_job {
+    after Runner.compute_step returned _ { Readings.now called }
+  }
+
+  kernel.run(edit robot, until, edit clock)
+}
