@@ -1,4 +1,4 @@
-import letkernel { Channel, Design, Kernel, Motor, TaskReport }
+import letkernel { Channel, Design, Device, Kernel, Motor, Robot, Sensor, TaskReport, Ticks }
 import ./rig { Rig, add_up, busy, relay }
 
 test "an output appears at the deadline, however soon the job finishes" {
@@ -77,4 +77,60 @@ test "an empty design runs to the end of time at once" {
   var kernel = Kernel.new(Design {}), rig = Rig {}
   kernel.simulate(edit rig, 1 << 61, _ => 1)
   expect kernel.now == 1 << 61
+}
+
+test "a job runs and publishes in the last ticks of time" {
+  start = (1 << 61) - 11
+  var design = relay(), rig = Rig {}
+  design.sensors[0].offset = start
+  design.tasks[0].offset = start
+  design.motors[0].offset = start
+  var kernel = Kernel.new(design)
+  kernel.simulate(edit rig, 1 << 61, _ => 10)
+  expect rig.driven == [-1, 100 + start] and kernel.data_ages()[0].newest_sample?.most == 10
+}
+
+test "a step's duration is asked for once, as it starts, however often it's preempted" {
+  var design = Design { tasks: [busy("long", 12), busy("urgent", 4, priority: 1)] }
+  design.tasks[0].steps = 2
+  var kernel = Kernel.new(design), rig = Rig {}, asked = List<Text>()
+  for until in [each(0..14), 14] {
+    kernel.simulate(edit rig, until, work => {
+      asked.push("{design.tasks[work.task].name} {work.job}.{work.step}")
+      if work.task == 0 { 5 } else { 1 }
+    })
+  }
+
+  expect asked.join(", ")
+    == "urgent 0.0, long 0.0, urgent 1.0, long 0.1, urgent 2.0, urgent 3.0, long 1.0"
+}
+
+data Roll { calls: Set<Text> = Set() }
+
+Roll is Robot {
+  fn sample(edit self, sensor: Device, time: Ticks, edit values: [Int]) {
+    @calls.add("{time}: sensor {sensor.index}, {sensor.name}, {values}")
+    values.fill(9)
+  }
+
+  fn drive(edit self, motor: Device, time: Ticks, values: [Int]) {
+    @calls.add("{time}: motor {motor.index}, {motor.name}, {values}")
+  }
+}
+
+test "the robot is told each device's name and position, and a sensor's slot starts at zero" {
+  var design = relay(), roll = Roll {}
+  design.channels.push(Channel { name: "sound", initial: [4, 5] })
+  design.sensors.push(Sensor { name: "ear", writes: "sound", period: 1, offset: 1 })
+  design.motors.push(Motor { name: "horn", reads: "sound", period: 2 })
+  var kernel = Kernel.new(design)
+  kernel.simulate(edit roll, 3, _ => 1)
+  expect roll.calls == Set.of([
+    "0: sensor 0, eye, [0]",
+    "0: motor 0, wheel, [-1]",
+    "0: motor 1, horn, [4, 5]",
+    "1: sensor 1, ear, [0, 0]",
+    "2: sensor 1, ear, [0, 0]",
+    "2: motor 1, horn, [9, 9]",
+  ])
 }
