@@ -175,7 +175,6 @@ fn Timetable.add_all(edit self, action: Action, nodes: [Node]) {
   claim @has_added(old self, action, nodes)
 
   for member, node in nodes {
-    invariant every beat in @beats { Int(beat.action) <= Int(action) }
     invariant @has_added(old self, action, nodes[..member])
 
     start = node.windows.offset + if action is :publish { node.windows.length } else { 0 }

@@ -168,15 +168,6 @@ internal fn Design.wiring(self) -> Wiring fails DesignError {
   sensors = @sensors.map(sensor => sensor.node(channels))
   tasks = @tasks.map(task => task.node(channels))
   motors = @motors.map(motor => motor.node(channels))
-  prove every i, task in @tasks {
-    tasks[i].has_times(task.period, task.offset, task.deadline else task.period)
-  }
-
-  prove every i, task in @tasks {
-    are_found(tasks[i].reads, task.reads, channels)
-      and are_found(tasks[i].writes, task.writes, channels)
-  }
-
   nodes = sensors + tasks + motors
   writers = find_writers(@channels, nodes)
   Wiring { sensors, tasks, motors, writers, slots: count_slots(writers, nodes) }
@@ -238,11 +229,9 @@ fn find_writers(channels: [Channel], nodes: [Node]) -> List<Size> {
 
   var writers = List.filled(channels.size, List<Size>())
   for number, node in nodes {
-    invariant writers.size == channels.size
     invariant lists_writes(writers, nodes, number, 0)
 
     for position, channel in node.writes {
-      invariant writers.size == channels.size
       invariant lists_writes(writers, nodes, number, position)
 
       writers[channel].push(number)
@@ -278,11 +267,7 @@ fn count_slots(writers: [Size], nodes: [Node]) -> List<Int> {
 
   var readers = List.filled(writers.size, List<Windows>())
   for number, node in nodes {
-    invariant readers.size == writers.size
-    invariant lists_reads(readers, nodes, number, 0)
-
     for position, channel in node.reads {
-      invariant readers.size == writers.size
       invariant lists_reads(readers, nodes, number, position)
 
       readers[channel].push(node.windows)

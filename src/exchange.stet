@@ -160,7 +160,10 @@ internal fn Exchange.release_job(edit self, task: Size, time: Ticks) {
   claim keeps_latest(old @rings, @rings)
   claim never allocates
 
+  // The last job's deadline is no later than this release, so it has been acted on.
   prove @plan(:publish, task) is some(plan) and plan.next > time
+
+  // The slot formula keeps each input's writer off the job's slot until the job's deadline.
   spec runner = @runners[task]
   prove every channel in runner.node.reads {
     runner.due() <= @rings[channel].writer.start(@rings[channel].size() - 1)
@@ -204,6 +207,7 @@ internal fn Exchange.close_job(edit self, task: Size, time: ProofOnly<Ticks>) ->
   claim (old @runners)[task].has_closed(old @rings, @rings)
   claim never allocates
 
+  // The job's release is earlier than its deadline, so it has been acted on.
   prove @plan(:release, task) is some(plan) and plan.next >= time
   proof deadlines_are_ahead(self, :publish, task, time)
   @runners[task].close_job(edit @rings)
@@ -244,16 +248,6 @@ proof fn writer_is_ahead(exchange: Exchange, channel: Size, task: Size, time: In
 
   claim writer.windows == exchange.wiring.nodes()[exchange.wiring.writers[channel]].windows
   claim writer.windows.end(writer.ended) > time
-
-  source = exchange.wiring.writers[channel]
-  if source < exchange.sensors.size {
-    prove exchange.sensors[source].channel == channel
-    prove exchange.plan(:sample, Size(source)) is some(plan) and plan.next > time
-  } else {
-    other = source - exchange.sensors.size
-    prove other < exchange.runners.size and exchange.runners[other].node.writes.has(channel)
-    prove exchange.plan(:publish, Size(other)) is some(plan) and plan.next > time
-  }
 }
 
 // Publications come first at each instant, so after them no job has that instant as its deadline.

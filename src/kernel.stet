@@ -178,8 +178,6 @@ fn Kernel.work_until(edit self, end: Ticks, duration: fn(Work) -> Ticks) {
   claim @now == end
 
   while @ready.first() is some(entry) {
-    invariant @now <= end and @calendar.is_clear_before(end)
-
     task = entry.member
     needed = @contenders[task].remaining else duration(@next_work(task))
     available = end - @now
@@ -226,7 +224,6 @@ fn Kernel.act_before(edit self, end: Ticks, edit robot: any Robot) -> Event? {
 
   event = try @calendar.take_before(end)
   Event { action, member, time } = event
-  prove (old @exchange).is_next(action, member, time)
   match action {
     :publish => if @exchange.close_job(member, proof_only(time)) {
       @ages.publish(member)

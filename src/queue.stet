@@ -88,7 +88,6 @@ fn Queue.set(edit self, member: Size, key: i128) {
   spec placed = @keys
   while at > 1 {
     invariant @keys.size == placed.size and 1 <= at < @keys.size and least == @keys[at]
-    invariant every leaf in @keys.size / 2..@keys.size { @keys[leaf] == placed[leaf] }
     invariant every node in 1..@keys.size / 2 { node == at / 2 or is_winner(@keys, node) }
 
     prove at ^ 1 == if at % 2 == 0 { at + 1 } else { at - 1 }
@@ -139,10 +138,7 @@ proof fn root_is_least(keys: [i128], node: Int) {
   decreases node
   claim keys[1] <= keys[node]
 
-  if node > 1 {
-    prove is_winner(keys, node / 2)
-    root_is_least(keys, node / 2)
-  }
+  if node > 1 { root_is_least(keys, node / 2) }
 }
 
 proof fn winner_is_a_leaf(keys: [i128], node: Int) {
@@ -151,10 +147,7 @@ proof fn winner_is_a_leaf(keys: [i128], node: Int) {
   claim any member in 0..keys.size / 2 { keys[keys.size / 2 + member] == keys[node] }
 
   if node < keys.size / 2 {
-    prove is_winner(keys, node)
     winner_is_a_leaf(keys, 2 * node)
     winner_is_a_leaf(keys, 2 * node + 1)
-  } else {
-    prove keys[keys.size / 2 + (node - keys.size / 2)] == keys[node]
   }
 }

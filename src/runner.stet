@@ -94,17 +94,11 @@ internal fn Runner.release_job(edit self, now: Ticks, edit rings: [Ring]) {
   for position, edit hold in @holds {
     invariant keeps_holds(old rings, rings, now)
       and are_held(@inputs, rings, @holds[..position], deadline)
-    invariant keeps_latest(old rings, rings)
-      and every i, ring in old rings { rings[i].writer == ring.writer }
 
     hold.slot = rings[hold.channel].hold(until: deadline)
   }
 
   for position, channel in @writes {
-    invariant keeps_holds(old rings, rings, now) and are_held(@inputs, rings, @holds, deadline)
-    invariant keeps_latest(old rings, rings)
-      and every i, ring in old rings { rings[i].writer == ring.writer }
-
     rings[channel].begin_write(now, edit @outputs.drafts[position])
   }
 }
@@ -134,11 +128,6 @@ internal fn Runner.close_job(edit self, edit rings: [Ring]) -> Bool {
     for position, channel in @writes {
       invariant have_ended(old rings, rings, @writes[..position])
       invariant keeps_holds(old rings, rings, @release)
-      invariant has_published(old rings, rings, @writes[..position], old @outputs.drafts)
-      invariant @outputs.drafts.size == old @outputs.drafts.size
-      invariant every later in position..@outputs.drafts.size {
-        @outputs.drafts[later] == (old @outputs.drafts)[later]
-      }
 
       rings[channel].publish(edit @outputs.drafts[position])
     }
@@ -150,7 +139,6 @@ internal fn Runner.close_job(edit self, edit rings: [Ring]) -> Bool {
 
   for position, channel in @writes {
     invariant have_ended(old rings, rings, @writes[..position]) and keeps_latest(old rings, rings)
-    invariant keeps_holds(old rings, rings, @release)
 
     rings[channel].discard(edit @outputs.drafts[position])
   }

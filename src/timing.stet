@@ -78,7 +78,6 @@ pub proof fn no_more_overlap(writer: Windows, reader: Windows, meeting: Meeting)
 
   room = reader.length + writer.length - 1 - phase.floor_mod(stride)
   prove (meeting.last - meeting.first) * writer.period < room
-  prove room <= most_overlaps(writer, reader) * writer.period
 }
 
 // If a write hasn't ended as a read starts, the read is over before the writes from that one on
