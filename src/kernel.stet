@@ -224,6 +224,9 @@ fn Kernel.act_before(edit self, end: Ticks, edit robot: any Robot) -> Event? {
 
   event = try @calendar.take_before(end)
   Event { action, member, time } = event
+
+  // The calendar and the exchange agree on what's due. Saying so here makes the proof much quicker.
+  prove (old @exchange).is_next(action, member, time)
   match action {
     :publish => if @exchange.close_job(member, proof_only(time)) {
       @ages.publish(member)
