@@ -168,6 +168,18 @@ internal fn Design.wiring(self) -> Wiring fails DesignError {
   sensors = @sensors.map(sensor => sensor.node(channels))
   tasks = @tasks.map(task => task.node(channels))
   motors = @motors.map(motor => motor.node(channels))
+
+  // Without this step the proof only just passes, and a change elsewhere can lose it.
+  prove every i, task in @tasks {
+    tasks[i].has_times(task.period, task.offset, task.deadline else task.period)
+  }
+
+  // The same goes for the tasks' channels.
+  prove every i, task in @tasks {
+    are_found(tasks[i].reads, task.reads, channels)
+      and are_found(tasks[i].writes, task.writes, channels)
+  }
+
   nodes = sensors + tasks + motors
   writers = find_writers(@channels, nodes)
   Wiring { sensors, tasks, motors, writers, slots: count_slots(writers, nodes) }

@@ -2,6 +2,8 @@
 //
 // No value is ever copied. A reader keeps an index. A writer borrows the next slot's memory, by
 // swapping it with an empty list, and publishing gives that memory back and moves the index on.
+//
+// A method with a `proved require` is `internal`, or each importer would have to prove it again.
 import ./timing { Windows }
 
 type Slot { values: List<Int>, held_until: Int = 0 }
@@ -47,7 +49,7 @@ pub fn Ring.values(self, slot: Size) -> [Int] { @slots[slot].values }
 pub fn Ring.latest(self) -> [Int] { @slots[@current].values }
 
 // Reserves the latest value for a reader, and returns its slot. The hold lapses by itself.
-pub fn Ring.hold(edit self, until: Int) -> Size {
+internal fn Ring.hold(edit self, until: Int) -> Size {
   proved require until <= @writer.start(@size() - 1)
   claim @writer == old @writer
   claim result < @size() and @values(result) == (old self).latest() and @is_held(result, until - 1)
@@ -63,7 +65,7 @@ pub fn Ring.hold(edit self, until: Int) -> Size {
 
 // Lends the next slot's memory to the writer, as `draft`. It's cleared, since what was left there
 // depends on the size of the ring and on how far a late job got.
-pub fn Ring.begin_write(edit self, now: Int, edit draft: List<Int>) {
+internal fn Ring.begin_write(edit self, now: Int, edit draft: List<Int>) {
   proved require now == @writer.start(0)
 
   // So the slot that the writer gets is never held.
