@@ -36,6 +36,6 @@
 - A sensor's slot is all zeros when the robot is asked to fill it in.
 - When `run` falls behind its clock, it acts on every instant that it missed, in order, and the robot
   is given each one's declared time.
-- A panic in a computation, such as an overflow, ends the run. So does a clock that goes backward, or
-  an `until` that's before `kernel.now`.
+- A panic in a computation, such as an overflow, ends the run. So does a clock that goes backward,
+  even between two runs, and a clock or an `until` that's before `kernel.now`.
 - The slots have no limit but memory. `slots_needed` says what a design would take.

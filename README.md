@@ -94,20 +94,48 @@ a loop through other tasks is, and there the oldest sample keeps aging. With no 
 don't depend on execution times, so a simulation with durations of 0 predicts them.
 
 ## What's proved, and what isn't
-**Proved,** for all periods, offsets and deadlines, and however long a run is:
-- Fewer writes overlap any read than the slot formula gives, and above the minimum of two slots (one
-  for a sensor), some read really needs them all.
-- A job counts as on time exactly when its recorded finish is no later than its deadline.
-- Releasing a job, or dropping a late one, changes the value of no channel that has two slots or more.
-  Neither releasing nor publishing allocates memory.
-- A ring hands a reader the value that was published last, and a write changes only the next slot.
+**Proved,** for every design that `Kernel.new` accepts, in both ways of running, however long a run
+is and whichever jobs are late:
+- **A slot is never rewritten while a job holds it.** Each step of a job sees what its inputs held at
+  its release. Every write still checks that its slot is free, and that check can't fail.
+- **A late job publishes nothing,** and every channel keeps its value. A job that's on time publishes
+  all of its outputs, at its deadline. It's on time exactly when its recorded finish is no later.
+- Nothing else changes a channel's value but a sample by its own sensor, and no step changes another
+  job's outputs.
+- Each deadline, sample, motor update and release is taken once, with its declared time, in order of
+  time and then in that order. When a run returns, none before `until` is left.
+- Each channel has one writer, and the number of slots that the formula gives. Above the minimum of
+  two (one for a sensor), some read overlaps so many writes that one slot fewer wouldn't do.
+- Each step that's computed belongs to the most urgent unfinished job. Between any two steps, `run`
+  reads the clock and acts on events. It also reads it after each wait, and a job's recorded finish
+  is the reading after its last step.
 
-**Checked on every write:** no reader holds the slot. If one did, the kernel would panic.
+**Where the proofs stop.** They say nothing of a run that panics or never returns. They're checked with
+the robots, clocks and computations in this package, and not again with yours. The claims about reading
+the clock use one that can give any readings (src/preemption.stet).
+
+**Checked by the compiler:** a whole run allocates no memory, if your own code doesn't, so no sensor, job
+or motor is handed a new copy of a value. test/no_copies.stet has that claim, and also tests that
+large channels are quick to read.
+
+**Checked at run time,** with a panic: that the clock never goes backward, within a run or between two,
+and that neither it nor `until` is behind `kernel.now`.
 
 **Only tested,** by examples and on random designs against a plain model that copies every value and
-moves one tick at a time: that the motors' commands don't depend on execution times, that each channel
-gets the formula's slots and never trips that check, the instants and order of events, the scheduling,
-and the ages. `run` is tested with a scripted clock, against `simulate`.
+moves one tick at a time:
+- **That the motors' commands don't depend on execution times.** The proofs above are the reasons for
+  it, but none of them compares two runs.
+- That a motor is given its channel's latest value, that a sensor's reading becomes its channel's
+  value, and that outputs start at zero.
+- That a job takes all of its steps, and how a simulation counts their ticks and records a finish.
+- That `run` acts on an instant as soon as the clock has reached it and no sooner, and that neither way
+  of running goes past `until`.
+- The ages, the task reports, `worst_lag`, what `design.slots_needed()` returns, and which designs are
+  accepted.
+
+`run` is tested against that model and against `simulate`, with late jobs, by scripted clocks that stall
+and whose waits end early or late. test/importer.sh releases the first program above from a new
+project. Nothing has been tried on hardware.
 
 ## Speed
 test/load.stet times the kernel's own work in a simulation. On one core of our test machine a job cost
