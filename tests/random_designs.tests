@@ -1,5 +1,5 @@
-import letkernel { Design, Kernel }
-import random
+import letkernel { Design, Kernel, PositiveTicks }
+import random { Rng }
 import ./clocks { ScriptedClock }
 import ./model { Outcome, event_count, run_model, run_model_by_clock }
 import ./worlds { Jitter, Recorder, random_design }
@@ -20,6 +20,29 @@ test "any design runs as the plain model does, however the run is cut up" (seed:
   }
 
   expect_outcome(kernel, robot, run_model(design, jitter, run_length))
+}
+
+test "with periods of any length, a design is refused for its slots or else runs" (seed: u32) {
+  var rng = random.new(seed)
+  var design = random_design(edit rng)
+  for edit sensor in design.sensors { maybe_stretch(edit sensor.period, edit rng) }
+  for edit task in design.tasks { maybe_stretch(edit task.period, edit rng) }
+  for edit motor in design.motors { maybe_stretch(edit motor.period, edit rng) }
+
+  // These periods give a ring either a few hundred slots at most, or more than any machine has.
+  if design.slots_needed().any((_, slots) => slots > 1000) {
+    expect Kernel.new(design) fails _
+    return
+  }
+
+  jitter = Jitter { seed, most: rng.below(5) }
+  var kernel = Kernel.new(design), robot = Recorder {}
+  kernel.simulate(edit robot, run_length, work => jitter.of(work))
+  expect_outcome(kernel, robot, run_model(design, jitter, run_length))
+}
+
+fn maybe_stretch(edit period: PositiveTicks, edit rng: Rng) {
+  if rng.below(3) == 0 { period = (1 << (52 + rng.below(10))) - rng.below(3) }
 }
 
 test "any design runs in real time as the model does, with stalls and inexact waits" (seed: u32) {
