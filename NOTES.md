@@ -38,4 +38,5 @@
   is given each one's declared time.
 - A panic in a computation, such as an overflow, ends the run. So does a clock that goes backward,
   even between two runs, and a clock or an `until` that's before `kernel.now`.
-- The slots have no limit but memory. `slots_needed` says what a design would take.
+- `Kernel.new` refuses a channel whose slots would take over 2^48 bytes, which no machine can address.
+  Below that, the only limit is memory. `slots_needed` gives the count either way.

@@ -86,6 +86,8 @@ Each channel is a ring. A reader holds the latest slot from its release to its d
 works in the next one, and publishing moves an index, so no value is copied. A ring has one slot more
 than the most writes that can overlap one read, and at least two if a task writes it. A fast writer
 with a slow reader therefore takes many slots, which a shorter deadline for the reader reduces.
+`Kernel.new` refuses a ring that no machine could hold. One that's only too large for yours ends the
+program, so look at `slots_needed` first if a reader is thousands of times slower than its input.
 
 ## Ages
 An age runs from a sample's instant to a motor update's. Where data takes several routes,

@@ -45,6 +45,7 @@ pub type DesignError =
   | no_writer(Text)
   | second_writer(Text)
   | deadline_after_period(Text)
+  | too_many_slots(Text)
 
 DesignError is Shown {
   fn text(self) -> Text {
@@ -54,6 +55,7 @@ DesignError is Shown {
       :no_writer(name) => "nothing writes the channel {name}"
       :second_writer(name) => "the channel {name} is written in two places"
       :deadline_after_period(name) => "the deadline of the task {name} is longer than its period"
+      :too_many_slots(name) => "the channel {name} needs more slots than any memory can hold"
     }
   }
 }
@@ -65,6 +67,18 @@ pub fn Design.slots_needed(self) -> Map<Text, Int> fails DesignError {
   var by_name = Map<Text, Int>()
   for index, channel in @channels { by_name[channel.name] = slots[index] }
   by_name
+}
+
+// A 64-bit processor has addresses for 2^48 bytes, and an Int takes 8.
+const addressable_ints = (1 << 48) / 8
+
+// Refuses a ring that no machine has room for. Each slot has its values and the end of its hold.
+internal fn Design.check_room(self, slots: [Int]) fails DesignError {
+  for index, channel in @channels {
+    if slots[index] > addressable_ints / (channel.initial.size + 1) {
+      fail DesignError.too_many_slots(channel.name)
+    }
+  }
 }
 
 // When a sensor, a task or a motor acts, and the positions of the channels that it uses.

@@ -80,6 +80,7 @@ test "each refusal names what's at fault" {
     :no_writer("lidar"),
     :second_writer("lidar"),
     :deadline_after_period("lidar"),
+    :too_many_slots("lidar"),
   )
 
   expect "{error}".contains("lidar")

@@ -89,6 +89,7 @@ pub fn Kernel.new(design: Design) -> Kernel fails DesignError {
   }
 
   wiring = design.wiring()
+  design.check_room(wiring.slots)
   Kernel {
     calendar: Calendar.new(wiring),
     exchange: Exchange.new(design, wiring),

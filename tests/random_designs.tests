@@ -31,7 +31,7 @@ test "with periods of any length, a design is refused for its slots or else runs
 
   // These periods give a ring either a few hundred slots at most, or more than any machine has.
   if design.slots_needed().any((_, slots) => slots > 1000) {
-    expect Kernel.new(design) fails _
+    expect Kernel.new(design) fails :too_many_slots(_)
     return
   }
 
