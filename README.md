@@ -106,6 +106,8 @@ is and whichever jobs are late:
   job's outputs.
 - Each deadline, sample, motor update and release is taken once, with its declared time, in order of
   time and then in that order. When a run returns, none before `until` is left.
+- At each sample, the robot is called once, with that time, and its reading becomes the channel's
+  value. At each motor update, it's called once, with that time and the channel's latest value.
 - Each channel has one writer, and the number of slots that the formula gives. Above the minimum of
   two (one for a sensor), some read overlaps so many writes that one slot fewer wouldn't do.
 - Each step that's computed belongs to the most urgent unfinished job. Between any two steps, `run`
@@ -113,8 +115,8 @@ is and whichever jobs are late:
   is the reading after its last step.
 
 **Where the proofs stop.** They say nothing of a run that panics or never returns. They're checked with
-the robots, clocks and computations in this package, and not again with yours. The claims about reading
-the clock use one that can give any readings (src/preemption.stet).
+the robots, clocks and computations in this package, and not again with yours. The claims about the
+clock and the robot use ones that can give any readings (src/preemption.stet and src/devices.stet).
 
 **Checked by the compiler:** a whole run allocates no memory, if your own code doesn't, so no sensor, job
 or motor is handed a new copy of a value. test/no_copies.stet has that claim, and also tests that
@@ -127,9 +129,8 @@ and that neither it nor `until` is behind `kernel.now`.
 moves one tick at a time:
 - **That the motors' commands don't depend on execution times.** The proofs above are the reasons for
   it, but none of them compares two runs.
-- That a motor is given its channel's latest value, that a sensor's reading becomes its channel's
-  value, and that outputs start at zero.
-- That a job takes all of its steps, and how a simulation counts their ticks and records a finish.
+- That a job's outputs start at zero, that it takes all of its steps, and how a simulation counts their
+  ticks and records a finish.
 - That `run` acts on an instant as soon as the clock has reached it and no sooner, and that neither way
   of running goes past `until`.
 - The ages, the task reports, `worst_lag`, what `design.slots_needed()` returns, and which designs are

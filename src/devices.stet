@@ -1,0 +1,57 @@
+// Proves what the robot is told at a sample and at a motor update. Nothing here is built.
+import ./exchange { Device, Exchange, Robot }
+import ./timing { Ticks }
+
+// One call of the robot, with the values that it was handed.
+pub data Call { index: Size, time: Ticks, values: List<Int> }
+
+// A claim about the robot needs a known one. This keeps every call, and can give any reading.
+pub data Witness { reading: List<Int>, samples: List<Call>, updates: List<Call> }
+
+Witness is Robot {
+  fn sample(edit self, sensor: Device, time: Ticks, edit values: [Int]) {
+    @samples.push(Call { index: sensor.index, time, values: copy values })
+    values.copy_from(@reading)
+  }
+
+  fn drive(edit self, motor: Device, time: Ticks, values: [Int]) {
+    @updates.push(Call { index: motor.index, time, values: copy values })
+  }
+}
+
+// The sensor is read once, for its declared time, and that reading becomes its channel's value.
+internal fn sample_by_witness(
+  edit exchange: Exchange,
+  index: Size,
+  time: Ticks,
+  edit robot: Witness,
+) {
+  proved require exchange.is_next(:sample, index, time)
+  claim robot.updates == old robot.updates
+  claim robot.samples.last() is some(call)
+    and robot.samples == old robot.samples + [call]
+    and call.index == index
+    and call.time == time
+    and call.values.all(value => value == 0)
+  claim exchange.rings[exchange.wiring.sensors[index].writes[0]].latest() == robot.reading
+
+  exchange.sample(index, time, edit robot)
+}
+
+// The motor is driven once, for its declared time, with its channel's latest value.
+internal fn drive_by_witness(
+  edit exchange: Exchange,
+  index: Size,
+  time: Ticks,
+  edit robot: Witness,
+) {
+  proved require exchange.is_next(:drive, index, time)
+  claim robot.samples == old robot.samples
+  claim robot.updates.last() is some(call)
+    and robot.updates == old robot.updates + [call]
+    and call.index == index
+    and call.time == time
+    and call.values == exchange.rings[exchange.wiring.motors[index].reads[0]].latest()
+
+  exchange.drive(index, time, edit robot)
+}
