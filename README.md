@@ -110,9 +110,9 @@ is and whichever jobs are late:
   value. At each motor update, it's called once, with that time and the channel's latest value.
 - Each channel has one writer, and the number of slots that the formula gives. Above the minimum of
   two (one for a sensor), some read overlaps so many writes that one slot fewer wouldn't do.
-- Each step that's computed belongs to the most urgent unfinished job. Between any two steps, `run`
-  reads the clock and acts on events. It also reads it after each wait, and a job's recorded finish
-  is the reading after its last step.
+- Each step that's computed belongs to the most urgent job that has been released and hasn't finished.
+- `run` reads the clock between any two steps and after each wait, and never asks to wait past the next
+  event. A job's recorded finish is the reading after its last step.
 
 **Where the proofs stop.** They say nothing of a run that panics or never returns. They're checked with
 the robots, clocks and computations in this package, and not again with yours. The claims about the
@@ -131,8 +131,8 @@ moves one tick at a time:
   it, but none of them compares two runs.
 - That a job's outputs start at zero, that it takes all of its steps, and how a simulation counts their
   ticks and records a finish.
-- That `run` acts on an instant as soon as the clock has reached it and no sooner, and that neither way
-  of running goes past `until`.
+- That `run` acts on an instant, such as an urgent job's release, as soon as it sees that the clock has
+  reached it and no sooner, and that neither way of running goes past `until`.
 - The ages, the task reports, `worst_lag`, what `design.slots_needed()` returns, and which designs are
   accepted.
 

@@ -1,4 +1,5 @@
 // Proves that a run in real time looks at the clock between any two steps. Nothing here is built.
+import ./calendar { Calendar }
 import ./exchange { Device, Robot }
 import ./kernel { Kernel, TimeSource }
 import ./runner { Runner }
@@ -24,13 +25,19 @@ pub fn run_by_readings(
   until: Ticks,
   edit clock: Readings,
 ) {
-  // No step follows another until the clock has been read, and every due event has been acted on.
+  // No step follows another until the clock has been read, and the calendar has been asked for
+  // events until it gave none. That it's asked up to that very reading is only tested.
   claim before Runner.compute_step {
     after Runner.compute_step returned _ { Readings.now called }
   }
 
   claim before Runner.compute_step {
     after Readings.now returned _ { Kernel.act_before returned none }
+  }
+
+  // It never asks to wait past the next event.
+  claim before Readings.wait_until(_, wake) {
+    last Calendar.next_time returned next and wake <= next
   }
 
   // Nothing is acted on after a wait until the clock has been read.
