@@ -85,3 +85,10 @@ test "each refusal names what's at fault" {
 
   expect "{error}".contains("lidar")
 }
+
+test "a ring is refused only when it would take more than 2^48 bytes" {
+  // Each slot has three values and the end of its hold, so it takes at least 32 bytes.
+  design = Design { channels: [Channel { name: "pose", initial: [0, 0, 0] }] }
+  expect design.check_room([1 << 43]) succeeds
+  expect design.check_room([(1 << 43) + 1]) fails :too_many_slots("pose")
+}
