@@ -1,6 +1,19 @@
 # Notes
 
 ## Open questions about the spec
+- **May a step delay a sample in real time?** It does, since `run` has no interrupts and preempts only
+  between a job's declared steps. So with a live sensor, the commands can depend on execution times
+  though no job is late. A 12 ms step of an unrelated task made a sample 9 ms late, which changed a
+  command from 20 to 29, and only `worst_lag` showed it. The alternatives are to declare each step's
+  longest time, and start none that could overlap a sample or a motor update, or to run the steps on
+  a second core. A simulation preempts at any tick, and has no such delay.
+- **Should a task's own memory count toward an age?** It doesn't, so a filter or a delay line uses older
+  data than is reported. A task that passes on its previous input sends data 20 ticks old, and both
+  ages say 10. If memory counted, the oldest sample behind any such task would be the run's first.
+  An exact answer would need each task to declare how many jobs it remembers.
+- **Should the slots have a memory budget?** They have none, so a design that needs more than this
+  machine has ends the program in `Kernel.new`. A task with a period of an hour and no deadline takes
+  290 MB to read six values at 1 kHz. With a budget, that would be a `DesignError`.
 - **Which rotation scheme?** Each channel is a ring that moves on one slot at each publication, and
   "the fewest slots" is the fewest for such a ring. A scheme that searched for a free slot would need
   fewer where a fast writer feeds a slow reader, but its exact minimum has no simple formula.
@@ -8,14 +21,12 @@
   next job or keep its input slots.
 - **What is an integer computation?** A Stet function from integer arrays to integer arrays. The
   language keeps such a stored function from reading a clock or any other port.
-- **Does it run in real time?** It can, by a clock that the user provides. A package has no interrupts,
-  so there it preempts only between a job's declared steps. A simulation preempts at any tick.
 - **Which sample gives the age, when several routes lead from one sensor to a motor?** Both the newest
   and the oldest are reported.
 
 ## Rules that must always hold
-1. As long as every job meets its deadline, my motors get the same values at the same instants,
-   whatever the execution times.
+1. As long as every job meets its deadline, the same sensor readings give my motors the same values
+   for the same instants, whatever the execution times.
 2. A job sees its inputs as they were at its release, and nobody sees its outputs before its deadline.
 3. A late job publishes nothing, and leaves the previous value in place.
 4. A buffer slot is never rewritten while a reader holds it.
@@ -23,6 +34,7 @@
 6. The most urgent job has the processor, so a long job delays a more urgent one by at most a step
    in real time, and not at all in a simulation.
 7. The age reported at a motor is the true age of the sensor data behind its value, late jobs included.
+   It goes by the declared instants and channels, and leaves out a task's own memory.
 
 ## Other rules
 - At one instant, tasks publish, then sensors sample, then motors are driven, and then jobs are

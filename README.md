@@ -77,9 +77,12 @@ Time is in ticks of a length that you choose, from 0 to 2^61. Anything periodic 
 | `kernel.task_reports()` | Returns each task's jobs on time and late, its first miss and its worst response time. |
 | `kernel.data_ages()` | Returns the latest, least and greatest age of each sensor's data at each motor that it reaches. |
 
-Either way of running can be called again with a later `until`. `run` has no interrupts, so a step
-that's under way delays a sample or a motor update until it ends. Keep steps short, and look at
-`kernel.worst_lag` for the longest such delay.
+Either way of running can be called again with a later `until`.
+
+`run` has no interrupts, so a step that's under way delays a sample or a motor update until it ends.
+**A live sensor then gives a later reading, so the commands can change though no job is late.** Keep
+steps short, and check `kernel.worst_lag`, the longest such delay, before you compare two runs. If your
+hardware keeps its readings with their times, have `sample` return the one for the `time` that it's given.
 
 ## Slots
 Each channel is a ring. A reader holds the latest slot from its release to its deadline, the writer
@@ -90,10 +93,13 @@ with a slow reader therefore takes many slots, which a shorter deadline for the 
 program, so look at `slots_needed` first if a reader is thousands of times slower than its input.
 
 ## Ages
-An age runs from a sample's instant to a motor update's. Where data takes several routes,
-`newest_sample` and `oldest_sample` give both ends. A task's own memory isn't counted as a route, but
-a loop through other tasks is, and there the oldest sample keeps aging. With no late jobs the ages
-don't depend on execution times, so a simulation with durations of 0 predicts them.
+An age runs from a sample's declared instant to a motor update's. Where data takes several routes,
+`newest_sample` and `oldest_sample` give both ends. With no late jobs the ages don't depend on execution
+times, so a simulation with durations of 0 predicts them.
+- Each of a task's outputs is taken to depend on all of its inputs.
+- A task's own memory isn't counted as a route, so **add the delay of a filter or a delay line yourself.**
+  A loop through other tasks is counted, and there the oldest sample keeps aging.
+- In real time, the delays that `worst_lag` measures aren't counted.
 
 ## What's proved, and what isn't
 **Proved,** for every design that `Kernel.new` accepts, in both ways of running, however long a run
@@ -142,5 +148,7 @@ project. Nothing has been tried on hardware.
 
 ## Speed
 test/load.stet times the kernel's own work in a simulation. On one core of our test machine a job cost
-about 75 ns with 40 tasks, 90 ns with 1,000, and 260 ns with 100,000. Clearing a job's outputs and
-merging its sensors' sample times add to that, in proportion to how many there are.
+about 75 ns with 40 tasks, 90 ns with 1,000, and 260 ns with 100,000. Clearing a job's outputs adds to
+that, in proportion to their size. So does following the ages, since each job and each motor update
+takes time for every sensor that can reach it. With 2,000 sensors, 20 tasks and 50 motors that was
+about 1 ms a round, so declare an array of cells that are read together as one sensor.
