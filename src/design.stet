@@ -28,6 +28,8 @@ pub data Task {
   writes: List<Text> = [],
   // A job calls `compute` this many times, and other jobs can run between the calls.
   steps: StepCount = 1,
+  // The most ticks that one of those calls takes. It can't exceed any sensor's or motor's period.
+  longest_step: PositiveTicks? = none,
   compute: fn(Job, edit Outputs),
 }
 
@@ -45,6 +47,7 @@ pub type DesignError =
   | no_writer(Text)
   | second_writer(Text)
   | deadline_after_period(Text)
+  | step_too_long(Text)
   | too_many_slots(Text)
 
 DesignError is Shown {
@@ -55,6 +58,8 @@ DesignError is Shown {
       :no_writer(name) => "nothing writes the channel {name}"
       :second_writer(name) => "the channel {name} is written in two places"
       :deadline_after_period(name) => "the deadline of the task {name} is longer than its period"
+      :step_too_long(name) =>
+        "a step of the task {name} is longer than a sensor's or motor's period"
       :too_many_slots(name) => "the channel {name} needs more slots than any memory can hold"
     }
   }
@@ -77,6 +82,17 @@ internal fn Design.check_room(self, slots: [Int]) fails DesignError {
   for index, channel in @channels {
     if slots[index] > addressable_ints / (channel.initial.size + 1) {
       fail DesignError.too_many_slots(channel.name)
+    }
+  }
+}
+
+// Refuses a step that could never fit between two samples of a sensor, or two updates of a motor.
+fn Design.check_steps(self) fails DesignError {
+  periods = @sensors.map(sensor => sensor.period) + @motors.map(motor => motor.period)
+  shortest = periods.min() else return
+  for task in @tasks {
+    if task.longest_step is some(length) and length > shortest {
+      fail DesignError.step_too_long(task.name)
     }
   }
 }
@@ -178,6 +194,7 @@ internal fn Design.wiring(self) -> Wiring fails DesignError {
   _ = positions(@sensors.map(sensor => sensor.name))
   _ = positions(@tasks.map(task => task.name))
   _ = positions(@motors.map(motor => motor.name))
+  @check_steps()
 
   sensors = @sensors.map(sensor => sensor.node(channels))
   tasks = @tasks.map(task => task.node(channels))

@@ -73,6 +73,22 @@ test "a deadline may equal the period, but not exceed it" {
   expect design.slots_needed() fails :deadline_after_period("steer")
 }
 
+test "a step may be as long as the shortest period of a sensor or a motor, and no longer" {
+  var design = rover()
+  (sensor_period, motor_period) = each((4, 9), (9, 4))
+  design.sensors[0].period = sensor_period
+  design.motors.push(Motor { name: "arm", reads: "goal", period: motor_period, offset: 1000 })
+  design.tasks[1].longest_step = 4
+  expect design.slots_needed() succeeds
+  design.tasks[1].longest_step = 5
+  expect design.slots_needed() fails :step_too_long("steer")
+}
+
+test "with no sensor or motor, a step may have any length" {
+  task = Task { name: "think", period: 1, longest_step: 1 << 61, compute: idle }
+  expect Design { tasks: [task] }.slots_needed() succeeds
+}
+
 test "each refusal names what's at fault" {
   error = each(
     DesignError.duplicate_name("lidar"),
@@ -80,6 +96,7 @@ test "each refusal names what's at fault" {
     :no_writer("lidar"),
     :second_writer("lidar"),
     :deadline_after_period("lidar"),
+    :step_too_long("lidar"),
     :too_many_slots("lidar"),
   )
 
