@@ -15,7 +15,7 @@ pub data Outcome {
 // Every sample that a value came from, as its sensor's position and its time.
 type Samples = Set<(Int, Int)>
 
-data ModelJob {
+pub data ModelJob {
   number: Int,
   release: Int,
   deadline: Int,
@@ -26,7 +26,7 @@ data ModelJob {
   finish: Int? = none,
 }
 
-data Model {
+pub data Model {
   design: Design,
   values: Map<Text, List<Int>>,
   samples: Map<Text, Samples> = Map(),
@@ -34,7 +34,7 @@ data Model {
   outcome: Outcome,
 }
 
-fn Model.new(design: Design) -> Model {
+pub fn Model.new(design: Design) -> Model {
   Model {
     design,
     values: Map.of(design.channels, channel => (channel.name, channel.initial)),
@@ -71,10 +71,9 @@ pub fn run_model_by_clock(design: Design, edit clock: ScriptedClock, stops: [Int
         }
 
         instant += 1
-      } else if model.most_urgent() is some(index) and edit model.jobs[index] is some(job) {
+      } else if model.most_urgent() is some(index) {
         time = clock.now()
-        job.needs -= 1
-        if job.needs == 0 { job.finish = time }
+        model.end_step(index, time)
       } else {
         var next = instant
         while next < until and event_count(design, next) == 0 { next += 1 }
@@ -87,6 +86,12 @@ pub fn run_model_by_clock(design: Design, edit clock: ScriptedClock, stops: [Int
   model.outcome
 }
 
+pub fn Model.end_step(edit self, task: Int, time: Int) {
+  edit job = @jobs[task] else panic("the task has no job")
+  job.needs -= 1
+  if job.needs == 0 { job.finish = time }
+}
+
 // Counts the deadlines, samples, motor updates and releases at this instant.
 pub fn event_count(design: Design, now: Int) -> Int {
   design.tasks.count(
@@ -97,7 +102,7 @@ pub fn event_count(design: Design, now: Int) -> Int {
     + design.tasks.count(task => is_due(now, task.offset, task.period))
 }
 
-fn Model.act(edit self, now: Int, duration: fn(Work) -> Int) {
+pub fn Model.act(edit self, now: Int, duration: fn(Work) -> Int) {
   @publish(now)
   @sample(now)
   @drive(now)
@@ -217,7 +222,7 @@ fn Model.finish_jobs(edit self, now: Int) {
   }
 }
 
-fn Model.most_urgent(self) -> Int? {
+pub fn Model.most_urgent(self) -> Int? {
   var waiting = List<(Int, Int, Int)>()
   for index, entry in @jobs {
     if entry is some(job) and job.finish is none {
