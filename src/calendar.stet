@@ -58,6 +58,15 @@ pub spec fn Calendar.is_clear_before(self, time: Int) -> Bool {
   }
 }
 
+// Whether no sample or motor update is due before this time.
+pub spec fn Calendar.has_no_device_before(self, time: Int) -> Bool {
+  every action: Action {
+    every member: Size {
+      if action is :sample | :drive and @plan(action, member) is some(plan) { plan.next >= time }
+    }
+  }
+}
+
 // Whether this event is due, and no other is due sooner, or then with an earlier action.
 pub spec fn Calendar.is_next(self, event: Event) -> Bool {
   @plan(event.action, event.member)?.next == event.time and every action: Action {

@@ -6,7 +6,7 @@ import ./design { Design, DesignError, Task }
 import ./exchange { Exchange, Robot }
 import ./queue { Queue, Rank }
 import ./runner { TaskReport }
-import ./timing { Ticks }
+import ./timing { PositiveTicks, Ticks }
 
 // A real clock, which counts ticks from the start of the run and never goes backward.
 pub trait TimeSource {
@@ -25,6 +25,7 @@ type Contender {
   // 0 is the highest priority in the design.
   level: u32,
   priority: ProofOnly<Int>,
+  longest_step: PositiveTicks?,
   // In a simulation, the ticks that its step still needs, once that has started.
   remaining: Ticks? = none,
 }
@@ -81,11 +82,19 @@ spec fn Kernel.is_most_urgent(self, task: Size) -> Bool {
     }
 }
 
+// Whether a step that starts at this time, and keeps to its task's declared length, is over before
+// any sensor or motor is due.
+spec fn Kernel.has_room(self, task: Size, start: Int) -> Bool {
+  if @contenders.get(task)?.longest_step is some(length) {
+    @calendar.has_no_device_before(start + length)
+  }
+}
+
 // Checks a design, and sets aside all the memory that running it takes.
 pub fn Kernel.new(design: Design) -> Kernel fails DesignError {
   claim if succeeds { result.exchange.wiring.follows(design) }
   claim if succeeds {
-    every i, task in design.tasks { result.contenders[i].priority == task.priority }
+    every i, task in design.tasks { result.contenders[i].follows(task) }
   }
 
   wiring = design.wiring()
@@ -100,16 +109,25 @@ pub fn Kernel.new(design: Design) -> Kernel fails DesignError {
 }
 
 fn contenders_for(tasks: [Task]) -> List<Contender> {
-  claim result.size == tasks.size and every i, task in tasks { result[i].priority == task.priority }
+  claim result.size == tasks.size and every i, task in tasks { result[i].follows(task) }
   claim are_ranked(result)
 
   ascending = tasks.map(task => task.priority).sorted()
-  tasks.map(task => Contender.new(task.priority, ascending))
+  tasks.map(task => Contender.new(task, ascending))
 }
 
-fn Contender.new(priority: Int, ascending: [Int]) -> Contender {
+spec fn Contender.follows(self, task: Task) -> Bool {
+  @priority == task.priority and @longest_step == task.longest_step
+}
+
+fn Contender.new(task: Task, ascending: [Int]) -> Contender {
+  priority = task.priority
   higher_count = ascending.size - ascending.partition_point(other => other <= priority)
-  Contender { level: u32(higher_count), priority: proof_only(priority) }
+  Contender {
+    level: u32(higher_count),
+    priority: proof_only(priority),
+    longest_step: task.longest_step,
+  }
 }
 
 // Runs on a simulated processor up to `until`, leaving that instant's events for the next call.
@@ -144,9 +162,7 @@ pub fn Kernel.run(edit self, edit robot: any Robot, until: Ticks, edit clock: an
     } else if time >= until {
       break
     } else if @ready.first() is some(entry) {
-      @compute_step(entry.member)
-      time = read_clock(edit clock, time)
-      @end_step(entry.member, time)
+      time = @run_step(entry.member, time, edit clock)
       continue
     } else {
       clock.wait_until(@calendar.next_time(limit: until))
@@ -157,6 +173,17 @@ pub fn Kernel.run(edit self, edit robot: any Robot, until: Ticks, edit clock: an
 
   @now = until
   @last_reading = time
+}
+
+// Takes a step in real time, and returns the clock's reading after it.
+fn Kernel.run_step(edit self, task: Size, start: Ticks, edit clock: any TimeSource) -> Ticks {
+  proved require @is_most_urgent(task), @has_room(task, start)
+  claim @now == old @now and @calendar == old @calendar
+
+  @compute_step(task)
+  end = read_clock(edit clock, start)
+  @end_step(task, end)
+  end
 }
 
 fn read_clock(edit clock: any TimeSource, last: Ticks) -> Ticks {

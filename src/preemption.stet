@@ -35,6 +35,13 @@ pub fn run_by_readings(
     after Readings.now returned _ { Kernel.act_before returned none }
   }
 
+  // Each step is started by `run_step`, which needs room for it from the clock's latest reading on.
+  claim before Runner.compute_step {
+    after Readings.now returned _ { Kernel.run_step called }
+  }
+
+  claim before Kernel.run_step(_, _, start, _) { last Readings.now returned time and start == time }
+
   // It never asks to wait past the next event.
   claim before Readings.wait_until(_, wake) {
     last Calendar.next_time returned next and wake <= next

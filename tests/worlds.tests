@@ -72,6 +72,29 @@ pub fn random_design(edit rng: Rng) -> Design {
   design
 }
 
+// A random design whose sensors and motors leave gaps, and each of whose tasks declares its steps.
+pub fn random_design_with_steps(edit rng: Rng) -> Design {
+  var design = random_design(edit rng)
+  gap = 2 + rng.below(4)
+  for edit sensor in design.sensors {
+    sensor.period *= gap
+    sensor.offset = sensor.offset * gap + rng.below(2) * rng.below(2)
+  }
+
+  for edit motor in design.motors {
+    motor.period *= gap
+    motor.offset *= gap
+  }
+
+  for edit task in design.tasks {
+    task.period *= gap
+    task.deadline = task.deadline.map(deadline => deadline * gap)
+    task.longest_step = 1 + rng.below(gap)
+  }
+
+  design
+}
+
 fn add_channel(edit design: Design, edit rng: Rng) -> Text {
   name = "c{design.channels.size}"
   design.channels.push(Channel { name, initial: List.filled_by(rng.below(4), i => 5 + i) })
