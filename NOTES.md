@@ -1,12 +1,6 @@
 # Notes
 
 ## Open questions about the spec
-- **May a step delay a sample in real time?** It does, since `run` has no interrupts and preempts only
-  between a job's declared steps. So with a live sensor, the commands can depend on execution times
-  though no job is late. A 12 ms step of an unrelated task made a sample 9 ms late, which changed a
-  command from 20 to 29, and only `worst_lag` showed it. The alternatives are to declare each step's
-  longest time, and start none that could overlap a sample or a motor update, or to run the steps on
-  a second core. A simulation preempts at any tick, and has no such delay.
 - **Should a task's own memory count toward an age?** It doesn't, so a filter or a delay line uses older
   data than is reported. A task that passes on its previous input sends data 20 ticks old, and both
   ages say 10. If memory counted, the oldest sample behind any such task would be the run's first.
@@ -25,14 +19,15 @@
   and the oldest are reported.
 
 ## Rules that must always hold
-1. As long as every job meets its deadline, the same sensor readings give my motors the same values
-   for the same instants, whatever the execution times.
+1. As long as every job meets its deadline, my motors get the same values at the same instants,
+   whatever the execution times. In real time that needs each sample to be taken on time, so if every
+   task declares its longest step and keeps to it, no step delays a sample or a motor update.
 2. A job sees its inputs as they were at its release, and nobody sees its outputs before its deadline.
 3. A late job publishes nothing, and leaves the previous value in place.
 4. A buffer slot is never rewritten while a reader holds it.
 5. No channel has a slot more than its rotation needs.
 6. The most urgent job has the processor, so a long job delays a more urgent one by at most a step
-   in real time, and not at all in a simulation.
+   in real time, and not at all in a simulation. While that job's step is held back, no other job runs.
 7. The age reported at a motor is the true age of the sensor data behind its value, late jobs included.
    It goes by the declared instants and channels, and leaves out a task's own memory.
 

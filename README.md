@@ -79,10 +79,27 @@ Time is in ticks of a length that you choose, from 0 to 2^61. Anything periodic 
 
 Either way of running can be called again with a later `until`.
 
+## Steps in real time
 `run` has no interrupts, so a step that's under way delays a sample or a motor update until it ends.
-**A live sensor then gives a later reading, so the commands can change though no job is late.** Keep
-steps short, and check `kernel.worst_lag`, the longest such delay, before you compare two runs. If your
-hardware keeps its readings with their times, have `sample` return the one for the `time` that it's given.
+A live sensor then gives a later reading, and the commands can change though no job is late. To prevent
+that, **declare the longest step of every task,** in ticks:
+
+```stet
+Task { name: "map", period: 100, steps: 10, longest_step: 4, compute: draw_map }
+```
+- `run` starts such a step only if it would end by the next sample or motor update of any device, even
+  one past `until`. Releases and deadlines hold no step back, and a task that declares none never waits.
+- If the most urgent job's step doesn't fit, the processor waits for the next event and then chooses
+  afresh. No less urgent job runs instead. A job that finds no room in time is late like any other.
+- A step can't be longer than any sensor's or motor's period, so split long work into more `steps`.
+  Devices with different offsets or periods leave gaps that are shorter still.
+- `simulate` can preempt at any tick, so it holds nothing back. A job that's on time there may be late
+  in `run`.
+
+**An overrun, a slow robot call or a wait that ends late can still delay a sample.** So can the kernel's
+own work on the events that fell within a step, so declare a little more than you measure. Check
+`kernel.worst_lag` before you compare two runs. If your hardware keeps its readings with their times,
+have `sample` return the one for the `time` that it's given.
 
 ## Slots
 Each channel is a ring. A reader holds the latest slot from its release to its deadline, the writer

@@ -128,6 +128,23 @@ pub fn Calendar.next_time(self, limit: Ticks) -> Ticks {
   if @timers.first() is some(timer) { min(timer.time, limit) } else { limit }
 }
 
+// Returns the time of the next sample or motor update, or none if there are no sensors or motors.
+pub fn Calendar.next_device_time(self) -> Int? {
+  claim every time: Int {
+    @has_no_device_before(time) == (result is none or result is some(next) and time <= next)
+  }
+
+  // The beats are in the order of their actions, so those of the devices are side by side.
+  start = @beats.partition_point(beat => beat.action is :publish)
+  end = @beats.partition_point(beat => beat.action is not :release)
+  timer = try @timers.first_among(start, end)
+
+  // Even partway through an instant, a beat's last member is still due at its timer's time.
+  spec beat = @beats[timer.member]
+  prove @plan(beat.action, beat.members[beat.members.size - 1])?.next == timer.time
+  timer.time
+}
+
 // Removes and returns the next event, if it comes before `end`.
 pub fn Calendar.take_before(edit self, end: Ticks) -> Event? {
   claim if result is none { identical(self, old self) and @is_clear_before(end) }

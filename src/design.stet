@@ -28,7 +28,8 @@ pub data Task {
   writes: List<Text> = [],
   // A job calls `compute` this many times, and other jobs can run between the calls.
   steps: StepCount = 1,
-  // The most ticks that one of those calls takes. It can't exceed any sensor's or motor's period.
+  // The most ticks that one of those calls takes. In real time, a step then starts only if it would
+  // end by the next sample or motor update. It can't exceed any sensor's or motor's period.
   longest_step: PositiveTicks? = none,
   compute: fn(Job, edit Outputs),
 }

@@ -150,7 +150,8 @@ pub fn Kernel.simulate(
 
 // Runs in real time up to `until`, leaving that instant's events for the next call. Each step takes
 // as long as its code does, and a job is preempted between steps. An instant that falls within a
-// step is acted on after it, with its declared time, and `worst_lag` records the delay.
+// step is acted on after it, with its declared time, and `worst_lag` records the delay. If the most
+// urgent job's declared step wouldn't end by the next sample or motor update, the processor waits.
 pub fn Kernel.run(edit self, edit robot: any Robot, until: Ticks, edit clock: any TimeSource) {
   require until >= @now
   claim @now == until
@@ -161,8 +162,10 @@ pub fn Kernel.run(edit self, edit robot: any Robot, until: Ticks, edit clock: an
       @worst_lag = max(@worst_lag, time - event.time)
     } else if time >= until {
       break
-    } else if @ready.first() is some(entry) {
-      time = @run_step(entry.member, time, edit clock)
+    } else if @ready.first() is some(entry) and @step_fits(entry.member, time) {
+      @run_step(entry.member, proof_only(time))
+      time = read_clock(edit clock, time)
+      @end_step(entry.member, time)
       continue
     } else {
       clock.wait_until(@calendar.next_time(limit: until))
@@ -175,15 +178,20 @@ pub fn Kernel.run(edit self, edit robot: any Robot, until: Ticks, edit clock: an
   @last_reading = time
 }
 
-// Takes a step in real time, and returns the clock's reading after it.
-fn Kernel.run_step(edit self, task: Size, start: Ticks, edit clock: any TimeSource) -> Ticks {
+fn Kernel.step_fits(self, task: Size, start: Ticks) -> Bool {
+  claim result == @has_room(task, start)
+
+  length = @contenders[task].longest_step else return true
+  next = @calendar.next_device_time() else return true
+  start + length <= next
+}
+
+// Takes a step in real time. `start` is the clock's latest reading.
+fn Kernel.run_step(edit self, task: Size, start: ProofOnly<Ticks>) {
   proved require @is_most_urgent(task), @has_room(task, start)
-  claim @now == old @now and @calendar == old @calendar
+  claim identical(self, Kernel { ..old self, exchange: @exchange })
 
   @compute_step(task)
-  end = read_clock(edit clock, start)
-  @end_step(task, end)
-  end
 }
 
 fn read_clock(edit clock: any TimeSource, last: Ticks) -> Ticks {

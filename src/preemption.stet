@@ -36,11 +36,8 @@ pub fn run_by_readings(
   }
 
   // Each step is started by `run_step`, which needs room for it from the clock's latest reading on.
-  claim before Runner.compute_step {
-    after Readings.now returned _ { Kernel.run_step called }
-  }
-
-  claim before Kernel.run_step(_, _, start, _) { last Readings.now returned time and start == time }
+  claim never uses Runner.compute_step except [Kernel.run_step]
+  claim before Kernel.run_step(_, _, start) { last Readings.now returned time and start == time }
 
   // It never asks to wait past the next event.
   claim before Readings.wait_until(_, wake) {

@@ -62,6 +62,41 @@ pub fn Queue.first(self) -> Entry? {
   unpack(key)
 }
 
+// Like `first`, among the members from `start` up to but not including `end`.
+pub fn Queue.first_among(self, start: Size, end: Size) -> Entry? {
+  require start <= end <= @keys.size / 2
+  claim if result is some(entry) {
+    start <= entry.member < end and @rank(entry.member)?.time == entry.time
+  }
+
+  claim every member in start..end {
+    if @rank(member) is some(rival) {
+      result is some(entry)
+        and @rank(entry.member) is some(rank)
+        and (rank.level < rival.level or (rank.level == rival.level and rank.time <= rival.time))
+    }
+  }
+
+  key = @least_key(@keys.size / 2 + start, @keys.size / 2 + end)
+  if key == absent { return none }
+  unpack(key)
+}
+
+// A node at either end whose sibling is outside the range counts by itself. The others pair up, so
+// their parents can stand for them.
+// allow(deep-input): it makes at most three calls for each of the tree's 33 levels.
+fn Queue.least_key(self, start: Size, end: Size) -> i128 {
+  require 1 <= start <= end <= @keys.size
+  decreases end - start
+  claim every node in start..end { result <= @keys[node] }
+  claim result == absent or any node in start..end { result == @keys[node] }
+
+  if start == end { return absent }
+  if start % 2 == 1 { return min(@keys[start], @least_key(start + 1, end)) }
+  if end % 2 == 1 { return min(@keys[end - 1], @least_key(start, end - 1)) }
+  @least_key(start / 2, end / 2)
+}
+
 // Adds a member, or moves one that's already there.
 pub fn Queue.put(edit self, member: Size, time: Int, level: u32 = 0) {
   require time >= 0

@@ -19,6 +19,13 @@ test "the first member is the one that a search of a list finds" (last: Member, 
     }
 
     expect queue.first() == model.min().map(((_, time, member)) => Entry { member, time })
+    for end in 0..=count {
+      for start in 0..=end {
+        least = model.filter(((_, _, member)) => start <= member < end).min()
+        expect queue.first_among(start, end)
+          == least.map(((_, time, member)) => Entry { member, time })
+      }
+    }
   }
 }
 

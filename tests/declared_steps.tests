@@ -1,7 +1,7 @@
-import letkernel { Design, PositiveTicks, Ticks }
+import letkernel { Design, Kernel, PositiveTicks, TaskReport, Ticks }
 import random
 import ./live { run_live }
-import ./rig { busy, relay }
+import ./rig { Rig, busy, relay }
 import ./worlds { random_design_with_steps }
 
 // An urgent task copies a sensor to a motor every 10 ticks. An unrelated logger is released at 8.
@@ -18,6 +18,54 @@ fn with_logger(longest_step: PositiveTicks?) -> Design {
 test "an unrelated task's step doesn't change the commands, however long it takes" {
   (_, robot) = run_live(with_logger(7), [0, each(1..=7)], [49])
   expect robot.driven == [0, 0, 10, 20, 30]
+}
+
+test "a step that doesn't fit waits for the sample, even one past the end of the run" {
+  (kernel, robot) = run_live(with_logger(7), [0, 7], [each(0, 9), 49])
+  expect robot.driven == [0, 0, 10, 20, 30] and kernel.worst_lag == 0
+  expect kernel.task_reports()[1] == TaskReport { name: "logger", on_time: 1, worst_response: 9 }
+}
+
+test "a step may end just as a sample is due" {
+  (kernel, robot) = run_live(with_logger(2), [0, 2], [49])
+  expect robot.driven == [0, 0, 10, 20, 30]
+  expect kernel.task_reports()[1] == TaskReport { name: "logger", on_time: 1, worst_response: 2 }
+}
+
+test "a deadline holds no step back, and a job that finds no room in time is late" {
+  var design = with_logger(7)
+  design.tasks[1].deadline = 8
+  (kernel, robot) = run_live(design, [0, 7], [41])
+  expect robot.driven == [0, 0, 10, 20, 30] and kernel.worst_lag == 1
+  expect kernel.task_reports()[1] == TaskReport { name: "logger", late: 1, first_miss: 16 }
+}
+
+test "a step may fill the devices' period, and a longer one is refused" {
+  expect Kernel.new(with_logger(11)) fails :step_too_long("logger")
+  (kernel, _) = run_live(with_logger(10), [0, 10], [49])
+  expect kernel.task_reports()[1].worst_response == 12
+}
+
+test "while a step is held back, no less urgent job runs, but a more urgent one does" {
+  (priority, response) = each((-1, 9), (1, 1))
+  var design = with_logger(7)
+  design.tasks.push(busy("blink", 40, priority))
+  design.tasks[2].offset = 9
+  design.tasks[2].longest_step = 1
+  (kernel, _) = run_live(design, [0, 7, 1], [50])
+  expect kernel.task_reports().map(report => report.worst_response) == [0, 9, response]
+}
+
+test "with no sensor or motor, no step is held back" {
+  design = Design { tasks: [with_logger(1 << 61).tasks[1]] }
+  (kernel, _) = run_live(design, [7], [49])
+  expect kernel.task_reports()[0].worst_response == 7
+}
+
+test "a simulation holds no step back" {
+  var kernel = Kernel.new(with_logger(each(2, 7))), rig = Rig {}
+  kernel.simulate(edit rig, 49, work => if work.task == 1 { 7 } else { 0 })
+  expect kernel.task_reports()[1] == TaskReport { name: "logger", on_time: 1, worst_response: 7 }
 }
 
 test "steps that keep to their lengths delay no device, and change no command unless one is late" {

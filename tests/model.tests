@@ -71,7 +71,8 @@ pub fn run_model_by_clock(design: Design, edit clock: ScriptedClock, stops: [Int
         }
 
         instant += 1
-      } else if model.most_urgent() is some(index) {
+      } else if model.most_urgent() is some(index)
+          and may_start(design, design.tasks[index], time) {
         time = clock.now()
         model.end_step(index, time)
       } else {
@@ -86,6 +87,16 @@ pub fn run_model_by_clock(design: Design, edit clock: ScriptedClock, stops: [Int
   model.outcome
 }
 
+// Whether no sensor or motor is due during the task's declared step, if it starts now.
+fn may_start(design: Design, task: Task, now: Int) -> Bool {
+  length = task.longest_step else return true
+  for instant in now + 1..now + length {
+    if device_count(design, instant) > 0 { return false }
+  }
+
+  true
+}
+
 pub fn Model.end_step(edit self, task: Int, time: Int) {
   edit job = @jobs[task] else panic("the task has no job")
   job.needs -= 1
@@ -97,9 +108,13 @@ pub fn event_count(design: Design, now: Int) -> Int {
   design.tasks.count(
     task => is_due(now, task.offset + (task.deadline else task.period), task.period)
   )
-    + design.sensors.count(sensor => is_due(now, sensor.offset, sensor.period))
-    + design.motors.count(motor => is_due(now, motor.offset, motor.period))
+    + device_count(design, now)
     + design.tasks.count(task => is_due(now, task.offset, task.period))
+}
+
+fn device_count(design: Design, now: Int) -> Int {
+  design.sensors.count(sensor => is_due(now, sensor.offset, sensor.period))
+    + design.motors.count(motor => is_due(now, motor.offset, motor.period))
 }
 
 pub fn Model.act(edit self, now: Int, duration: fn(Work) -> Int) {

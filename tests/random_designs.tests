@@ -2,13 +2,13 @@ import letkernel { Design, Kernel, PositiveTicks }
 import random { Rng }
 import ./clocks { ScriptedClock }
 import ./model { Outcome, event_count, run_model, run_model_by_clock }
-import ./worlds { Jitter, Recorder, random_design }
+import ./worlds { Jitter, Recorder, random_design, random_design_with_steps }
 
 const run_length = 120
 
 test "any design runs as the plain model does, however the run is cut up" (seed: u32) {
   var rng = random.new(seed)
-  design = random_design(edit rng)
+  design = if each(false, true) { mixed_design(edit rng) } else { random_design(edit rng) }
   jitter = Jitter { seed, most: rng.below(5) }
   var kernel = Kernel.new(design), robot = Recorder {}
   while kernel.now < run_length {
@@ -41,13 +41,23 @@ test "with periods of any length, a design is refused for its slots or else runs
   expect_outcome(kernel, robot, run_model(design, jitter, run_length))
 }
 
+// Most of its tasks declare their steps.
+fn mixed_design(edit rng: Rng) -> Design {
+  var design = random_design_with_steps(edit rng)
+  for edit task in design.tasks {
+    if rng.below(4) == 0 { task.longest_step = none }
+  }
+
+  design
+}
+
 fn maybe_stretch(edit period: PositiveTicks, edit rng: Rng) {
   if rng.below(3) == 0 { period = (1 << (52 + rng.below(10))) - rng.below(3) }
 }
 
 test "any design runs in real time as the model does, with stalls and inexact waits" (seed: u32) {
   var rng = random.new(seed)
-  design = random_design(edit rng)
+  design = if each(false, true) { mixed_design(edit rng) } else { random_design(edit rng) }
   (rarity, longest) = (1 + rng.below(20), 1 + rng.below(12))
   script = ScriptedClock {
     delays: List.filled_by(2000, _ => if rng.below(rarity) == 0 {
