@@ -31,7 +31,7 @@ fn main() {
     motors: [Motor { name: "wheel", reads: "power", period: 10 }],
   }
 
-  // Each job takes 3 ticks, except the second, which overruns.
+  // Each job takes 3 ticks, except the second, which misses its deadline.
   var kernel = Kernel.new(design), bench = Bench {}
   kernel.simulate(edit bench, 40, work => if work.job == 1 { 12 } else { 3 })
 
@@ -74,7 +74,7 @@ Time is in ticks of a length that you choose, from 0 to 2^61. Anything periodic 
 | `Kernel.new(design)` | Checks the design and allocates the slots. Both calls fail with a `DesignError`. |
 | `kernel.simulate(edit robot, until, duration)` | Runs in simulated time, with the execution times that `duration` gives for each step. A job can be preempted at any tick. |
 | `kernel.run(edit robot, until, edit clock)` | Runs in real time, by your `TimeSource`. A job can be preempted between its steps. |
-| `kernel.task_reports()` | Returns each task's jobs on time and late, its first miss and its worst response time. |
+| `kernel.task_reports()` | Returns each task's jobs on time and late, its first miss, its worst response time and its overruns. |
 | `kernel.data_ages()` | Returns the latest, least and greatest age of each sensor's data at each motor that it reaches. |
 
 Either way of running can be called again with a later `until`.
@@ -93,8 +93,10 @@ Task { name: "map", period: 100, steps: 10, longest_step: 4, compute: draw_map }
   afresh. No less urgent job runs instead. A job that finds no room in time is late like any other.
 - A step can't be longer than any sensor's or motor's period, so split long work into more `steps`.
   Devices with different offsets or periods leave gaps that are shorter still.
-- `simulate` can preempt at any tick, so it holds nothing back. A job that's on time there may be late
-  in `run`.
+- A step that takes longer than declared, from the clock's reading before it to the one after, is an
+  *overrun*. The task's report counts it at once. An overrun alone doesn't make a job late.
+- `simulate` can preempt at any tick, so it holds nothing back and counts no overruns. A job that's on
+  time there may be late in `run`.
 
 **An overrun, a slow robot call or a wait that ends late can still delay a sample.** So can the kernel's
 own work on the events that fell within a step, so declare a little more than you measure. Check

@@ -26,6 +26,7 @@ type Contender {
   level: u32,
   priority: ProofOnly<Int>,
   longest_step: PositiveTicks?,
+  overruns: Int = 0,
   // In a simulation, the ticks that its step still needs, once that has started.
   remaining: Ticks? = none,
 }
@@ -163,8 +164,10 @@ pub fn Kernel.run(edit self, edit robot: any Robot, until: Ticks, edit clock: an
     } else if time >= until {
       break
     } else if @ready.first() is some(entry) and @step_fits(entry.member, time) {
-      @run_step(entry.member, proof_only(time))
-      time = read_clock(edit clock, time)
+      start = time
+      @run_step(entry.member, proof_only(start))
+      time = read_clock(edit clock, start)
+      @contenders[entry.member].count_overrun(time - start)
       @end_step(entry.member, time)
       continue
     } else {
@@ -194,6 +197,10 @@ fn Kernel.run_step(edit self, task: Size, start: ProofOnly<Ticks>) {
   @compute_step(task)
 }
 
+fn Contender.count_overrun(edit self, duration: Ticks) {
+  if @longest_step is some(length) and duration > length { @overruns += 1 }
+}
+
 fn read_clock(edit clock: any TimeSource, last: Ticks) -> Ticks {
   time = clock.now()
   if time < last { panic("the clock went backward") }
@@ -202,7 +209,9 @@ fn read_clock(edit clock: any TimeSource, last: Ticks) -> Ticks {
 
 // Returns a report for each task, in the design's order.
 pub fn Kernel.task_reports(self) -> List<TaskReport> {
-  @exchange.runners.map(runner => runner.report)
+  List.filled_by(@contenders.size, task => {
+    TaskReport { ..@exchange.runners[task].report, overruns: @contenders[task].overruns }
+  })
 }
 
 // Returns an entry for each motor and each sensor that can reach it, in the design's order.

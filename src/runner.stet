@@ -14,6 +14,8 @@ pub data TaskReport {
   first_miss: Ticks? = none,
   // The longest time from release to finish, among the jobs that were on time.
   worst_response: Ticks? = none,
+  // The steps that took longer than declared in real time. Each is counted as soon as it ends.
+  overruns: Int = 0,
 }
 
 internal type Runner {

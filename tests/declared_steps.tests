@@ -32,6 +32,23 @@ test "a step may end just as a sample is due" {
   expect kernel.task_reports()[1] == TaskReport { name: "logger", on_time: 1, worst_response: 2 }
 }
 
+test "a step that takes longer than declared is an overrun, which delays a sample but isn't late" {
+  (declared, overruns) = each((some(PositiveTicks(2)), 1), (none, 0))
+  (kernel, robot) = run_live(with_logger(declared), [0, 7], [41])
+  expect robot.driven == [0, 0, 15, 20, 30] and kernel.worst_lag == 5
+  expect kernel.task_reports().map(report => (report.late, report.overruns))
+    == [(0, 0), (0, overruns)]
+}
+
+test "each step's overrun is counted as it happens, even in a job that's late" {
+  var design = with_logger(2)
+  design.tasks[1].steps = 3
+  design.tasks[1].deadline = 5
+  (until, late, overruns) = each((8, 0, 0), (9, 0, 1), (41, 1, 2))
+  (kernel, _) = run_live(design, [0, 3], [until])
+  expect kernel.task_reports()[1].late == late and kernel.task_reports()[1].overruns == overruns
+}
+
 test "a deadline holds no step back, and a job that finds no room in time is late" {
   var design = with_logger(7)
   design.tasks[1].deadline = 8
@@ -62,7 +79,7 @@ test "with no sensor or motor, no step is held back" {
   expect kernel.task_reports()[0].worst_response == 7
 }
 
-test "a simulation holds no step back" {
+test "a simulation holds no step back, and counts no overruns" {
   var kernel = Kernel.new(with_logger(each(2, 7))), rig = Rig {}
   kernel.simulate(edit rig, 49, work => if work.task == 1 { 7 } else { 0 })
   expect kernel.task_reports()[1] == TaskReport { name: "logger", on_time: 1, worst_response: 7 }
@@ -75,7 +92,7 @@ test "steps that keep to their lengths delay no device, and change no command un
     durations = design.tasks.map(task => Ticks(rng.below((task.longest_step else 0) + 1)))
     stops = (List.filled_by(rng.below(20), _ => Ticks(rng.below(150))) + [150]).sorted()
     (kernel, robot) = run_live(design, durations, stops)
-    expect robot.worst_delay == 0
+    expect robot.worst_delay == 0 and kernel.task_reports().all(report => report.overruns == 0)
     if kernel.task_reports().any(report => report.late > 0) { continue }
 
     var undeclared = copy design

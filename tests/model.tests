@@ -73,7 +73,12 @@ pub fn run_model_by_clock(design: Design, edit clock: ScriptedClock, stops: [Int
         instant += 1
       } else if model.most_urgent() is some(index)
           and may_start(design, design.tasks[index], time) {
+        start = time
         time = clock.now()
+        if design.tasks[index].longest_step is some(length) and time > start + length {
+          model.outcome.reports[index].overruns += 1
+        }
+
         model.end_step(index, time)
       } else {
         var next = instant
