@@ -99,9 +99,10 @@ Task { name: "map", period: 100, steps: 10, longest_step: 4, compute: draw_map }
   time there may be late in `run`.
 
 **An overrun, a slow robot call or a wait that ends late can still delay a sample.** So can the kernel's
-own work on the events that fell within a step, so declare a little more than you measure. Check
-`kernel.worst_lag` before you compare two runs. If your hardware keeps its readings with their times,
-have `sample` return the one for the `time` that it's given.
+own work on the events that fell within a step, so declare a little more than you measure. Before you
+compare two runs, check `kernel.worst_device_lag`, the longest delay of a sample or a motor update.
+`kernel.worst_lag` also counts delayed releases and deadlines, which change no reading. If your hardware
+keeps its readings with their times, have `sample` return the one for the `time` that it's given.
 
 ## Slots
 Each channel is a ring. A reader holds the latest slot from its release to its deadline, the writer
@@ -118,7 +119,7 @@ times, so a simulation with durations of 0 predicts them.
 - Each of a task's outputs is taken to depend on all of its inputs.
 - A task's own memory isn't counted as a route, so **add the delay of a filter or a delay line yourself.**
   A loop through other tasks is counted, and there the oldest sample keeps aging.
-- In real time, the delays that `worst_lag` measures aren't counted.
+- In real time, the delays that `worst_device_lag` measures aren't counted.
 
 ## What's proved, and what isn't
 **Proved,** for every design that `Kernel.new` accepts, in both ways of running, however long a run

@@ -36,6 +36,8 @@ pub type Kernel {
   pub readonly now: Ticks = 0,
   // The longest that `run` has been behind its clock, when it came to act on an instant.
   pub readonly worst_lag: Ticks = 0,
+  // The same for samples and motor updates alone. A delayed release or deadline changes no reading.
+  pub readonly worst_device_lag: Ticks = 0,
   // What the clock said as `run` last returned, which is past `now` if a step overran the end.
   last_reading: Ticks = 0,
   calendar: Calendar,
@@ -160,7 +162,9 @@ pub fn Kernel.run(edit self, edit robot: any Robot, until: Ticks, edit clock: an
   var time = read_clock(edit clock, max(@now, @last_reading))
   loop {
     if @act_before(min(time + 1, until), edit robot) is some(event) {
-      @worst_lag = max(@worst_lag, time - event.time)
+      lag = time - event.time
+      @worst_lag = max(@worst_lag, lag)
+      if event.action is :sample | :drive { @worst_device_lag = max(@worst_device_lag, lag) }
     } else if time >= until {
       break
     } else if @ready.first() is some(entry) and @step_fits(entry.member, time) {

@@ -15,6 +15,8 @@ fn with_logger(longest_step: PositiveTicks?) -> Design {
   design
 }
 
+fn lags(kernel: Kernel) -> (Int, Int) { (kernel.worst_lag, kernel.worst_device_lag) }
+
 test "an unrelated task's step doesn't change the commands, however long it takes" {
   (_, robot) = run_live(with_logger(7), [0, each(1..=7)], [49])
   expect robot.driven == [0, 0, 10, 20, 30]
@@ -22,7 +24,7 @@ test "an unrelated task's step doesn't change the commands, however long it take
 
 test "a step that doesn't fit waits for the sample, even one past the end of the run" {
   (kernel, robot) = run_live(with_logger(7), [0, 7], [each(0, 9), 49])
-  expect robot.driven == [0, 0, 10, 20, 30] and kernel.worst_lag == 0
+  expect robot.driven == [0, 0, 10, 20, 30] and lags(kernel) == (0, 0)
   expect kernel.task_reports()[1] == TaskReport { name: "logger", on_time: 1, worst_response: 9 }
 }
 
@@ -35,7 +37,7 @@ test "a step may end just as a sample is due" {
 test "a step that takes longer than declared is an overrun, which delays a sample but isn't late" {
   (declared, overruns) = each((some(PositiveTicks(2)), 1), (none, 0))
   (kernel, robot) = run_live(with_logger(declared), [0, 7], [41])
-  expect robot.driven == [0, 0, 15, 20, 30] and kernel.worst_lag == 5
+  expect robot.driven == [0, 0, 15, 20, 30] and lags(kernel) == (5, 5)
   expect kernel.task_reports().map(report => (report.late, report.overruns))
     == [(0, 0), (0, overruns)]
 }
@@ -53,7 +55,7 @@ test "a deadline holds no step back, and a job that finds no room in time is lat
   var design = with_logger(7)
   design.tasks[1].deadline = 8
   (kernel, robot) = run_live(design, [0, 7], [41])
-  expect robot.driven == [0, 0, 10, 20, 30] and kernel.worst_lag == 1
+  expect robot.driven == [0, 0, 10, 20, 30] and lags(kernel) == (1, 0)
   expect kernel.task_reports()[1] == TaskReport { name: "logger", late: 1, first_miss: 16 }
 }
 
@@ -104,4 +106,11 @@ test "steps that keep to their lengths delay no device, and change no command un
 
   // There have to be plenty of runs with late jobs, and plenty without.
   expect 50 <= compared <= 150
+}
+
+test "the reported delay of the devices is the longest that the robot saw" (seed: u32) {
+  var rng = random.new(seed)
+  design = random_design_with_steps(edit rng)
+  (kernel, robot) = run_live(design, design.tasks.map(_ => Ticks(rng.below(6))), [100])
+  expect kernel.worst_device_lag == robot.worst_delay
 }

@@ -10,6 +10,7 @@ pub data Outcome {
   // By motor and sensor, for the pairs between which a sample has passed.
   ages: Map<(Text, Text), DataAge> = Map(),
   worst_lag: Int = 0,
+  worst_device_lag: Int = 0,
 }
 
 // Every sample that a value came from, as its sensor's position and its time.
@@ -65,8 +66,12 @@ pub fn run_model_by_clock(design: Design, edit clock: ScriptedClock, stops: [Int
     while instant < until or time < until {
       if instant <= time {
         model.act(instant, _ => 1)
-        for _ in 0..event_count(design, instant) {
+        for event in 0..event_count(design, instant) {
           model.outcome.worst_lag = max(model.outcome.worst_lag, time - instant)
+          if 0 <= event - deadline_count(design, instant) < device_count(design, instant) {
+            model.outcome.worst_device_lag = max(model.outcome.worst_device_lag, time - instant)
+          }
+
           time = clock.now()
         }
 
@@ -110,11 +115,15 @@ pub fn Model.end_step(edit self, task: Int, time: Int) {
 
 // Counts the deadlines, samples, motor updates and releases at this instant.
 pub fn event_count(design: Design, now: Int) -> Int {
+  deadline_count(design, now)
+    + device_count(design, now)
+    + design.tasks.count(task => is_due(now, task.offset, task.period))
+}
+
+fn deadline_count(design: Design, now: Int) -> Int {
   design.tasks.count(
     task => is_due(now, task.offset + (task.deadline else task.period), task.period)
   )
-    + device_count(design, now)
-    + design.tasks.count(task => is_due(now, task.offset, task.period))
 }
 
 fn device_count(design: Design, now: Int) -> Int {

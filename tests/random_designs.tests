@@ -107,6 +107,7 @@ fn expect_outcome(kernel: Kernel, robot: Recorder, expected: Outcome) {
   expect robot.updates == expected.updates
   expect kernel.task_reports() == expected.reports
   expect kernel.worst_lag == expected.worst_lag
+    and kernel.worst_device_lag == expected.worst_device_lag
 
   arrived = kernel.data_ages().filter(age => age.newest_sample is not none)
   expect Map.of(arrived, age => ((age.motor, age.sensor), age)) == expected.ages
