@@ -1,0 +1,50 @@
+import letkernel { AgeRange, Channel, Design, Device, Job, Kernel, Outputs, Robot, Ticks }
+import ./rig { relay }
+
+// Its sensor reads the instant that it's told.
+data Bench { commands: List<Int> = [] }
+
+Bench is Robot {
+  fn sample(edit self, _sensor: Device, time: Ticks, edit values: [Int]) { values[0] = time }
+  fn drive(edit self, _motor: Device, _time: Ticks, values: [Int]) { @commands.push(values[0]) }
+}
+
+fn delay(job: Job, edit outputs: Outputs) {
+  outputs.at(0)[0] = job.input(1)[0]
+  outputs.at(1)[0] = job.input(0)[0]
+}
+
+// The task sends the wheel the reading that its last job kept, and keeps the new one.
+fn delay_line() -> Design {
+  var design = relay()
+  design.channels[1].initial = [0]
+  design.channels.push(Channel { name: "kept" })
+  design.tasks[0].reads.push("kept")
+  design.tasks[0].writes.push("kept")
+  design.tasks[0].compute = delay
+  design
+}
+
+// Each age is given as its latest, least and most.
+data Seen { commands: List<Int>, newest: (Int, Int, Int), oldest: (Int, Int, Int) }
+
+fn seen_by(until: Int, design: Design, late_jobs: [Int] = []) -> Seen {
+  var kernel = Kernel.new(design), bench = Bench {}
+  kernel.simulate(edit bench, until, work => if late_jobs.has(work.job) { 99 } else { 1 })
+  age = kernel.data_ages()[0]
+  Seen {
+    commands: bench.commands,
+    newest: figures(age.newest_sample),
+    oldest: figures(age.oldest_sample),
+  }
+}
+
+fn figures(ages: AgeRange?) -> (Int, Int, Int) {
+  range = ages else panic("no sample has arrived")
+  (range.latest, range.least, range.most)
+}
+
+test "a task that reads its own channel is taken to remember all of its jobs" {
+  expect seen_by(51, delay_line())
+    == Seen { commands: [0, 0, 0, 10, 20, 30], newest: (10, 10, 10), oldest: (50, 10, 50) }
+}
