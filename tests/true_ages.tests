@@ -1,0 +1,60 @@
+// Compares the oldest ages with the data itself, with no model of the kernel's rule. A value has a
+// place for each sensor, which holds the time of the oldest sample that went into it.
+import letkernel { Design, Device, Job, Kernel, Outputs, Robot, Ticks }
+import random { Rng }
+import ./worlds { Jitter, random_design }
+
+const no_sample = Int.max_value()
+
+// Every input goes into every output, so a task that reads its own channel forgets nothing.
+fn blend(job: Job, edit outputs: Outputs, input_count: Int, output_count: Int) {
+  for output in 0..output_count {
+    for sensor, edit oldest in outputs.at(output) {
+      oldest = no_sample
+      for input in 0..input_count { oldest = min(oldest, job.input(input)[sensor]) }
+    }
+  }
+}
+
+fn traced_design(edit rng: Rng) -> Design {
+  var design = random_design(edit rng)
+  blank = List.filled(design.sensors.size, no_sample)
+  for edit channel in design.channels { channel.initial = blank }
+  for edit task in design.tasks {
+    if task.writes.first() is some(own) and rng.below(2) == 0 { task.reads.push(own) }
+    task.compute = blend(_, _, task.reads.size, task.writes.size)
+  }
+
+  design
+}
+
+// Keeps the age of the oldest data in each motor's latest value, by the motor and the sensor.
+data Tracer { ages: Map<(Text, Text), Int> = Map() }
+
+Tracer is Robot {
+  fn sample(edit self, sensor: Device, time: Ticks, edit values: [Int]) {
+    values.fill(no_sample)
+    values[sensor.index] = time
+  }
+
+  fn drive(edit self, motor: Device, time: Ticks, values: [Int]) {
+    for sensor, oldest in values {
+      if oldest != no_sample { @ages[(motor.name, "s{sensor}")] = time - oldest }
+    }
+  }
+}
+
+test "the oldest age is that of the oldest data in a motor's value, whichever jobs are late" (
+  seed: u32,
+) {
+  var rng = random.new(seed)
+  var kernel = Kernel.new(traced_design(edit rng)), robot = Tracer {}
+  jitter = Jitter { seed, most: rng.below(4) }
+  for until in 1..=150 {
+    kernel.simulate(edit robot, until, work => jitter.of(work))
+    reported = kernel.data_ages().filter_map(
+      age => age.oldest_sample.map(range => ((age.motor, age.sensor), Int(range.latest)))
+    )
+    expect Map.of_pairs(reported) == robot.ages
+  }
+}
