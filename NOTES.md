@@ -1,10 +1,6 @@
 # Notes
 
 ## Open questions about the spec
-- **Should a task's own memory count toward an age?** It doesn't, so a filter or a delay line uses older
-  data than is reported. A task that passes on its previous input sends data 20 ticks old, and both
-  ages say 10. If memory counted, the oldest sample behind any such task would be the run's first.
-  An exact answer would need each task to declare how many jobs it remembers.
 - **Should the slots have a memory budget?** They have none, so a design that needs more than this
   machine has ends the program in `Kernel.new`. A task with a period of an hour and no deadline takes
   290 MB to read six values at 1 kHz. With a budget, that would be a `DesignError`.
@@ -29,7 +25,7 @@
 6. The most urgent job has the processor, so a long job delays a more urgent one by at most a step
    in real time, and not at all in a simulation. While that job's step is held back, no other job runs.
 7. The age reported at a motor is the true age of the sensor data behind its value, late jobs included.
-   It goes by the declared instants and channels, and leaves out a task's own memory.
+   No sensor data behind that value is older than its reported oldest age.
 
 ## Other rules
 - At one instant, tasks publish, then sensors sample, then motors are driven, and then jobs are

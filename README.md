@@ -117,8 +117,8 @@ An age runs from a sample's declared instant to a motor update's. Where data tak
 `newest_sample` and `oldest_sample` give both ends. With no late jobs the ages don't depend on execution
 times, so a simulation with durations of 0 predicts them.
 - Each of a task's outputs is taken to depend on all of its inputs.
-- A task's own memory isn't counted as a route, so **add the delay of a filter or a delay line yourself.**
-  A loop through other tasks is counted, and there the oldest sample keeps aging.
+- A task that reads a channel which it writes is taken to remember all of its on-time jobs, as an
+  integral does, so the oldest sample behind it keeps aging. So does one in a loop through other tasks.
 - In real time, the delays that `worst_device_lag` measures aren't counted.
 
 ## What's proved, and what isn't

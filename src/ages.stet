@@ -2,7 +2,8 @@
 //
 // A source is a sensor or a task, and the sensors are numbered first. Each source keeps a stamp for
 // each sensor that can reach it. A job merges its inputs' stamps at its release, and the result is
-// published with its outputs, so a late job leaves the old stamps as it leaves the old values.
+// published with its outputs, so a late job leaves the old stamps as it leaves the old values. A
+// task's memory is added as it publishes, so a late job is no part of that either.
 import ./design { Design, Node, Wiring }
 import ./timing { Ticks }
 
@@ -27,7 +28,10 @@ const no_samples = Stamp { newest: -1, oldest: Int.max_value() }
 // A source that a task reads, and the position among the task's stamps of each of the source's.
 data Feed { source: Size, positions: List<u32> }
 
-data TaskStamps { feeds: List<Feed>, pending: List<Stamp> }
+// Which of a task's earlier on-time jobs can affect its outputs.
+type Memory = no_jobs | all_jobs
+
+data TaskStamps { feeds: List<Feed>, pending: List<Stamp>, memory: Memory }
 data MotorAges { source: Size, ages: List<DataAge> }
 
 internal type Ages {
@@ -50,7 +54,12 @@ internal fn Ages.new(design: Design, wiring: Wiring) -> Ages {
       Feed { source: supplier, positions: positions_in(upstream[source], upstream[supplier]) }
     })
 
-    TaskStamps { feeds, pending: published[source] }
+    has_memory = sources[source].reads.any(channel => wiring.writers[channel] == source)
+    TaskStamps {
+      feeds,
+      pending: published[source],
+      memory: if has_memory { :all_jobs } else { :no_jobs },
+    }
   })
 
   motors = List.filled_by(wiring.motors.size, index => {
@@ -63,8 +72,7 @@ internal fn Ages.new(design: Design, wiring: Wiring) -> Ages {
   Ages { sensor_count: wiring.sensors.size, published, tasks, motors }
 }
 
-// Returns the other sources that a source reads. A task's own memory is left out: it never has a
-// newer sample than the task's other inputs, and would keep the very first one forever.
+// Returns the other sources that a source reads. Its Memory stands for its own channels.
 fn suppliers_of(source: Size, node: Node, writers: [Size]) -> List<Size> {
   Set.of(node.reads.map(channel => writers[channel])).keys().filter(other => other != source)
 }
@@ -110,7 +118,18 @@ internal fn Ages.release(edit self, task: Size) {
 }
 
 internal fn Ages.publish(edit self, task: Size) {
-  swap(edit @published[@sensor_count + task], edit @tasks[task].pending)
+  edit published = @published[@sensor_count + task]
+  edit stamps = @tasks[task]
+
+  // A memory never has a newer sample than the task's other inputs.
+  match stamps.memory {
+    :no_jobs => {}
+    :all_jobs => for at, edit stamp in stamps.pending {
+      stamp.oldest = min(stamp.oldest, published[at].oldest)
+    }
+  }
+
+  swap(edit published, edit stamps.pending)
 }
 
 internal fn Ages.drive(edit self, motor: Size, time: Ticks) {

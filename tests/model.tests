@@ -224,13 +224,12 @@ fn Model.release(edit self, now: Int, duration: fn(Work) -> Int) {
     number = (now - task.offset) / task.period
     var needs = 0
     for step in 0..task.steps { needs += duration(Work { task: index, job: number, step }) }
-    others = task.reads.filter(name => not task.writes.has(name))
     @jobs[index] = ModelJob {
       number,
       release: now,
       deadline: now + (task.deadline else task.period),
       inputs: task.reads.flat_map(name => @value(name)),
-      samples: Set.of(others.flat_map(name => @samples_in(name))),
+      samples: Set.of(task.reads.flat_map(name => @samples_in(name))),
       needs,
     }
   }
