@@ -25,7 +25,8 @@
 6. The most urgent job has the processor, so a long job delays a more urgent one by at most a step
    in real time, and not at all in a simulation. While that job's step is held back, no other job runs.
 7. The age reported at a motor is the true age of the sensor data behind its value, late jobs included.
-   No sensor data behind that value is older than its reported oldest age.
+   No sensor data behind that value is older than its reported oldest age, unless a task remembers
+   more than it declares.
 
 ## Other rules
 - At one instant, tasks publish, then sensors sample, then motors are driven, and then jobs are

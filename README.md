@@ -117,8 +117,13 @@ An age runs from a sample's declared instant to a motor update's. Where data tak
 `newest_sample` and `oldest_sample` give both ends. With no late jobs the ages don't depend on execution
 times, so a simulation with durations of 0 predicts them.
 - Each of a task's outputs is taken to depend on all of its inputs.
-- A task that reads a channel which it writes is taken to remember all of its on-time jobs, as an
-  integral does, so the oldest sample behind it keeps aging. So does one in a loop through other tasks.
+- A task that reads a channel which it writes can declare how many earlier jobs it `remembers`, from 0
+  to 1,000. A filter over its last five inputs says `remembers: 4`. The oldest sample behind its outputs
+  then covers what this job and that many earlier on-time jobs read from other writers. A late job adds
+  nothing, and pushes nothing out. **The kernel can't check the number,** and one that's too small gives
+  an age that's too young. On other tasks, a valid number has no effect.
+- With nothing declared, such a task is taken to remember all of its on-time jobs, as an integral does,
+  so the oldest sample behind it keeps aging. So does one in a loop through other tasks.
 - In real time, the delays that `worst_device_lag` measures aren't counted.
 
 ## What's proved, and what isn't

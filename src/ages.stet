@@ -5,6 +5,7 @@
 // published with its outputs, so a late job leaves the old stamps as it leaves the old values. A
 // task's memory is added as it publishes, so a late job is no part of that either.
 import ./design { Design, Node, Wiring }
+import ./recent { Recent }
 import ./timing { Ticks }
 
 // An age in ticks, at a motor's latest update and over all of its updates so far.
@@ -28,8 +29,9 @@ const no_samples = Stamp { newest: -1, oldest: Int.max_value() }
 // A source that a task reads, and the position among the task's stamps of each of the source's.
 data Feed { source: Size, positions: List<u32> }
 
-// Which of a task's earlier on-time jobs can affect its outputs.
-type Memory = no_jobs | all_jobs
+// Which of a task's earlier on-time jobs can affect its outputs. For the last few, each sensor has
+// a record of the oldest sample that each of them read.
+type Memory = no_jobs | all_jobs | last_jobs(List<Recent>)
 
 data TaskStamps { feeds: List<Feed>, pending: List<Stamp>, memory: Memory }
 data MotorAges { source: Size, ages: List<DataAge> }
@@ -55,10 +57,11 @@ internal fn Ages.new(design: Design, wiring: Wiring) -> Ages {
     })
 
     has_memory = sources[source].reads.any(channel => wiring.writers[channel] == source)
+    remembers = if has_memory { design.tasks[task].remembers } else { 0 }
     TaskStamps {
       feeds,
       pending: published[source],
-      memory: if has_memory { :all_jobs } else { :no_jobs },
+      memory: Memory.new(remembers, upstream[source].size),
     }
   })
 
@@ -70,6 +73,12 @@ internal fn Ages.new(design: Design, wiring: Wiring) -> Ages {
   })
 
   Ages { sensor_count: wiring.sensors.size, published, tasks, motors }
+}
+
+fn Memory.new(job_count: Int?, sensor_count: Size) -> Memory {
+  earlier = job_count else return :all_jobs
+  if earlier == 0 { return :no_jobs }
+  :last_jobs(List.filled_by(sensor_count, _ => Recent.new(earlier + 1)))
 }
 
 // Returns the other sources that a source reads. Its Memory stands for its own channels.
@@ -122,10 +131,13 @@ internal fn Ages.publish(edit self, task: Size) {
   edit stamps = @tasks[task]
 
   // A memory never has a newer sample than the task's other inputs.
-  match stamps.memory {
+  match edit stamps.memory {
     :no_jobs => {}
     :all_jobs => for at, edit stamp in stamps.pending {
       stamp.oldest = min(stamp.oldest, published[at].oldest)
+    }
+    :last_jobs(records) => for at, edit stamp in stamps.pending {
+      stamp.oldest = records[at].add(stamp.oldest)
     }
   }
 

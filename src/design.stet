@@ -14,6 +14,8 @@ pub data Motor { name: Text, reads: Text, period: PositiveTicks, offset: Ticks =
 
 pub type StepCount = Int where it >= 1
 
+const max_remembered = 1000
+
 // Releases a job at `offset`, and every `period` ticks after that.
 pub data Task {
   name: Text,
@@ -26,6 +28,9 @@ pub data Task {
   // To remember something from one job to the next, a task reads a channel that it writes.
   reads: List<Text> = [],
   writes: List<Text> = [],
+  // How many earlier on-time jobs such a task remembers, from 0 to 1,000. None means all of them.
+  // This affects only the oldest ages that are reported.
+  remembers: Int? = none,
   // A job calls `compute` this many times, and other jobs can run between the calls.
   steps: StepCount = 1,
   // The most ticks that one of those calls takes. In real time, a step then starts only if it would
@@ -49,6 +54,7 @@ pub type DesignError =
   | second_writer(Text)
   | deadline_after_period(Text)
   | step_too_long(Text)
+  | memory_out_of_range(Text)
   | too_many_slots(Text)
 
 DesignError is Shown {
@@ -61,6 +67,8 @@ DesignError is Shown {
       :deadline_after_period(name) => "the deadline of the task {name} is longer than its period"
       :step_too_long(name) =>
         "a step of the task {name} is longer than a sensor's or motor's period"
+      :memory_out_of_range(name) =>
+        "the task {name} has to remember from 0 to {max_remembered} jobs"
       :too_many_slots(name) => "the channel {name} needs more slots than any memory can hold"
     }
   }
@@ -254,6 +262,9 @@ fn Task.node(self, channels: Map<Text, Size>) -> Node {
   // A longer deadline would let two jobs of one task work on the same output slot.
   length = @deadline else @period
   if length > @period { fail DesignError.deadline_after_period(@name) }
+  if @remembers is some(count) and not (0 <= count <= max_remembered) {
+    fail DesignError.memory_out_of_range(@name)
+  }
 
   Node {
     windows: Windows { period: @period, offset: @offset, length },

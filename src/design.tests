@@ -89,6 +89,15 @@ test "with no sensor or motor, a step may have any length" {
   expect Design { tasks: [task] }.slots_needed() succeeds
 }
 
+test "any task may declare that it remembers from 0 to 1,000 jobs, and no other number" {
+  var design = rover()
+  if each(false, true) { design.tasks[1].reads.push("power") }
+  design.tasks[1].remembers = each(0, 1000)
+  expect design.slots_needed() == rover().slots_needed()
+  design.tasks[1].remembers = each(-1, 1001, Int.min_value(), Int.max_value())
+  expect design.slots_needed() fails :memory_out_of_range("steer")
+}
+
 test "each refusal names what's at fault" {
   error = each(
     DesignError.duplicate_name("lidar"),
@@ -97,6 +106,7 @@ test "each refusal names what's at fault" {
     :second_writer("lidar"),
     :deadline_after_period("lidar"),
     :step_too_long("lidar"),
+    :memory_out_of_range("lidar"),
     :too_many_slots("lidar"),
   )
 

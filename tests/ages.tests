@@ -28,7 +28,7 @@ test "data goes on aging while jobs are late" {
     == AgeRange { latest: 10, least: 10, most: 30 }
 }
 
-test "a slow route shows in the oldest sample" {
+test "a slow route shows in the oldest sample, and a memory of no jobs doesn't" {
   var design = relay()
   design.channels.push(Channel { name: "plan" })
   design.tasks.push(Task {
@@ -39,7 +39,8 @@ test "a slow route shows in the oldest sample" {
     compute: add_up(_, _, 1, 1),
   })
 
-  design.tasks[0].reads = ["in", "plan"]
+  design.tasks[0].reads = ["in", "plan", "out"]
+  design.tasks[0].remembers = 0
   [age] = ages_after(design, 501) else panic("there's one sensor and one motor")
   expect age.newest_sample == steady(10)
   expect age.oldest_sample == AgeRange { latest: 100, least: 10, most: 100 }

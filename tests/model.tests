@@ -32,6 +32,8 @@ pub data Model {
   values: Map<Text, List<Int>>,
   samples: Map<Text, Samples> = Map(),
   jobs: List<ModelJob?>,
+  // What each of a task's on-time jobs read from other writers.
+  histories: List<List<Samples>>,
   outcome: Outcome,
 }
 
@@ -40,6 +42,7 @@ pub fn Model.new(design: Design) -> Model {
     design,
     values: Map.of(design.channels, channel => (channel.name, channel.initial)),
     jobs: design.tasks.map(_ => none),
+    histories: design.tasks.map(_ => List<Samples>()),
     outcome: Outcome {
       updates: Map(),
       reports: design.tasks.map(task => TaskReport { name: task.name }),
@@ -151,9 +154,11 @@ fn Model.publish(edit self, now: Int) {
     if job.finish is some(finish) and finish <= job.deadline {
       report.on_time += 1
       report.worst_response = max(report.worst_response else 0, finish - job.release)
+      @histories[index].push(job.samples)
+      samples = samples_behind(task, @histories[index])
       for output, name in task.writes {
         @values[name] = List.filled(@value(name).size, stirred(job, task, output))
-        @samples[name] = job.samples
+        @samples[name] = samples
       }
     } else {
       report.late += 1
@@ -162,6 +167,15 @@ fn Model.publish(edit self, now: Int) {
 
     @jobs[index] = none
   }
+}
+
+// The samples behind the outputs of the last job in a task's history.
+fn samples_behind(task: Task, history: [Samples]) -> Samples {
+  has_memory = task.reads.any(name => task.writes.has(name))
+  earlier = if has_memory { task.remembers else history.size } else { 0 }
+  var samples = Samples()
+  for inputs in history.last_items(earlier + 1) { samples.add_all(inputs) }
+  samples
 }
 
 // What the computation of a random design leaves in one of its outputs.
@@ -224,12 +238,13 @@ fn Model.release(edit self, now: Int, duration: fn(Work) -> Int) {
     number = (now - task.offset) / task.period
     var needs = 0
     for step in 0..task.steps { needs += duration(Work { task: index, job: number, step }) }
+    others = task.reads.filter(name => not task.writes.has(name))
     @jobs[index] = ModelJob {
       number,
       release: now,
       deadline: now + (task.deadline else task.period),
       inputs: task.reads.flat_map(name => @value(name)),
-      samples: Set.of(task.reads.flat_map(name => @samples_in(name))),
+      samples: Set.of(others.flat_map(name => @samples_in(name))),
       needs,
     }
   }

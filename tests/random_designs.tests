@@ -41,11 +41,12 @@ test "with periods of any length, a design is refused for its slots or else runs
   expect_outcome(kernel, robot, run_model(design, jitter, run_length))
 }
 
-// Most of its tasks declare their steps.
+// Most of its tasks declare their steps, and half declare how many jobs they remember.
 fn mixed_design(edit rng: Rng) -> Design {
   var design = random_design_with_steps(edit rng)
   for edit task in design.tasks {
     if rng.below(4) == 0 { task.longest_step = none }
+    if rng.below(2) == 0 { task.remembers = rng.below(4) }
   }
 
   design

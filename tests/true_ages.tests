@@ -1,6 +1,6 @@
 // Compares the oldest ages with the data itself, with no model of the kernel's rule. A value has a
 // place for each sensor, which holds the time of the oldest sample that went into it.
-import letkernel { Design, Device, Job, Kernel, Outputs, Robot, Ticks }
+import letkernel { Channel, Design, Device, Job, Kernel, Outputs, Robot, Ticks }
 import random { Rng }
 import ./worlds { Jitter, random_design }
 
@@ -16,15 +16,41 @@ fn blend(job: Job, edit outputs: Outputs, input_count: Int, output_count: Int) {
   }
 }
 
+// Its last input and output are a delay line, which keeps what its last `length` jobs read.
+fn filter(job: Job, edit outputs: Outputs, input_count: Int, output_count: Int, length: Int) {
+  line = job.input(input_count)
+  width = line.size / length
+  outputs.at(output_count)[width..].copy_from(line[..line.size - width])
+  for sensor in 0..width {
+    var oldest = no_sample
+    for input in 0..input_count { oldest = min(oldest, job.input(input)[sensor]) }
+    outputs.at(output_count)[sensor] = oldest
+    for earlier in 0..length { oldest = min(oldest, line[earlier * width + sensor]) }
+    for output in 0..output_count { outputs.at(output)[sensor] = oldest }
+  }
+}
+
 fn traced_design(edit rng: Rng) -> Design {
   var design = random_design(edit rng)
   blank = List.filled(design.sensors.size, no_sample)
   for edit channel in design.channels { channel.initial = blank }
+  var lines = List<Channel>()
   for edit task in design.tasks {
-    if task.writes.first() is some(own) and rng.below(2) == 0 { task.reads.push(own) }
-    task.compute = blend(_, _, task.reads.size, task.writes.size)
+    if rng.below(2) == 0 {
+      if task.writes.first() is some(own) and rng.below(2) == 0 { task.reads.push(own) }
+      task.compute = blend(_, _, task.reads.size, task.writes.size)
+    } else {
+      length = 1 + rng.below(5)
+      task.reads = task.reads.filter(name => not task.writes.has(name))
+      task.remembers = length
+      task.compute = filter(_, _, task.reads.size, task.writes.size, length)
+      task.reads.push(task.name)
+      task.writes.push(task.name)
+      lines.push(Channel { name: task.name, initial: List.filled(length * blank.size, no_sample) })
+    }
   }
 
+  design.channels += lines
   design
 }
 
