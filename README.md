@@ -172,8 +172,12 @@ and whose waits end early or late. test/importer.sh releases the first program a
 project. Nothing has been tried on hardware.
 
 ## Speed
-test/load.stet times the kernel's own work in a simulation. On one core of our test machine a job cost
+test/load.stet times the kernel's own work. On one core of our test machine a simulated job cost
 about 75 ns with 40 tasks, 90 ns with 1,000, and 260 ns with 100,000. Clearing a job's outputs adds to
 that, in proportion to their size. So does following the ages, since each job and each motor update
 takes time for every sensor that can reach it. With 2,000 sensors, 20 tasks and 50 motors that was
 about 1 ms a round, so declare an array of cells that are read together as one sensor.
+
+A declared memory takes 32 bytes for each remembered job and each sensor that can reach the task. With
+1,000 tasks that each declare their steps and remember 1,000 jobs of one sensor, a job cost about 250 ns
+in `run`. If those 20 tasks each remember 1,000 jobs of all 2,000 sensors, it's 1.3 GB and 9 ms a round.

@@ -1,7 +1,7 @@
 // Times the kernel's own work, on chains of tasks whose computations do next to nothing. It also
 // checks each run's results, and panics if they're wrong. A tick is a microsecond.
 import letkernel {
-  Channel, Design, Device, Job, Kernel, Motor, Outputs, Robot, Sensor, Task, Ticks,
+  Channel, Design, Device, Job, Kernel, Motor, Outputs, Robot, Sensor, Task, Ticks, TimeSource,
 }
 
 const periods = [1000, 2000, 5000, 10_000, 20_000, 50_000, 100_000, 200_000]
@@ -34,6 +34,24 @@ fn chains(count: Size, period_of: fn(Int) -> Int) -> Design {
   design
 }
 
+// Each task declares a step of one tick, and the longest memory that it can.
+fn with_declarations(take design: Design) -> Design {
+  for edit task in design.tasks {
+    task.longest_step = 1
+    task.reads.push(task.writes[0])
+    task.remembers = 1000
+  }
+
+  design
+}
+
+data InstantClock { time: Ticks = 0 }
+
+InstantClock is TimeSource {
+  fn now(edit self) -> Ticks { @time }
+  fn wait_until(edit self, time: Ticks) { @time = time }
+}
+
 // Each sensor reads the time, so a motor's value shows how old it is.
 data Stopwatch { ages: List<Int> }
 
@@ -45,18 +63,28 @@ Stopwatch is Robot {
   }
 }
 
-fn measure(title: Str, design: Design, until: Ticks, duration: Ticks) {
+// With no duration, it runs in real time, by a clock on which steps take none.
+fn measure(title: Str, design: Design, until: Ticks, duration: Ticks?) {
   start = Clock.monotonic_micros()
   var kernel = Kernel.new(design), robot = Stopwatch { ages: List.filled(design.motors.size, 0) }
   ready = Clock.monotonic_micros()
-  kernel.simulate(edit robot, until, _ => duration)
+  if duration is some(ticks) {
+    kernel.simulate(edit robot, until, _ => ticks)
+  } else {
+    var clock = InstantClock {}
+    kernel.run(edit robot, until, edit clock)
+  }
+
   end = Clock.monotonic_micros()
 
   reports = kernel.task_reports()
   if reports.any(report => report.late > 0) { panic("a job was late") }
   for chain, age in kernel.data_ages() {
     expected = chain_length * design.motors[chain].period
-    if robot.ages[chain] != expected or age.newest_sample?.most != expected {
+    oldest = expected * (1 + (design.tasks[0].remembers else 0))
+    if robot.ages[chain] != expected
+        or age.newest_sample?.most != expected
+        or age.oldest_sample?.most != oldest {
       panic("a motor's data has the wrong age")
     }
   }
@@ -72,4 +100,6 @@ fn main() {
   measure("40 tasks, 4 rates", chains(4, chain => periods[chain]), hour, 40)
   measure("1,000 tasks, 8 rates", chains(100, chain => periods[chain % 8]), hour / 60, 4)
   measure("100,000 tasks, 10,000 rates", chains(10_000, chain => 200_000 + chain), hour / 100, 1)
+  declared = with_declarations(chains(100, chain => 1000 + chain))
+  measure("1,000 tasks with declared steps and memory, in real time", declared, hour / 240, none)
 }
