@@ -125,6 +125,7 @@ fn Queue.set(edit self, member: Size, key: i128) {
     invariant @keys.size == placed.size and 1 <= at < @keys.size and least == @keys[at]
     invariant every node in 1..@keys.size / 2 { node == at / 2 or is_winner(@keys, node) }
 
+    // Flipping the lowest bit gives the node's sibling.
     prove at ^ 1 == if at % 2 == 0 { at + 1 } else { at - 1 }
     least = min(least, @keys[at ^ 1])
     at >>= 1

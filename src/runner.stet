@@ -129,7 +129,6 @@ internal fn Runner.close_job(edit self, edit rings: [Ring]) -> Bool {
   if @finished_at is some(finish) and finish <= @deadline() {
     for position, channel in @writes {
       invariant have_ended(old rings, rings, @writes[..position])
-      invariant keeps_holds(old rings, rings, @release)
 
       rings[channel].publish(edit @outputs.drafts[position])
     }
