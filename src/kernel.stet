@@ -63,6 +63,14 @@ pub type Kernel {
         none
       }
   }
+  // Each task keeps the priority and the longest step that it declared.
+  claim every method { have_same_declarations(old @contenders, @contenders) }
+
+spec fn have_same_declarations(before: [Contender], after: [Contender]) -> Bool {
+  after.size == before.size and every i, one in before {
+    after[i].priority == one.priority and after[i].longest_step == one.longest_step
+  }
+}
 
 // Whether a higher priority always has a lower level.
 spec fn are_ranked(contenders: [Contender]) -> Bool {
