@@ -64,8 +64,10 @@ Time is in ticks of a length that you choose, from 0 to 2^61. Anything periodic 
 - Its **computation** is a named function, with any settings bound as in `pid(_, _, gains)`. The
   compiler refuses one that uses a clock or any other port. `job.input(i)` and `outputs.at(i)` follow
   the order of `reads` and `writes`. Outputs start at zero in each job.
-- To **remember** something, such as an integral, a task reads a channel that it writes.
-- A long task can have several **steps**. It's then called once for each, with `job.step`.
+- To **remember** something, such as an integral, a task reads a channel that it writes. See Ages for
+  declaring how much it `remembers`.
+- A long task can have several **steps**. It's then called once for each, with `job.step`. To run in
+  real time, declare its `longest_step` too.
 - Your **`Robot`** fills in each sensor's readings and is given each motor's commands.
 
 | Call | What it does |
@@ -142,6 +144,8 @@ is and whichever jobs are late:
 - Each channel has one writer, and the number of slots that the formula gives. Above the minimum of
   two (one for a sensor), some read overlaps so many writes that one slot fewer wouldn't do.
 - Each step that's computed belongs to the most urgent job that has been released and hasn't finished.
+- **`run` starts a declared step only if it fits.** The clock's latest reading plus the declared length
+  is no later than any sensor's or motor's next instant, so a step that keeps to it is over by then.
 - `run` reads the clock between any two steps and after each wait, and never asks to wait past the next
   event. A job's recorded finish is the reading after its last step.
 
@@ -164,12 +168,16 @@ moves one tick at a time:
   ticks and records a finish.
 - That `run` acts on an instant, such as an urgent job's release, as soon as it sees that the clock has
   reached it and no sooner, and that neither way of running goes past `until`.
-- The ages, the task reports, `worst_lag`, what `design.slots_needed()` returns, and which designs are
-  accepted.
+- That `run` starts a step as soon as it fits.
+- **The ages.** The oldest is also compared with the data itself, in designs whose values carry their
+  samples' times through loops, filters and late jobs. One part is proved: that the record of a declared
+  memory gives the earliest of the last times that it was handed (src/recent.stet).
+- The task reports with their overruns, both lags, what `design.slots_needed()` returns, and which
+  designs are accepted.
 
 `run` is tested against that model and against `simulate`, with late jobs, by scripted clocks that stall
-and whose waits end early or late. test/importer.sh releases the first program above from a new
-project. Nothing has been tried on hardware.
+and whose waits end early or late. It's also tested with live sensors, which read the present time.
+test/importer.sh releases the first program above from a new project. Nothing has been tried on hardware.
 
 ## Speed
 test/load.stet times the kernel's own work. On one core of our test machine a simulated job cost

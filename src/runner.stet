@@ -5,7 +5,7 @@ import ./job { Hold, Job, Outputs }
 import ./ring { Ring, Writer }
 import ./timing { Ticks }
 
-// What became of a task's jobs. A job is counted when its deadline comes.
+// What became of a task's jobs. A job is counted as on time or late when its deadline comes.
 pub data TaskReport {
   name: Text,
   on_time: Int = 0,
