@@ -13,10 +13,14 @@ None.
 5. No channel has a slot more than its rotation needs.
 6. The most urgent job has the processor, so a long job delays a more urgent one by at most a step
    in real time, and not at all in a simulation. While that job's step is held back, no other job runs.
+   A replay takes no time, so priorities play no part in it.
 7. No sensor data behind a motor's value is older than its reported oldest age, late jobs included,
    unless a task remembers more than it declares. Both ages are true of the declared instants, channels
    and memories.
-8. A run allocates nothing.
+8. A run allocates nothing, even if it's recorded, and nor does a replay once it's set up.
+9. Replayed with its own design, a recording gives every motor the same values at the same instants as
+   the run did, whichever jobs were late and however samples were delayed.
+10. Recording changes no command, report or age of a simulation.
 
 ## Other rules
 - The slots have no memory budget, so a design that needs more than the machine has ends the program in
@@ -43,3 +47,13 @@ None.
 - A declared step is checked against each device's period alone. One that fits no gap between different
   devices is accepted, and in real time each of its jobs is late, and keeps less urgent ones waiting.
 - A number of remembered jobs outside 0 to 1,000 is refused on any task, even one with no memory.
+- A recording has no memory budget either. It's refused only if its values and its jobs' outcomes would
+  take over 2^48 bytes in all, and one that's only too large for the machine ends the program in `record`.
+- Taking a recording from a kernel that wasn't asked to record is refused.
+- A recording's text may have white space added, but no unknown field, and no name twice in one list.
+- A replay refuses to go back to an earlier instant, with an error, where a run panics.
+- A replay computes a job at its release, so it may have computed one whose deadline it hasn't reached.
+- A replay refuses any design that `Kernel.new` does, even for a declared step that's too long.
+- A name is matched only within its own kind, so a task that's named like a recorded sensor is new.
+- If several parts don't match the recording, the refusal names the first sensor, else the first task,
+  else the first motor, in the order of the replay's design.
