@@ -8,6 +8,7 @@ import ./src/design
 import ./src/exchange
 import ./src/job
 import ./src/kernel
+import ./src/recording
 import ./src/runner
 import ./src/timing
 
@@ -38,3 +39,8 @@ pub type Work = kernel.Work
 pub type TaskReport = runner.TaskReport
 pub type DataAge = ages.DataAge
 pub type AgeRange = ages.AgeRange
+
+// Recording a run.
+pub type Recording = recording.Recording
+pub type LateJob = recording.LateJob
+pub type RecordingError = recording.RecordingError

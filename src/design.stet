@@ -84,7 +84,8 @@ pub fn Design.slots_needed(self) -> Map<Text, Int> fails DesignError {
 }
 
 // A 64-bit processor has addresses for 2^48 bytes, and an Int takes 8.
-const addressable_ints = (1 << 48) / 8
+internal const addressable_bytes = 1 << 48
+const addressable_ints = addressable_bytes / 8
 
 // Refuses a ring that no machine has room for. Each slot has its values and the end of its hold.
 internal fn Design.check_room(self, slots: [Int]) fails DesignError {

@@ -240,6 +240,16 @@ internal fn Exchange.drive(edit self, index: Size, time: Ticks, edit robot: any 
   @motors[index].uses = proof_only(Count { value: @motors[index].uses.value + 1 })
 }
 
+// What a sensor's channel holds, which is its latest reading.
+internal fn Exchange.sensor_values(self, index: Size) -> [Int] {
+  @rings[@sensors[index].channel].latest()
+}
+
+// What a motor's channel holds, which is what an update gives it.
+internal fn Exchange.motor_values(self, index: Size) -> [Int] {
+  @rings[@motors[index].channel].latest()
+}
+
 // Publications and samples come before releases, so a job's inputs have no write left to end then.
 proof fn writer_is_ahead(exchange: Exchange, channel: Size, task: Size, time: Int) {
   spec writer = exchange.rings[channel].writer

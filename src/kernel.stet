@@ -5,6 +5,7 @@ import ./calendar { Action, Calendar, Event }
 import ./design { Design, DesignError, Task }
 import ./exchange { Exchange, Robot }
 import ./queue { Queue, Rank }
+import ./recording { Recording, RecordingError }
 import ./runner { TaskReport }
 import ./timing { PositiveTicks, Ticks }
 
@@ -45,6 +46,9 @@ pub type Kernel {
   contenders: List<Contender>,
   ready: Queue,
   ages: Ages,
+  // It ends at the limit that `record` was given, or else at 0, and is filled in up to `now`.
+  tape: Recording,
+  is_recording: Bool = false,
 }
   // The calendar has each member down for its first declared instant that hasn't been acted on.
   claim every action: Action {
@@ -116,6 +120,7 @@ pub fn Kernel.new(design: Design) -> Kernel fails DesignError {
     contenders: contenders_for(design.tasks),
     ready: Queue.new(design.tasks.size),
     ages: Ages.new(design, wiring),
+    tape: Recording.empty(design, wiring),
   }
 }
 
@@ -229,6 +234,20 @@ pub fn Kernel.task_reports(self) -> List<TaskReport> {
 // Returns an entry for each motor and each sensor that can reach it, in the design's order.
 pub fn Kernel.data_ages(self) -> List<DataAge> { @ages.report() }
 
+// Sets aside the room to record everything before `limit`. The run can go on past that.
+pub fn Kernel.record(edit self, limit: Ticks) fails RecordingError {
+  if @now > 0 { fail RecordingError.already_started }
+  if @is_recording { fail RecordingError.already_recording }
+  @tape = @tape.with_room(limit)
+  @is_recording = true
+}
+
+// Returns a copy of the recording so far, which ends at `now` or at the limit.
+pub fn Kernel.recording(self) -> Recording fails RecordingError {
+  if not @is_recording { fail RecordingError.not_recording }
+  @tape.before(min(@now, @tape.end))
+}
+
 fn Kernel.work_until(edit self, end: Ticks, duration: fn(Work) -> Ticks) {
   // No job is released or dropped before `end`, so none could preempt a step.
   proved require @now <= end and @calendar.is_clear_before(end)
@@ -285,18 +304,25 @@ fn Kernel.act_before(edit self, end: Ticks, edit robot: any Robot) -> Event? {
   // The calendar and the exchange agree on what's due. Saying so here makes the proof much quicker.
   prove (old @exchange).is_next(action, member, time)
   match action {
-    :publish => if @exchange.close_job(member, proof_only(time)) {
-      @ages.publish(member)
-    } else {
-      @ready.remove(member)
+    :publish => {
+      job = @exchange.runners[member].job_number()
+      is_on_time = @exchange.close_job(member, proof_only(time))
+      if is_on_time { @ages.publish(member) } else { @ready.remove(member) }
+      if time < @tape.end { @tape.keep_outcome(member, job, is_on_time) }
     }
     :sample => {
       @exchange.sample(member, time, edit robot)
       @ages.sample(member, time)
+      if time < @tape.end {
+        @tape.keep_sample(member, time, @exchange.sensor_values(member))
+      }
     }
     :drive => {
       @exchange.drive(member, time, edit robot)
       @ages.drive(member, time)
+      if time < @tape.end {
+        @tape.keep_update(member, time, @exchange.motor_values(member))
+      }
     }
     :release => {
       @exchange.release_job(member, time)

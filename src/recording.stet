@@ -1,0 +1,157 @@
+// What a run's sensors read, what its motors were given, and which of its jobs were on time.
+//
+// The design says when each of those happens, so a recording keeps no times. Each sensor, task and
+// motor has a track, with one entry for each of its instants before the recording's end.
+import ./design { Design, Wiring, addressable_bytes }
+import ./timing { PositiveTicks, Ticks }
+
+pub type RecordingError = already_started | already_recording | too_large | not_recording
+
+RecordingError is Shown {
+  fn text(self) -> Text {
+    match self {
+      :already_started => "a recording has to start at instant 0"
+      :already_recording => "the kernel is already recording"
+      :too_large => "the recording needs more room than any memory can hold"
+      :not_recording => "the kernel wasn't asked to record"
+    }
+  }
+}
+
+// A sensor's readings or a motor's updates, one after another. Each has `width` values.
+internal data DeviceTrack {
+  name: Text,
+  period: PositiveTicks,
+  offset: Ticks,
+  width: Size,
+  values: List<Int> = [],
+}
+
+// Whether each of a task's jobs was on time, by its number.
+internal data TaskTrack {
+  name: Text,
+  period: PositiveTicks,
+  offset: Ticks,
+  deadline: PositiveTicks,
+  on_time: List<Bool> = [],
+}
+
+pub type Recording {
+  // It has everything that happened before this instant.
+  pub readonly end: Ticks,
+  internal readonly sensors: List<DeviceTrack>,
+  internal readonly tasks: List<TaskTrack>,
+  internal readonly motors: List<DeviceTrack>,
+}
+
+// `job` counts the task's releases from 0, and `deadline` is the instant that it missed.
+pub data LateJob { task: Text, job: Int, deadline: Ticks }
+
+// Returns the late jobs in order of deadline, and then in the order that their tasks were declared.
+pub fn Recording.late_jobs(self) -> List<LateJob> {
+  var late = List<LateJob>()
+  for track in @tasks {
+    for job, is_on_time in track.on_time {
+      if is_on_time { continue }
+      deadline = track.offset + job * track.period + track.deadline
+      late.push(LateJob { task: track.name, job, deadline })
+    }
+  }
+
+  late.sort_by_int(job => job.deadline)
+  late
+}
+
+// A recording that ends at 0, with an empty track for each part of the design, in the same order.
+internal fn Recording.empty(design: Design, wiring: Wiring) -> Recording {
+  Recording {
+    end: 0,
+    sensors: List.filled_by(design.sensors.size, i => {
+      sensor = design.sensors[i]
+      width = design.channels[wiring.sensors[i].writes[0]].initial.size
+      DeviceTrack { name: sensor.name, period: sensor.period, offset: sensor.offset, width }
+    }),
+    tasks: design.tasks.map(task => {
+      deadline = task.deadline else task.period
+      TaskTrack { name: task.name, period: task.period, offset: task.offset, deadline }
+    }),
+    motors: List.filled_by(design.motors.size, i => {
+      motor = design.motors[i]
+      width = design.channels[wiring.motors[i].reads[0]].initial.size
+      DeviceTrack { name: motor.name, period: motor.period, offset: motor.offset, width }
+    }),
+  }
+}
+
+// Returns the same tracks with room for everything before `limit`, for a run to fill in.
+internal fn Recording.with_room(self, limit: Ticks) -> Recording fails RecordingError {
+  if @bytes_before(limit) > addressable_bytes { fail RecordingError.too_large }
+
+  // A list of zeros would get its memory a page at a time, as the run first wrote to each.
+  Recording {
+    end: limit,
+    sensors: @sensors.map(track => track.holding(List.filled(Int(track.size_before(limit)), -1))),
+    tasks: @tasks.map(track => track.holding(List.filled(track.size_before(limit), true))),
+    motors: @motors.map(track => track.holding(List.filled(Int(track.size_before(limit)), -1))),
+  }
+}
+
+// Returns a copy of what happened before this instant.
+internal fn Recording.before(self, end: Ticks) -> Recording {
+  require end <= @end
+
+  Recording {
+    end,
+    sensors: @sensors.map(track => track.holding(copy track.values[..Int(track.size_before(end))])),
+    tasks: @tasks.map(track => track.holding(copy track.on_time[..track.size_before(end)])),
+    motors: @motors.map(track => track.holding(copy track.values[..Int(track.size_before(end))])),
+  }
+}
+
+// A value takes 8 bytes, and a job's outcome takes 1.
+fn Recording.bytes_before(self, end: Ticks) -> i128 {
+  8 * @sensors.sum(track => track.size_before(end))
+    + @tasks.sum(track => i128(track.size_before(end)))
+    + 8 * @motors.sum(track => track.size_before(end))
+}
+
+internal fn Recording.keep_sample(edit self, sensor: Size, time: Ticks, values: [Int]) {
+  @sensors[sensor].keep(time, values)
+}
+
+internal fn Recording.keep_update(edit self, motor: Size, time: Ticks, values: [Int]) {
+  @motors[motor].keep(time, values)
+}
+
+internal fn Recording.keep_outcome(edit self, task: Size, job: Int, is_on_time: Bool) {
+  @tasks[task].on_time[job] = is_on_time
+}
+
+// Counts the instants before `end`, among `first` and those that follow it at this period.
+fn count_before(end: Ticks, first: Int, period: PositiveTicks) -> Ticks {
+  require first >= 0
+
+  if end <= first { 0 } else { (end - first - 1) / period + 1 }
+}
+
+fn DeviceTrack.size_before(self, end: Ticks) -> i128 {
+  i128(count_before(end, @offset, @period)) * @width
+}
+
+// A job's outcome is known once its deadline has been acted on.
+fn TaskTrack.size_before(self, end: Ticks) -> Int {
+  count_before(end, @offset + @deadline, @period)
+}
+
+fn DeviceTrack.holding(self, take values: List<Int>) -> DeviceTrack {
+  DeviceTrack { name: @name, period: @period, offset: @offset, width: @width, values }
+}
+
+fn TaskTrack.holding(self, take on_time: List<Bool>) -> TaskTrack {
+  TaskTrack { name: @name, period: @period, offset: @offset, deadline: @deadline, on_time }
+}
+
+fn DeviceTrack.keep(edit self, time: Ticks, values: [Int]) {
+  start = Int(@size_before(time))
+  @values[start..start + @width].copy_from(values)
+}
