@@ -2,10 +2,17 @@
 //
 // The design says when each of those happens, so a recording keeps no times. Each sensor, task and
 // motor has a track, with one entry for each of its instants before the recording's end.
+import json { Json }
 import ./design { Design, Wiring, addressable_bytes }
 import ./timing { PositiveTicks, Ticks }
 
-pub type RecordingError = already_started | already_recording | too_large | not_recording
+pub type RecordingError =
+  | already_started
+  | already_recording
+  | too_large
+  | not_recording
+  // It holds what's wrong with the text.
+  | bad_text(Text)
 
 RecordingError is Shown {
   fn text(self) -> Text {
@@ -14,35 +21,49 @@ RecordingError is Shown {
       :already_recording => "the kernel is already recording"
       :too_large => "the recording needs more room than any memory can hold"
       :not_recording => "the kernel wasn't asked to record"
+      :bad_text(reason) => "the text isn't a whole recording: {reason}"
     }
   }
 }
 
 // A sensor's readings or a motor's updates, one after another. Each has `width` values.
-internal data DeviceTrack {
+internal data DeviceTrack is Json {
   name: Text,
   period: PositiveTicks,
   offset: Ticks,
   width: Size,
-  values: List<Int> = [],
+  values: List<Int>,
 }
 
 // Whether each of a task's jobs was on time, by its number.
-internal data TaskTrack {
+internal data TaskTrack is Json {
   name: Text,
   period: PositiveTicks,
   offset: Ticks,
   deadline: PositiveTicks,
-  on_time: List<Bool> = [],
-}
+  on_time: List<Bool>,
+} where deadline <= period
+
+// The version of the text's layout. Users keep the text in files, so a new layout needs a new one.
+type Version = Int where it == 1
 
 pub type Recording {
+  version: Version,
   // It has everything that happened before this instant.
   pub readonly end: Ticks,
   internal readonly sensors: List<DeviceTrack>,
   internal readonly tasks: List<TaskTrack>,
   internal readonly motors: List<DeviceTrack>,
 }
+  // Each track has just its entries before the end. Text that's read is checked for this too.
+  claim every track in @sensors { track.values.size == track.size_before(@end) },
+    "a sensor has the wrong number of values"
+  claim every track in @tasks { track.on_time.size == track.size_before(@end) },
+    "a task has the wrong number of jobs"
+  claim every track in @motors { track.values.size == track.size_before(@end) },
+    "a motor has the wrong number of values"
+
+Recording is Json { version as "letkernel_recording" }
 
 // `job` counts the task's releases from 0, and `deadline` is the instant that it missed.
 pub data LateJob { task: Text, job: Int, deadline: Ticks }
@@ -62,23 +83,60 @@ pub fn Recording.late_jobs(self) -> List<LateJob> {
   late
 }
 
+// Returns one line of JSON. Nothing follows its closing brace, so any cut leaves it unreadable.
+pub fn Recording.to_text(self) -> Text { json.encode(self) }
+
+// Reads what `to_text` returned, as a text or as the bytes of a file.
+pub fn Recording.from_text(text: [u8]) -> Recording fails RecordingError {
+  recording = json.decode_strict<Recording>(text) catch e { fail RecordingError.bad_text("{e}") }
+  check_names(recording.sensors.map(track => track.name))
+  check_names(recording.tasks.map(track => track.name))
+  check_names(recording.motors.map(track => track.name))
+  recording
+}
+
+// A replay finds each track by its name, so it couldn't tell which of two was meant.
+fn check_names(names: [Text]) fails RecordingError {
+  var seen = Set<Text>()
+  for name in names {
+    if seen.has(name) {
+      fail RecordingError.bad_text("the name {name} is there twice")
+    }
+
+    seen.add(name)
+  }
+}
+
 // A recording that ends at 0, with an empty track for each part of the design, in the same order.
 internal fn Recording.empty(design: Design, wiring: Wiring) -> Recording {
   Recording {
+    version: 1,
     end: 0,
     sensors: List.filled_by(design.sensors.size, i => {
       sensor = design.sensors[i]
       width = design.channels[wiring.sensors[i].writes[0]].initial.size
-      DeviceTrack { name: sensor.name, period: sensor.period, offset: sensor.offset, width }
+      DeviceTrack {
+        name: sensor.name,
+        period: sensor.period,
+        offset: sensor.offset,
+        width,
+        values: [],
+      }
     }),
     tasks: design.tasks.map(task => {
       deadline = task.deadline else task.period
-      TaskTrack { name: task.name, period: task.period, offset: task.offset, deadline }
+      TaskTrack { name: task.name, period: task.period, offset: task.offset, deadline, on_time: [] }
     }),
     motors: List.filled_by(design.motors.size, i => {
       motor = design.motors[i]
       width = design.channels[wiring.motors[i].reads[0]].initial.size
-      DeviceTrack { name: motor.name, period: motor.period, offset: motor.offset, width }
+      DeviceTrack {
+        name: motor.name,
+        period: motor.period,
+        offset: motor.offset,
+        width,
+        values: [],
+      }
     }),
   }
 }
@@ -89,6 +147,7 @@ internal fn Recording.with_room(self, limit: Ticks) -> Recording fails Recording
 
   // A list of zeros would get its memory a page at a time, as the run first wrote to each.
   Recording {
+    version: @version,
     end: limit,
     sensors: @sensors.map(track => track.holding(List.filled(Int(track.size_before(limit)), -1))),
     tasks: @tasks.map(track => track.holding(List.filled(track.size_before(limit), true))),
@@ -101,6 +160,7 @@ internal fn Recording.before(self, end: Ticks) -> Recording {
   require end <= @end
 
   Recording {
+    version: @version,
     end,
     sensors: @sensors.map(track => track.holding(copy track.values[..Int(track.size_before(end))])),
     tasks: @tasks.map(track => track.holding(copy track.on_time[..track.size_before(end)])),

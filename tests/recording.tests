@@ -22,7 +22,8 @@ test "running on doesn't change a recording that was taken" {
   early = kernel.recording()
   kernel.simulate(edit bench, 51, one_slow_job)
   expect early.end == 25 and early.late_jobs().is_empty()
-  expect kernel.recording().end == 51
+  expect early.to_text() == summing_recording(limit: 25).to_text()
+  expect kernel.recording().to_text() == summing_recording().to_text()
 }
 
 test "late jobs are listed by deadline, and then in the order of their tasks" {
