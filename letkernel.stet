@@ -8,7 +8,9 @@ import ./src/design
 import ./src/exchange
 import ./src/job
 import ./src/kernel
+import ./src/player
 import ./src/recording
+import ./src/replay
 import ./src/runner
 import ./src/timing
 
@@ -44,3 +46,7 @@ pub type AgeRange = ages.AgeRange
 pub type Recording = recording.Recording
 pub type LateJob = recording.LateJob
 pub type RecordingError = recording.RecordingError
+
+// Replaying a recording.
+pub type Replay = replay.Replay
+pub type ReplayError = player.ReplayError

@@ -245,6 +245,10 @@ internal fn Exchange.sensor_values(self, index: Size) -> [Int] {
   @rings[@sensors[index].channel].latest()
 }
 
+internal fn Exchange.motor(self, index: Size) -> Device {
+  Device { name: @motors[index].name, index }
+}
+
 // What a motor's channel holds, which is what an update gives it.
 internal fn Exchange.motor_values(self, index: Size) -> [Int] {
   @rings[@motors[index].channel].latest()

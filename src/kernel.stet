@@ -3,7 +3,8 @@
 import ./ages { Ages, DataAge }
 import ./calendar { Action, Calendar, Event }
 import ./design { Design, DesignError, Task }
-import ./exchange { Exchange, Robot }
+import ./exchange { Device, Exchange, Robot }
+import ./player { Player }
 import ./queue { Queue, Rank }
 import ./recording { Recording, RecordingError }
 import ./runner { TaskReport }
@@ -196,6 +197,40 @@ pub fn Kernel.run(edit self, edit robot: any Robot, until: Ticks, edit clock: an
 
   @now = until
   @last_reading = time
+}
+
+// Replays up to `until`, leaving that instant's events for the next call. No job takes any time.
+// One is computed whole at its release, or else is left waiting, so that its deadline finds it
+// late.
+internal fn Kernel.replay(
+  edit self,
+  edit player: Player,
+  until: Ticks,
+  on_update: fn(Device, Ticks, [Int]),
+) {
+  require until >= @now
+  claim @now == until
+
+  while @act_before(until, edit player) is some(event) {
+    Event { action, member, time } = event
+    if action is :drive {
+      on_update(@exchange.motor(member), time, @exchange.motor_values(member))
+    } else if action is :release {
+      runner = @exchange.runners[member]
+      if player.computes(member, runner.job_number(), runner.deadline()) {
+        @compute_job(member, time)
+      }
+    }
+  }
+
+  @now = until
+}
+
+fn Kernel.compute_job(edit self, task: Size, time: Ticks) {
+  proved require @exchange.runners.get(task)?.is_open == true
+
+  while @exchange.runners[task].has_steps_left() { @exchange.compute_step(task) }
+  @end_step(task, time)
 }
 
 fn Kernel.step_fits(self, task: Size, start: Ticks) -> Bool {

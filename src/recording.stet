@@ -211,6 +211,20 @@ fn TaskTrack.holding(self, take on_time: List<Bool>) -> TaskTrack {
   TaskTrack { name: @name, period: @period, offset: @offset, deadline: @deadline, on_time }
 }
 
+internal fn DeviceTrack.matches(self, other: DeviceTrack) -> Bool {
+  @period == other.period and @offset == other.offset and @width == other.width
+}
+
+internal fn TaskTrack.matches(self, other: TaskTrack) -> Bool {
+  @period == other.period and @offset == other.offset and @deadline == other.deadline
+}
+
+// Returns the values for one of the device's instants.
+internal fn DeviceTrack.at(self, time: Ticks) -> [Int] {
+  start = Int(@size_before(time))
+  @values[start..start + @width]
+}
+
 fn DeviceTrack.keep(edit self, time: Ticks, values: [Int]) {
   start = Int(@size_before(time))
   @values[start..start + @width].copy_from(values)

@@ -1,0 +1,38 @@
+// Runs a design again from a recording, which supplies the readings and says which jobs are late.
+import ./ages { DataAge }
+import ./design { Design, DesignError }
+import ./exchange { Device }
+import ./kernel { Kernel }
+import ./player { Player, ReplayError }
+import ./recording { Recording }
+import ./runner { TaskReport }
+import ./timing { Ticks }
+
+pub type Replay { kernel: Kernel, player: Player }
+
+// Checks the design, matches its parts with the recorded ones by name, and sets aside all the
+// memory that replaying takes.
+pub fn Replay.new(design: Design, recording: Recording) -> Replay fails DesignError | ReplayError {
+  // A mismatch is refused before any slots are allocated for it.
+  player = Player.new(Recording.empty(design, design.wiring()), recording)
+  Replay { kernel: Kernel.new(design), player }
+}
+
+// Everything before this instant has been replayed.
+pub fn Replay.now(self) -> Ticks { @kernel.now }
+
+// Replays up to `until`, leaving that instant's events for the next call. `on_update` is handed
+// each motor's values, with their instant.
+pub fn Replay.run(edit self, until: Ticks, on_update: fn(Device, Ticks, [Int])) fails ReplayError {
+  if until > @player.end { fail ReplayError.past_end }
+  if until < @kernel.now { fail ReplayError.already_replayed }
+  @kernel.replay(edit @player, until, on_update)
+}
+
+// Returns a report for each task, in the design's order, with no response time and no overruns.
+pub fn Replay.task_reports(self) -> List<TaskReport> {
+  @kernel.task_reports().map(report => TaskReport { ..report, worst_response: none })
+}
+
+// Returns an entry for each motor and each sensor that can reach it, in the design's order.
+pub fn Replay.data_ages(self) -> List<DataAge> { @kernel.data_ages() }
