@@ -49,4 +49,5 @@ pub type RecordingError = recording.RecordingError
 
 // Replaying a recording.
 pub type Replay = replay.Replay
+pub type Difference = player.Difference
 pub type ReplayError = player.ReplayError

@@ -1,5 +1,5 @@
 // Stands in for the robot and the processor in a replay. It has the recorded tracks that match a
-// design, in that design's order.
+// design, in that design's order, and compares each motor update with the recorded one.
 import ./exchange { Device, Robot }
 import ./recording { DeviceTrack, Recording, TaskTrack }
 import ./timing { Ticks }
@@ -9,6 +9,7 @@ pub type ReplayError =
   | new_sensor(Text)
   | changed_sensor(Text)
   | changed_task(Text)
+  | changed_motor(Text)
   | past_end
   | already_replayed
 
@@ -19,23 +20,35 @@ ReplayError is Shown {
       :changed_sensor(name) =>
         "the sensor {name} was recorded with another period, offset or number of values"
       :changed_task(name) => "the task {name} was recorded with another period, offset or deadline"
+      :changed_motor(name) =>
+        "the motor {name} was recorded with another period, offset or number of values"
       :past_end => "a replay can't go past its recording's end"
       :already_replayed => "a replay can't go back to an earlier instant"
     }
   }
 }
 
+// A motor update that isn't as it was recorded, and the first position at which it isn't.
+pub data Difference { time: Ticks, motor: Text, position: Size, recorded: Int, replayed: Int }
+
+// The same, with the motor's position in place of its name, which couldn't be kept without a copy.
+data Mismatch { time: Ticks, motor: Size, position: Size, recorded: Int, replayed: Int }
+
 internal type Player {
   internal readonly end: Ticks,
   sensors: List<DeviceTrack>,
-  // A task that's new has no track.
+  // A task or a motor that's new has no track.
   tasks: List<TaskTrack?>,
+  motors: List<DeviceTrack?>,
+  internal readonly difference_count: Int = 0,
+  first: Mismatch? = none,
 }
 
 // `wanted` is an empty recording of the design to replay.
 internal fn Player.new(wanted: Recording, recording: Recording) -> Player fails ReplayError {
   sensors = positions(recording.sensors.map(track => track.name))
   tasks = positions(recording.tasks.map(track => track.name))
+  motors = positions(recording.motors.map(track => track.name))
   Player {
     end: recording.end,
     sensors: wanted.sensors.map(sensor => {
@@ -47,6 +60,11 @@ internal fn Player.new(wanted: Recording, recording: Recording) -> Player fails 
     tasks: wanted.tasks.map(task => {
       track = recording.tasks[try tasks.get(task.name)]
       if not track.matches(task) { fail ReplayError.changed_task(task.name) }
+      track
+    }),
+    motors: wanted.motors.map(motor => {
+      track = recording.motors[try motors.get(motor.name)]
+      if not track.matches(motor) { fail ReplayError.changed_motor(motor.name) }
       track
     }),
   }
@@ -71,5 +89,27 @@ pub Player is Robot {
     values.copy_from(@sensors[sensor.index].at(time))
   }
 
-  fn drive(edit self, _motor: Device, _time: Ticks, _values: [Int]) {}
+  fn drive(edit self, motor: Device, time: Ticks, values: [Int]) {
+    track = @motors[motor.index] else return
+    recorded = track.at(time)
+    if values == recorded { return }
+    @difference_count += 1
+
+    // The motors of one instant aren't driven in the order that they were declared.
+    if @first is some(first) and (first.time, first.motor) < (time, motor.index) { return }
+    position = values.common_prefix(recorded).size
+    @first = Mismatch {
+      time,
+      motor: motor.index,
+      position,
+      recorded: recorded[position],
+      replayed: values[position],
+    }
+  }
+}
+
+internal fn Player.first_difference(self) -> Difference? {
+  Mismatch { time, motor, position, recorded, replayed } = try @first
+  track = @motors[motor] else panic("only a recorded motor is compared")
+  Difference { time, motor: track.name, position, recorded, replayed }
 }

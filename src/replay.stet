@@ -3,7 +3,7 @@ import ./ages { DataAge }
 import ./design { Design, DesignError }
 import ./exchange { Device }
 import ./kernel { Kernel }
-import ./player { Player, ReplayError }
+import ./player { Difference, Player, ReplayError }
 import ./recording { Recording }
 import ./runner { TaskReport }
 import ./timing { Ticks }
@@ -28,6 +28,12 @@ pub fn Replay.run(edit self, until: Ticks, on_update: fn(Device, Ticks, [Int])) 
   if until < @kernel.now { fail ReplayError.already_replayed }
   @kernel.replay(edit @player, until, on_update)
 }
+
+// Counts the motor updates so far that aren't as they were recorded.
+pub fn Replay.difference_count(self) -> Int { @player.difference_count }
+
+// Returns the earliest of those. At one instant, it's the one whose motor was declared first.
+pub fn Replay.first_difference(self) -> Difference? { @player.first_difference() }
 
 // Returns a report for each task, in the design's order, with no response time and no overruns.
 pub fn Replay.task_reports(self) -> List<TaskReport> {

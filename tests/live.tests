@@ -73,10 +73,17 @@ StepClock is TimeSource {
   }
 }
 
-// Runs up to each of `stops` in turn. `durations` says how long each task's steps take.
-pub fn run_live(design: Design, durations: [Ticks], stops: [Ticks]) -> (Kernel, LiveRobot) {
+// Runs up to each of `stops` in turn. `durations` says how long each task's steps take. With a
+// limit, the run is recorded.
+pub fn run_live(
+  design: Design,
+  durations: [Ticks],
+  stops: [Ticks],
+  limit: Ticks? = none,
+) -> (Kernel, LiveRobot) {
   var kernel = Kernel.new(design), robot = LiveRobot {}
   var clock = StepClock { model: Model.new(design), durations: copy durations }
+  if limit is some(end) { kernel.record(end) }
   with Present = Dial {} {
     for until in stops {
       clock.until = until
