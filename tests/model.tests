@@ -1,6 +1,6 @@
 // The spec's rules in the plainest form: one tick at a time, with a copy at every handover, and no
 // slots, queues or calendar. It takes only the declarations from the package.
-import letkernel { AgeRange, DataAge, Design, Task, TaskReport, TimeSource, Work }
+import letkernel { AgeRange, DataAge, Design, LateJob, Task, TaskReport, TimeSource, Work }
 import ./clocks { ScriptedClock }
 import ./worlds { Jitter, mix, reading }
 
@@ -11,6 +11,9 @@ pub data Outcome {
   ages: Map<(Text, Text), DataAge> = Map(),
   worst_lag: Int = 0,
   worst_device_lag: Int = 0,
+  // By sensor and time.
+  readings: Map<(Text, Int), List<Int>> = Map(),
+  late_jobs: List<LateJob> = [],
 }
 
 // Every sample that a value came from, as its sensor's position and its time.
@@ -57,6 +60,26 @@ pub fn run_model(design: Design, jitter: Jitter, until: Int) -> Outcome {
     model.work_one_tick(now)
   }
 
+  model.outcome
+}
+
+// Runs with an earlier run's readings. A job is late if the one with its task's name and its number
+// was late there, and otherwise finishes at once.
+pub fn replay_model(design: Design, recorded: Outcome, until: Int) -> Outcome {
+  var model = Model.new(design)
+  model.outcome.readings = recorded.readings
+  for now in 0..until {
+    model.act(now, _ => 0)
+    for index, edit entry in model.jobs {
+      edit job = entry else continue
+      name = design.tasks[index].name
+      if not recorded.late_jobs.any(late => late.task == name and late.job == job.number) {
+        job.finish = job.release
+      }
+    }
+  }
+
+  for edit report in model.outcome.reports { report.worst_response = none }
   model.outcome
 }
 
@@ -163,6 +186,7 @@ fn Model.publish(edit self, now: Int) {
     } else {
       report.late += 1
       report.first_miss = report.first_miss else now
+      @outcome.late_jobs.push(LateJob { task: task.name, job: job.number, deadline: now })
     }
 
     @jobs[index] = none
@@ -198,7 +222,8 @@ fn Model.sample(edit self, now: Int) {
   for index, sensor in @design.sensors {
     if not is_due(now, sensor.offset, sensor.period) { continue }
     size = @value(sensor.writes).size
-    @values[sensor.writes] = List.filled_by(size, position => reading(index, now, position))
+    fresh = List.filled_by(size, position => reading(index, now, position))
+    @values[sensor.writes] = @outcome.readings.get_or_insert((sensor.name, now), fresh)
     @samples[sensor.writes] = Set.of([(index, now)])
   }
 }

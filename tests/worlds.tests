@@ -95,6 +95,43 @@ pub fn random_design_with_steps(edit rng: Rng) -> Design {
   design
 }
 
+// The same design in another order, with some of each change that a replay allows.
+pub fn changed_design(take design: Design, edit rng: Rng) -> Design {
+  rng.shuffle(edit design.channels)
+  rng.shuffle(edit design.sensors)
+  rng.shuffle(edit design.tasks)
+  rng.shuffle(edit design.motors)
+  design.tasks.retain(task => task.writes.size > 0 or rng.below(2) == 0)
+  design.motors.retain(_ => rng.below(6) > 0)
+  for edit task in design.tasks {
+    task.priority = rng.below(3)
+    match rng.below(8) {
+      0 => task.name = "new {task.name}"
+      1 => task.steps += 1
+      2 => for edit name in task.reads { name = "c{rng.below(design.channels.size)}" }
+      else => {}
+    }
+  }
+
+  for edit motor in design.motors {
+    if rng.below(6) == 0 {
+      motor = Motor { ..motor, name: "new {motor.name}", offset: 1 }
+    }
+  }
+
+  // A task takes the place of a sensor.
+  if rng.below(4) == 0 and design.sensors.pop() is some(sensor) {
+    design.tasks.push(Task {
+      name: sensor.name,
+      period: 7,
+      writes: [sensor.writes],
+      compute: stir(_, _, 0, 1),
+    })
+  }
+
+  design
+}
+
 fn add_channel(edit design: Design, edit rng: Rng) -> Text {
   name = "c{design.channels.size}"
   design.channels.push(Channel { name, initial: List.filled_by(rng.below(4), i => 5 + i) })
