@@ -1,3 +1,4 @@
+import letkernel { Recording, Replay }
 import system { FakeLog, FakeStdout }
 
 test "the rover gets the same commands in each trial that has no late job" {
@@ -14,4 +15,16 @@ test "the rover gets the same commands in each trial that has no late job" {
     "Steps of up to 17 ms: 43 late, different commands, 184 mm from the wall",
     "In real time: 0 late, the same commands, 200 mm from the wall",
   ]
+}
+
+test "the slowest trial's 43 late jobs are listed, and its replay has the same commands" {
+  var kernel = Kernel.new(rover_design()), rover = Rover {}, rng = random.new(1)
+  kernel.record(run_length)
+  kernel.simulate(edit rover, run_length, _ => rng.below(17 * ms + 1))
+  recording = Recording.from_text(kernel.recording().to_text())
+  expect recording.late_jobs().size == 43
+
+  var replay = Replay.new(rover_design(), recording), commands = List<Int>()
+  replay.run(recording.end, (_, _, values) => commands.push(values[0]))
+  expect commands == rover.commands and replay.difference_count() == 0
 }

@@ -1,7 +1,8 @@
 // Times the kernel's own work, on chains of tasks whose computations do next to nothing. It also
 // checks each run's results, and panics if they're wrong. A tick is a microsecond.
 import letkernel {
-  Channel, Design, Device, Job, Kernel, Motor, Outputs, Robot, Sensor, Task, Ticks, TimeSource,
+  Channel, Design, Device, Job, Kernel, Motor, Outputs, Recording, Replay, Robot, Sensor, Task,
+  Ticks, TimeSource,
 }
 
 const periods = [1000, 2000, 5000, 10_000, 20_000, 50_000, 100_000, 200_000]
@@ -95,6 +96,40 @@ fn measure(title: Str, design: Design, until: Ticks, duration: Ticks?) {
   )
 }
 
+// Every thousandth job is late.
+fn measure_replay(title: Str, design: Design, until: Ticks) {
+  var kernel = Kernel.new(design), robot = Stopwatch { ages: List.filled(design.motors.size, 0) }
+  kernel.record(until)
+  start = Clock.monotonic_micros()
+  kernel.simulate(edit robot, until, work => if work.job % 1000 == 999 { until } else { 0 })
+  recorded = Clock.monotonic_micros()
+  text = kernel.recording().to_text()
+  recording = Recording.from_text(text)
+  var replay = Replay.new(design, recording), ages = List.filled(design.motors.size, 0)
+  ready = Clock.monotonic_micros()
+  replay.run(until, (motor, time, values) => ages[motor.index] = time - values[0])
+  end = Clock.monotonic_micros()
+
+  reports = kernel.task_reports()
+  if recording.late_jobs().size != reports.sum(report => report.late) {
+    panic("a late job was lost")
+  }
+
+  if replay.difference_count() > 0
+      or ages != robot.ages
+      or replay.data_ages() != kernel.data_ages() {
+    panic("the replay isn't like the run")
+  }
+
+  jobs = reports.sum(report => report.on_time + report.late)
+  Console.print(
+    "{title}: {jobs.with_commas()} jobs recorded at {(recorded - start) * 1000 / jobs} ns each, and replayed at {(end - ready) * 1000 / jobs}"
+  )
+  Console.print(
+    "  {text.size / 1_000_000} MB of text, written and read in {(ready - recorded) / 1000} ms"
+  )
+}
+
 fn main() {
   hour = 3600 * 1_000_000
   measure("40 tasks, 4 rates", chains(4, chain => periods[chain]), hour, 40)
@@ -102,4 +137,6 @@ fn main() {
   measure("100,000 tasks, 10,000 rates", chains(10_000, chain => 200_000 + chain), hour / 100, 1)
   declared = with_declarations(chains(100, chain => 1000 + chain))
   measure("1,000 tasks with declared steps and memory, in real time", declared, hour / 240, none)
+  measure_replay("40 tasks, 4 rates", chains(4, chain => periods[chain]), hour / 6)
+  measure_replay("100,000 tasks", chains(10_000, chain => 200_000 + chain), hour / 1000)
 }

@@ -2,7 +2,8 @@
 // copy in new memory, and the time limit catches any other: copying these channels for each read
 // would move 16 TB.
 import letkernel {
-  Channel, Design, Device, Job, Kernel, Motor, Outputs, Robot, Sensor, Task, Ticks, TimeSource,
+  Channel, Design, Device, Job, Kernel, Motor, Outputs, Replay, Robot, Sensor, Task, Ticks,
+  TimeSource,
 }
 
 const channel_size = 1_000_000
@@ -67,6 +68,26 @@ fn run_both_ways(edit kernel: Kernel, edit robot: Display) {
   kernel.run(edit robot, kernel.now + 50, edit clock)
 }
 
+fn replay_all(edit replay: Replay, until: Ticks, edit robot: Display) {
+  claim never allocates
+
+  replay.run(until, (motor, time, values) => robot.drive(motor, time, values))
+}
+
+// The motors that read the large channels are new to the recording, so nothing has to compare
+// those.
+fn check_replay() {
+  var design = large_channels()
+  design.motors.retain(motor => motor.name == "dial")
+  var kernel = Kernel.new(design), robot = Display {}
+  kernel.record(run_length)
+  while kernel.now < run_length { run_both_ways(edit kernel, edit robot) }
+
+  var replay = Replay.new(large_channels(), kernel.recording())
+  replay_all(edit replay, run_length, edit robot)
+  if robot.latest != [7, 8, 15] or replay.difference_count() > 0 { panic("the replay went wrong") }
+}
+
 fn main() {
   var kernel = Kernel.new(large_channels()), robot = Display {}
   start = Clock.monotonic()
@@ -76,4 +97,7 @@ fn main() {
   }
 
   if robot.latest != [7, 8, 15] { panic("a motor got the wrong value") }
+
+  check_replay()
+  if Clock.monotonic() - start > time_limit { panic("a large channel is slow to replay") }
 }
