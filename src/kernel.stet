@@ -215,11 +215,8 @@ internal fn Kernel.replay(
     Event { action, member, time } = event
     if action is :drive {
       on_update(@exchange.motor(member), time, @exchange.motor_values(member))
-    } else if action is :release {
-      runner = @exchange.runners[member]
-      if player.computes(member, runner.job_number(), runner.deadline()) {
-        @compute_job(member, time)
-      }
+    } else if action is :release and player.computes(member, @exchange.runners[member].deadline()) {
+      @compute_job(member, time)
     }
   }
 
@@ -340,10 +337,9 @@ fn Kernel.act_before(edit self, end: Ticks, edit robot: any Robot) -> Event? {
   prove (old @exchange).is_next(action, member, time)
   match action {
     :publish => {
-      job = @exchange.runners[member].job_number()
       is_on_time = @exchange.close_job(member, proof_only(time))
       if is_on_time { @ages.publish(member) } else { @ready.remove(member) }
-      if time < @tape.end { @tape.keep_outcome(member, job, is_on_time) }
+      if time < @tape.end { @tape.keep_outcome(member, time, is_on_time) }
     }
     :sample => {
       @exchange.sample(member, time, edit robot)

@@ -76,12 +76,12 @@ fn positions(names: [Text]) -> Map<Text, Size> {
   found
 }
 
-// Whether to compute a job. The recording can't say what became of one whose deadline is at or
-// after its end, and no motor would see that job's outputs.
-internal fn Player.computes(self, task: Size, job: Int, deadline: Int) -> Bool {
+// Whether to compute the job with this deadline. The recording can't say what became of one whose
+// deadline is at or after its end, and no motor would see that job's outputs.
+internal fn Player.computes(self, task: Size, deadline: Int) -> Bool {
   if deadline >= @end { return false }
   track = @tasks[task] else return true
-  track.on_time[job]
+  track.at(deadline)
 }
 
 pub Player is Robot {

@@ -183,8 +183,8 @@ internal fn Recording.keep_update(edit self, motor: Size, time: Ticks, values: [
   @motors[motor].keep(time, values)
 }
 
-internal fn Recording.keep_outcome(edit self, task: Size, job: Int, is_on_time: Bool) {
-  @tasks[task].on_time[job] = is_on_time
+internal fn Recording.keep_outcome(edit self, task: Size, deadline: Ticks, is_on_time: Bool) {
+  @tasks[task].keep(deadline, is_on_time)
 }
 
 // Counts the instants before `end`, among `first` and those that follow it at this period.
@@ -225,7 +225,14 @@ internal fn DeviceTrack.at(self, time: Ticks) -> [Int] {
   @values[start..start + @width]
 }
 
+// Returns whether the job with this deadline was on time.
+internal fn TaskTrack.at(self, deadline: Ticks) -> Bool { @on_time[@size_before(deadline)] }
+
 fn DeviceTrack.keep(edit self, time: Ticks, values: [Int]) {
   start = Int(@size_before(time))
   @values[start..start + @width].copy_from(values)
+}
+
+fn TaskTrack.keep(edit self, deadline: Ticks, is_on_time: Bool) {
+  @on_time[@size_before(deadline)] = is_on_time
 }
