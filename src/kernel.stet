@@ -268,6 +268,10 @@ pub fn Kernel.data_ages(self) -> List<DataAge> { @ages.report() }
 
 // Sets aside the room to record everything before `limit`. The run can go on past that.
 pub fn Kernel.record(edit self, limit: Ticks) fails RecordingError {
+  claim identical(self, Kernel { ..old self, tape: @tape, is_recording: @is_recording })
+  claim if fails { identical(self, old self) } else { @is_recording and @tape.end == limit }
+  claim if old @now > 0 or old @is_recording { fails }
+
   if @now > 0 { fail RecordingError.already_started }
   if @is_recording { fail RecordingError.already_recording }
   @tape = @tape.with_room(limit)
@@ -276,6 +280,11 @@ pub fn Kernel.record(edit self, limit: Ticks) fails RecordingError {
 
 // Returns a copy of the recording so far, which ends at `now` or at the limit.
 pub fn Kernel.recording(self) -> Recording fails RecordingError {
+  claim succeeds == @is_recording
+  claim if succeeds {
+    result.end == min(@now, @tape.end) and result.agrees_with(@tape, result.end)
+  }
+
   if not @is_recording { fail RecordingError.not_recording }
   @tape.before(min(@now, @tape.end))
 }

@@ -46,6 +46,10 @@ internal type Player {
 
 // `wanted` is an empty recording of the design to replay.
 internal fn Player.new(wanted: Recording, recording: Recording) -> Player fails ReplayError {
+  claim if succeeds {
+    result.end == recording.end and result.follows(wanted, recording)
+  }
+
   sensors = positions(recording.sensors.map(track => track.name))
   tasks = positions(recording.tasks.map(track => track.name))
   motors = positions(recording.motors.map(track => track.name))
@@ -70,7 +74,36 @@ internal fn Player.new(wanted: Recording, recording: Recording) -> Player fails 
   }
 }
 
+// Whether each part has the recorded track with its name, times and size. Only a task or a motor
+// can have none, and only if no recorded one has its name.
+spec fn Player.follows(self, wanted: Recording, recording: Recording) -> Bool {
+  @sensors.size == wanted.sensors.size
+    and @tasks.size == wanted.tasks.size
+    and @motors.size == wanted.motors.size
+    and (every i, sensor in wanted.sensors {
+      recording.sensors.has(@sensors[i])
+        and DeviceTrack { ..sensor, values: @sensors[i].values } == @sensors[i]
+    })
+    and (every i, task in wanted.tasks {
+      if @tasks[i] is some(track) {
+        recording.tasks.has(track) and TaskTrack { ..task, on_time: track.on_time } == track
+      } else {
+        recording.tasks.all(track => track.name != task.name)
+      }
+    })
+    and every i, motor in wanted.motors {
+      if @motors[i] is some(track) {
+        recording.motors.has(track) and DeviceTrack { ..motor, values: track.values } == track
+      } else {
+        recording.motors.all(track => track.name != motor.name)
+      }
+    }
+}
+
 fn positions(names: [Text]) -> Map<Text, Size> {
+  claim every name, position in result { names.get(position) == name }
+  claim every name in names { result.has(name) }
+
   var found = Map<Text, Size>()
   for position, name in names { found[name] = position }
   found

@@ -84,7 +84,11 @@ pub fn Recording.late_jobs(self) -> List<LateJob> {
 }
 
 // Returns one line of JSON. Nothing follows its closing brace, so any cut leaves it unreadable.
-pub fn Recording.to_text(self) -> Text { json.encode(self) }
+pub fn Recording.to_text(self) -> Text {
+  claim json.try_decode<Recording>(result) == self
+
+  json.encode(self)
+}
 
 // Reads what `to_text` returned, as a text or as the bytes of a file.
 pub fn Recording.from_text(text: [u8]) -> Recording fails RecordingError {
@@ -93,6 +97,11 @@ pub fn Recording.from_text(text: [u8]) -> Recording fails RecordingError {
   check_names(recording.tasks.map(track => track.name))
   check_names(recording.motors.map(track => track.name))
   recording
+}
+
+// No text of a recording is ever read as another.
+pub proof fn text_loses_nothing(recording: Recording) {
+  claim (Recording.from_text(recording.to_text()) catch _ { recording }) == recording
 }
 
 // A replay finds each track by its name, so it couldn't tell which of two was meant.
@@ -158,6 +167,7 @@ internal fn Recording.with_room(self, limit: Ticks) -> Recording fails Recording
 // Returns a copy of what happened before this instant.
 internal fn Recording.before(self, end: Ticks) -> Recording {
   require end <= @end
+  claim result.end == end and result.agrees_with(self, end)
 
   Recording {
     version: @version,
@@ -168,6 +178,26 @@ internal fn Recording.before(self, end: Ticks) -> Recording {
   }
 }
 
+// Whether both have the same tracks, with the same entries before this instant.
+internal spec fn Recording.agrees_with(self, other: Recording, time: Ticks) -> Bool {
+  @sensors.size == other.sensors.size
+    and @tasks.size == other.tasks.size
+    and @motors.size == other.motors.size
+    and (every i, track in @sensors { track.agrees_with(other.sensors[i], time) })
+    and (every i, track in @tasks { track.agrees_with(other.tasks[i], time) })
+    and every i, track in @motors { track.agrees_with(other.motors[i], time) }
+}
+
+spec fn DeviceTrack.agrees_with(self, other: DeviceTrack, time: Ticks) -> Bool {
+  DeviceTrack { ..self, values: other.values } == other
+    and every i in 0..@size_before(time) { @values.get(i) == other.values.get(i) }
+}
+
+spec fn TaskTrack.agrees_with(self, other: TaskTrack, time: Ticks) -> Bool {
+  TaskTrack { ..self, on_time: other.on_time } == other
+    and every i in 0..@size_before(time) { @on_time.get(i) == other.on_time.get(i) }
+}
+
 // A value takes 8 bytes, and a job's outcome takes 1.
 fn Recording.bytes_before(self, end: Ticks) -> i128 {
   8 * @sensors.sum(track => track.size_before(end))
@@ -176,20 +206,30 @@ fn Recording.bytes_before(self, end: Ticks) -> i128 {
 }
 
 internal fn Recording.keep_sample(edit self, sensor: Size, time: Ticks, values: [Int]) {
+  claim @end == old @end and @agrees_with(old self, time)
+  claim @sensors[sensor].at(time) == values
+
   @sensors[sensor].keep(time, values)
 }
 
 internal fn Recording.keep_update(edit self, motor: Size, time: Ticks, values: [Int]) {
+  claim @end == old @end and @agrees_with(old self, time)
+  claim @motors[motor].at(time) == values
+
   @motors[motor].keep(time, values)
 }
 
 internal fn Recording.keep_outcome(edit self, task: Size, deadline: Ticks, is_on_time: Bool) {
+  claim @end == old @end and @agrees_with(old self, deadline)
+  claim @tasks[task].at(deadline) == is_on_time
+
   @tasks[task].keep(deadline, is_on_time)
 }
 
 // Counts the instants before `end`, among `first` and those that follow it at this period.
 fn count_before(end: Ticks, first: Int, period: PositiveTicks) -> Ticks {
   require first >= 0
+  claim first + result * period >= end and (result == 0 or first + (result - 1) * period < end)
 
   if end <= first { 0 } else { (end - first - 1) / period + 1 }
 }

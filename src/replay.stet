@@ -24,6 +24,9 @@ pub fn Replay.now(self) -> Ticks { @kernel.now }
 // Replays up to `until`, leaving that instant's events for the next call. `on_update` is handed
 // each motor's values, with their instant.
 pub fn Replay.run(edit self, until: Ticks, on_update: fn(Device, Ticks, [Int])) fails ReplayError {
+  claim succeeds == (old @kernel.now <= until <= old @player.end)
+  claim if succeeds { @kernel.now == until } else { identical(self, old self) }
+
   if until > @player.end { fail ReplayError.past_end }
   if until < @kernel.now { fail ReplayError.already_replayed }
   @kernel.replay(edit @player, until, on_update)
