@@ -211,6 +211,10 @@ internal fn Kernel.replay(
   require until >= @now
   claim @now == until
 
+  // A job is computed only if the player has just said so, and then at once.
+  claim never uses Exchange.compute_step except [Kernel.compute_job]
+  claim before Kernel.compute_job(_, task, _) { last Player.computes(_, task, _) returned true }
+
   while @act_before(until, edit player) is some(event) {
     Event { action, member, time } = event
     if action is :drive {
@@ -332,12 +336,28 @@ fn Kernel.end_step(edit self, task: Size, time: Ticks) {
   @ready.remove(task)
 }
 
+// Whether the tape has what this event did, unless it's past the limit.
+spec fn Kernel.has_recorded(self, event: Event, before: Exchange) -> Bool {
+  Event { action, member, time } = event
+  time >= @tape.end or match action {
+    :publish => @tape.tasks[member].has(time, before.runners[member].is_on_time())
+    :sample => @tape.sensors[member].has(time, @exchange.sensor_values(member))
+    :drive => @tape.motors[member].has(time, @exchange.motor_values(member))
+    :release => true
+  }
+}
+
 // Acts on the next event and returns it, if it comes before `end`.
 fn Kernel.act_before(edit self, end: Ticks, edit robot: any Robot) -> Event? {
   claim @now == old @now and if result is none { @calendar.is_clear_before(end) }
   claim if result is some(event) {
     event.time < end and (old @exchange).is_next(event.action, event.member, event.time)
   }
+
+  claim @tape.end == old @tape.end
+    and if result is some(event) {
+      @tape.agrees_with(old @tape, event.time) and @has_recorded(event, old @exchange)
+    }
 
   event = try @calendar.take_before(end)
   Event { action, member, time } = event

@@ -112,6 +112,8 @@ fn positions(names: [Text]) -> Map<Text, Size> {
 // Whether to compute the job with this deadline. The recording can't say what became of one whose
 // deadline is at or after its end, and no motor would see that job's outputs.
 internal fn Player.computes(self, task: Size, deadline: Int) -> Bool {
+  claim result == (deadline < @end and if @tasks[task] is some(track) { track.has(deadline, true) })
+
   if deadline >= @end { return false }
   track = @tasks[task] else return true
   track.at(deadline)
@@ -119,6 +121,8 @@ internal fn Player.computes(self, task: Size, deadline: Int) -> Bool {
 
 pub Player is Robot {
   fn sample(edit self, sensor: Device, time: Ticks, edit values: [Int]) {
+    claim @sensors[sensor.index].has(time, values)
+
     values.copy_from(@sensors[sensor.index].at(time))
   }
 

@@ -207,21 +207,21 @@ fn Recording.bytes_before(self, end: Ticks) -> i128 {
 
 internal fn Recording.keep_sample(edit self, sensor: Size, time: Ticks, values: [Int]) {
   claim @end == old @end and @agrees_with(old self, time)
-  claim @sensors[sensor].at(time) == values
+  claim sensor < @sensors.size and @sensors[sensor].has(time, values)
 
   @sensors[sensor].keep(time, values)
 }
 
 internal fn Recording.keep_update(edit self, motor: Size, time: Ticks, values: [Int]) {
   claim @end == old @end and @agrees_with(old self, time)
-  claim @motors[motor].at(time) == values
+  claim motor < @motors.size and @motors[motor].has(time, values)
 
   @motors[motor].keep(time, values)
 }
 
 internal fn Recording.keep_outcome(edit self, task: Size, deadline: Ticks, is_on_time: Bool) {
   claim @end == old @end and @agrees_with(old self, deadline)
-  claim @tasks[task].at(deadline) == is_on_time
+  claim task < @tasks.size and @tasks[task].has(deadline, is_on_time)
 
   @tasks[task].keep(deadline, is_on_time)
 }
@@ -257,6 +257,16 @@ internal fn DeviceTrack.matches(self, other: DeviceTrack) -> Bool {
 
 internal fn TaskTrack.matches(self, other: TaskTrack) -> Bool {
   @period == other.period and @offset == other.offset and @deadline == other.deadline
+}
+
+// Whether these are the values for this instant.
+internal spec fn DeviceTrack.has(self, time: Ticks, values: [Int]) -> Bool {
+  start = @size_before(time)
+  start + @width <= @values.size and @values[start..start + @width] == values
+}
+
+internal spec fn TaskTrack.has(self, deadline: Ticks, is_on_time: Bool) -> Bool {
+  @on_time.get(@size_before(deadline)) == is_on_time
 }
 
 // Returns the values for one of the device's instants.
