@@ -1,6 +1,6 @@
 // The channels, and everything that reads or writes them. All data changes hands here, and nothing
 // here knows which job has the processor.
-import ./calendar { Action, Plan, first_plan }
+import ./calendar { Action, Event, Plan, first_plan }
 import ./design { Design, Wiring }
 import ./ring { Ring, Writer }
 import ./runner { Runner, keeps_latest }
@@ -113,6 +113,20 @@ internal spec fn Exchange.has_same_jobs(self, before: Exchange, but: Size) -> Bo
     and every task, runner in before.runners { task == but or identical(@runners[task], runner) }
 }
 
+// Whether this event has opened or closed its own task's job, and left every other job as it was.
+internal spec fn Exchange.has_jobs_after(self, before: Exchange, event: Event) -> Bool {
+  task = event.member
+  match event.action {
+    :publish => @has_same_jobs(before, but: task) and @runners.get(task)?.is_open == false
+    :sample | :drive => identical(@runners, before.runners)
+    :release => @has_same_jobs(before, but: task)
+      and @runners.get(task) is some(runner)
+      and runner.is_waiting()
+      and runner.deadline() == runner.due()
+      and event.time <= runner.due()
+  }
+}
+
 internal fn Exchange.new(design: Design, wiring: Wiring) -> Exchange {
   proved require wiring.is_valid() and wiring.follows(design)
   claim result.wiring == wiring
@@ -123,6 +137,7 @@ internal fn Exchange.new(design: Design, wiring: Wiring) -> Exchange {
   }
 
   claim every i, channel in design.channels { result.rings[i].latest() == channel.initial }
+  claim every runner in result.runners { not runner.is_open }
 
   Exchange {
     rings: List.filled_by(

@@ -109,6 +109,7 @@ spec fn Kernel.has_room(self, task: Size, start: Int) -> Bool {
 // Checks a design, and sets aside all the memory that running it takes.
 pub fn Kernel.new(design: Design) -> Kernel fails DesignError {
   claim if succeeds { result.exchange.wiring.follows(design) }
+  claim if succeeds { result.exchange.runners.all(runner => not runner.is_open) }
   claim if succeeds {
     every i, task in design.tasks { result.contenders[i].follows(task) }
   }
@@ -209,13 +210,16 @@ internal fn Kernel.replay(
   on_update: fn(Device, Ticks, [Int]),
 ) {
   require until >= @now
-  claim @now == until
+  proved require @is_led_by(player)
+  claim @now == until and @is_led_by(player)
 
   // A job is computed only if the player has just said so, and then at once.
   claim never uses Exchange.compute_step except [Kernel.compute_job]
   claim before Kernel.compute_job(_, task, _) { last Player.computes(_, task, _) returned true }
 
   while @act_before(until, edit player) is some(event) {
+    invariant @is_led_by(player)
+
     Event { action, member, time } = event
     if action is :drive {
       on_update(@exchange.motor(member), time, @exchange.motor_values(member))
@@ -227,8 +231,20 @@ internal fn Kernel.replay(
   @now = until
 }
 
+// Whether each job that's been released will be on time at its deadline just if the player has it
+// so.
+internal spec fn Kernel.is_led_by(self, player: Player) -> Bool {
+  every task, runner in @exchange.runners {
+    if runner.is_open {
+      runner.is_on_time() == player.has_on_time(task, runner.due())
+    }
+  }
+}
+
 fn Kernel.compute_job(edit self, task: Size, time: Ticks) {
   proved require @exchange.runners.get(task)?.is_open == true
+  claim @now == old @now and @exchange.has_same_jobs(old @exchange, but: task)
+  claim @exchange.runners[task].has_finished((old @exchange).runners[task], time)
 
   while @exchange.runners[task].has_steps_left() { @exchange.compute_step(task) }
   @end_step(task, time)
@@ -352,6 +368,12 @@ fn Kernel.act_before(edit self, end: Ticks, edit robot: any Robot) -> Event? {
   claim @now == old @now and if result is none { @calendar.is_clear_before(end) }
   claim if result is some(event) {
     event.time < end and (old @exchange).is_next(event.action, event.member, event.time)
+  }
+
+  claim if result is some(event) {
+    @exchange.has_jobs_after(old @exchange, event)
+  } else {
+    identical(@exchange, old @exchange)
   }
 
   claim @tape.end == old @tape.end

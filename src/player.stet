@@ -109,10 +109,18 @@ fn positions(names: [Text]) -> Map<Text, Size> {
   found
 }
 
+// Whether this deadline is before the end, and the task is new or was recorded as meeting it.
+internal spec fn Player.has_on_time(self, task: Size, deadline: Int) -> Bool {
+  0 <= deadline < @end
+    and task < @tasks.size
+    and if @tasks[task] is some(track) { track.has(deadline, true) }
+}
+
 // Whether to compute the job with this deadline. The recording can't say what became of one whose
 // deadline is at or after its end, and no motor would see that job's outputs.
 internal fn Player.computes(self, task: Size, deadline: Int) -> Bool {
-  claim result == (deadline < @end and if @tasks[task] is some(track) { track.has(deadline, true) })
+  require deadline >= 0, task < @tasks.size
+  claim result == @has_on_time(task, deadline)
 
   if deadline >= @end { return false }
   track = @tasks[task] else return true

@@ -9,6 +9,7 @@ import ./runner { TaskReport }
 import ./timing { Ticks }
 
 pub type Replay { kernel: Kernel, player: Player }
+  claim @kernel.is_led_by(@player)
 
 // Checks the design, matches its parts with the recorded ones by name, and sets aside all the
 // memory that replaying takes.

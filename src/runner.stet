@@ -154,6 +154,12 @@ internal spec fn Runner.is_one_step_after(self, before: Runner) -> Bool {
   @step == before.step + 1 and identical(self, Runner { ..before, outputs: @outputs, step: @step })
 }
 
+// Whether the same job has now taken all of its steps, and finished at this time.
+internal spec fn Runner.has_finished(self, before: Runner, time: Ticks) -> Bool {
+  not @has_steps_left()
+    and identical(self, Runner { ..before, outputs: @outputs, step: @step, finished_at: time })
+}
+
 internal spec fn Runner.is_on_time(self) -> Bool {
   @finished_at is some(finish) and finish <= @release + @node.windows.length
 }
