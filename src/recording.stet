@@ -118,6 +118,8 @@ fn check_names(names: [Text]) fails RecordingError {
 
 // A recording that ends at 0, with an empty track for each part of the design, in the same order.
 internal fn Recording.empty(design: Design, wiring: Wiring) -> Recording {
+  claim result.end == 0 and result.describes(design, wiring)
+
   Recording {
     version: 1,
     end: 0,
@@ -148,6 +150,27 @@ internal fn Recording.empty(design: Design, wiring: Wiring) -> Recording {
       }
     }),
   }
+}
+
+spec fn Recording.describes(self, design: Design, wiring: Wiring) -> Bool {
+  @sensors.size == design.sensors.size
+    and @tasks.size == design.tasks.size
+    and @motors.size == design.motors.size
+    and (every i, track in @sensors {
+      sensor = design.sensors[i]
+      (track.name, track.period, track.offset) == (sensor.name, sensor.period, sensor.offset)
+        and track.width == design.channels[wiring.sensors[i].writes[0]].initial.size
+    })
+    and (every i, track in @tasks {
+      task = design.tasks[i]
+      (track.name, track.period, track.offset) == (task.name, task.period, task.offset)
+        and track.deadline == (task.deadline else task.period)
+    })
+    and every i, track in @motors {
+      motor = design.motors[i]
+      (track.name, track.period, track.offset) == (motor.name, motor.period, motor.offset)
+        and track.width == design.channels[wiring.motors[i].reads[0]].initial.size
+    }
 }
 
 // Returns the same tracks with room for everything before `limit`, for a run to fill in.
