@@ -4,6 +4,7 @@ computations and the channels between them, and it runs them preemptively on one
 *logical execution time*: a job reads its inputs at its release, and its outputs are published at its
 deadline, however soon it finished. So as long as no job is late, the same sensor readings give the
 same motor commands, whatever the execution times. A late job is dropped and publishes nothing.
+You can record a run, and replay it later with the same code or a changed controller.
 
 ## A first program
 Add the package to your project with `stet add DIR lab/letkernel`, where DIR is this folder.
@@ -128,6 +129,100 @@ times, so a simulation with durations of 0 predicts them.
   so the oldest sample behind it keeps aging. So does one in a loop through other tasks.
 - In real time, the delays that `worst_device_lag` measures aren't counted.
 
+## Recording and replaying
+This records a run with a late job, keeps it in a file, and replays it with two controllers. On a
+robot, the first half would call `kernel.run`, and the second would be another program.
+`stet needs src/main.stet --fix` adds the file to what your project may use.
+
+```stet
+import io
+import lab/letkernel {
+  Channel, Design, Device, Job, Kernel, Motor, Outputs, Recording, Replay, Robot, Sensor, Task, Ticks,
+}
+
+fn add_up(job: Job, edit outputs: Outputs, gain: Int) {
+  outputs.at(0)[0] = gain * job.input(0)[0] + job.input(1)[0]
+}
+
+fn design_with(gain: Int) -> Design {
+  Design {
+    channels: [Channel { name: "speed" }, Channel { name: "total" }],
+    sensors: [Sensor { name: "encoder", writes: "speed", period: 10 }],
+    tasks: [
+      Task { name: "sum", period: 10, reads: ["speed", "total"], writes: ["total"], compute: add_up(_, _, gain) },
+    ],
+    motors: [Motor { name: "wheel", reads: "total", period: 10 }],
+  }
+}
+
+data Bench {}
+
+Bench is Robot {
+  fn sample(edit self, _sensor: Device, time: Ticks, edit values: [Int]) { values[0] = time }
+  fn drive(edit self, _motor: Device, _time: Ticks, _values: [Int]) {}
+}
+
+fn main() {
+  // On the robot.
+  var kernel = Kernel.new(design_with(gain: 1)), bench = Bench {}
+  kernel.record(limit: 100)
+  kernel.simulate(edit bench, 51, work => if work.job == 2 { 12 } else { 1 })
+  io.save("run.json", kernel.recording().to_text())
+
+  // At your desk.
+  recording = Recording.from_text(io.read("run.json"))
+  for late in recording.late_jobs() {
+    Console.print("job {late.job} of {late.task} missed its deadline at {late.deadline}")
+  }
+
+  for gain in [1, 2] {
+    var replay = Replay.new(design_with(gain), recording), commands = List<Int>()
+    replay.run(recording.end, (_motor, _time, values) => commands.push(values[0]))
+    Console.print("gain {gain}: {commands}, {replay.difference_count()} differ")
+    first = replay.first_difference() else continue
+    Console.print("at {first.time}, {first.motor}[{first.position}] was {first.recorded} and is {first.replayed}")
+  }
+}
+```
+```text
+job 2 of sum missed its deadline at 30
+gain 1: [0, 0, 10, 10, 40, 80], 0 differ
+gain 2: [0, 0, 20, 20, 80, 160], 4 differ
+at 20, wheel[0] was 10 and is 20
+```
+
+| Call | What it does |
+|-|-|
+| `kernel.record(limit)` | Sets aside the room for every reading, motor update and job's outcome before `limit`. Call it once, at instant 0. At the limit the recording stops, and the run goes on. |
+| `kernel.recording()` | Returns a copy of the recording so far. Its `end` is `kernel.now` or the limit, whichever is earlier. |
+| `recording.late_jobs()` | Returns each late job's task, number and deadline, in order of deadline and then of declaration. |
+| `recording.to_text()`, `Recording.from_text(text)` | Turn it into JSON and back. Text that's cut short, or isn't a recording, is refused. |
+| `Replay.new(design, recording)` | Checks the design, and matches it with the recording. |
+| `replay.run(until, on_update)` | Replays from `replay.now()` up to `until`, which can't be past the recording's end, and hands you each motor update. |
+| `replay.task_reports()`, `replay.data_ages()` | Return what a kernel's do, with no response times or overruns. |
+| `replay.difference_count()`, `replay.first_difference()` | Return how many motor updates differ from the recorded ones so far, and the first. At one instant, that's the motor that the replay's design declares first. |
+
+Each refusal is a `RecordingError` or a `ReplayError` that you can catch, and changes nothing.
+`Replay.new` can also fail with a `DesignError`.
+
+A replay needs no clock and no robot. Each sample gives its recorded reading, and a job is late exactly
+if it was in the recording. A late job isn't computed, and nor is one whose deadline is at or after the
+recording's end. **The readings and the late jobs don't respond to a changed controller,** so from the
+first difference on, a replay shows what your code would command, and not what the robot would do.
+
+Sensors, tasks and motors are matched with the recorded ones by name, in any order:
+- A match needs the same period and offset, a task the same deadline, and a sensor or a motor the same
+  number of values. Otherwise the replay is refused, naming it. Anything else may differ.
+- A new task is always on time. A new motor isn't compared, so add one to watch an inner channel.
+- A new sensor is refused, and what the design no longer has is ignored.
+
+**A recording takes 8 bytes for each value of each sample and motor update, and 1 byte for each job,**
+beside its names. For an hour of the demo's rover that's 267 MB, of which the lidar's 360 values every
+40 ms take 259 MB. `record` takes all of that for the whole limit at once. It refuses a recording that
+no machine could hold, and one that's only too large for yours ends the program. Each recording that
+you take is a copy of the part that's filled, and each `Replay` has a copy of what it matched. The text
+takes a byte more than each value's sign and digits, and 5 or 6 bytes for each job.
+
 ## What's proved, and what isn't
 **Proved,** for every design that `Kernel.new` accepts, in both ways of running, however long a run
 is and whichever jobs are late:
@@ -149,13 +244,25 @@ is and whichever jobs are late:
 - `run` reads the clock between any two steps and after each wait, and never asks to wait past the next
   event. A job's recorded finish is the reading after its last step.
 
+**Proved of recordings and replays:**
+- Each reading, motor update and job's outcome before the limit goes into the recording as it's acted
+  on, and changes nothing that was recorded for an earlier instant. A recording that you take has just
+  what the kernel had recorded before its end.
+- A recording's text is never read back as a different recording. That it's accepted is only tested.
+- If `Replay.new` succeeds, each sensor has a recorded one with its name, times and size. So does each
+  task and motor, unless none has its name.
+- **In a replay, a job is late exactly if it was recorded as late,** and each sample gives its recorded
+  reading. No late job is computed, and nor is one whose deadline isn't before the end.
+- `replay.run` is refused exactly if `until` is past the end or already behind it. That refusal, or one
+  by `record`, changes nothing.
+
 **Where the proofs stop.** They say nothing of a run that panics or never returns. They're checked with
 the robots, clocks and computations in this package, and not again with yours. The claims about the
 clock and the robot use ones that can give any readings (src/preemption.stet and src/devices.stet).
 
-**Checked by the compiler:** a whole run allocates no memory, if your own code doesn't, so no sensor, job
-or motor is handed a new copy of a value. test/no_copies.stet has that claim, and also tests that
-large channels are quick to read.
+**Checked by the compiler:** a whole run allocates no memory, recorded or not, if your own code doesn't,
+so no sensor, job or motor is handed a new copy of a value. Nor does `replay.run`. test/no_copies.stet
+has those claims, and also tests that large channels are quick to read.
 
 **Checked at run time,** with a panic: that the clock never goes backward, within a run or between two,
 and that neither it nor `until` is behind `kernel.now`.
@@ -174,10 +281,14 @@ moves one tick at a time:
   memory gives the earliest of the last times that it was handed (src/recent.stet).
 - The task reports with their overruns, both lags, what `design.slots_needed()` returns, and which
   designs are accepted.
+- **That a replay gives the motors what the run did,** with the same reports and ages, and **that
+  recording changes nothing in a simulation.** No proof compares two runs here either.
+- The list of late jobs, a replay's differences, that a changed design replays as the model does, and
+  which recordings are too large and which texts and changed designs are accepted.
 
 `run` is tested against that model and against `simulate`, with late jobs, by scripted clocks that stall
 and whose waits end early or late. It's also tested with live sensors, which read the present time.
-test/importer.sh releases the first program above from a new project. Nothing has been tried on hardware.
+test/importer.sh releases both programs above from a new project. Nothing has been tried on hardware.
 
 ## Speed
 test/load.stet times the kernel's own work. On one core of our test machine a simulated job cost
@@ -189,3 +300,6 @@ about 1 ms a round, so declare an array of cells that are read together as one s
 A declared memory takes 32 bytes for each remembered job and each sensor that can reach the task. With
 1,000 tasks that each declare their steps and remember 1,000 jobs of one sensor, a job cost about 250 ns
 in `run`. If those 20 tasks each remember 1,000 jobs of all 2,000 sensors, it's 1.3 GB and 9 ms a round.
+
+Recording adds a copy of each reading and motor update. With 40 tasks, a recorded job cost about 80 ns,
+and so did a replayed one.
