@@ -7,6 +7,7 @@ None.
 1. As long as every job meets its deadline, my motors get the same values at the same instants,
    whatever the execution times. In real time that needs each sample to be taken on time, so if every
    task declares its longest step and keeps to it, no step delays a sample or a motor update.
+   A restart is an input like a reading, so both runs need the same ones at the same instants.
 2. A job sees its inputs as they were at its release, and nobody sees its outputs before its deadline.
 3. A late job publishes nothing, and leaves the previous value in place.
 4. A buffer slot is never rewritten while a reader holds it.
@@ -19,8 +20,13 @@ None.
    and memories.
 8. A run allocates nothing, even if it's recorded, and nor does a replay once it's set up.
 9. Replayed with its own design, a recording gives every motor the same values at the same instants as
-   the run did, whichever jobs were late and however samples were delayed.
+   the run did, whichever jobs were late, however samples were delayed and whenever I restarted a motor.
 10. Recording changes no command, report or age of a simulation.
+11. A motor with an age limit never gets its channel's values while the newest sample behind them, of
+    any sensor that can reach it, is older than the limit. Data that hasn't arrived counts from instant 0.
+12. A stopped motor gets only its safe values until I restart it.
+13. A stop changes no channel, job, age or other motor.
+14. A design that declares no age limit is never stopped, and its recording's text keeps the first layout.
 
 ## Other rules
 - The slots have no memory budget, so a design that needs more than the machine has ends the program in
@@ -47,7 +53,7 @@ None.
 - A declared step is checked against each device's period alone. One that fits no gap between different
   devices is accepted, and in real time each of its jobs is late, and keeps less urgent ones waiting.
 - A number of remembered jobs outside 0 to 1,000 is refused on any task, even one with no memory.
-- A recording has no memory budget either. It's refused only if its values and its jobs' outcomes would
+- A recording has no memory budget either. It's refused only if its values, outcomes and restarts would
   take over 2^48 bytes in all, and one that's only too large for the machine ends the program in `record`.
 - Taking a recording from a kernel that wasn't asked to record is refused.
 - A recording's text may have white space added, but no unknown field, and no name twice in one list.
@@ -57,3 +63,9 @@ None.
 - A name is matched only within its own kind, so a task that's named like a recorded sensor is new.
 - If several parts don't match the recording, the refusal names the first sensor, else the first task,
   else the first motor, in the order of the replay's design.
+- An age limit may be 0. One that the design can't meet even with no late job is accepted, and stops
+  the motor.
+- If a motor has the wrong number of safe values and no sensor too, the refusal is for the values.
+- A stopped motor keeps the instant and the sensor of the update that stopped it, however old its data gets.
+- A motor with no limit can be asked about and restarted like any other, and is never stopped.
+- A restart that does nothing isn't recorded, so it does nothing in a replay with a tighter limit either.
