@@ -23,6 +23,7 @@ pub type Channel = design.Channel
 pub type Sensor = design.Sensor
 pub type Task = design.Task
 pub type Motor = design.Motor
+pub type AgeLimit = design.AgeLimit
 pub type StepCount = design.StepCount
 pub type DesignError = design.DesignError
 

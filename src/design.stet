@@ -9,8 +9,18 @@ pub data Channel { name: Text, initial: List<Int> = [0] }
 // Writes a channel at `offset`, and every `period` ticks after that.
 pub data Sensor { name: Text, writes: Text, period: PositiveTicks, offset: Ticks = 0 }
 
+// A motor stops at an update where any sensor's newest sample behind its channel's value is more
+// than `ticks` old. It then gets `safe_values` until it's restarted.
+pub data AgeLimit { ticks: Ticks, safe_values: List<Int> }
+
 // Reads a channel at `offset`, and every `period` ticks after that.
-pub data Motor { name: Text, reads: Text, period: PositiveTicks, offset: Ticks = 0 }
+pub data Motor {
+  name: Text,
+  reads: Text,
+  period: PositiveTicks,
+  offset: Ticks = 0,
+  age_limit: AgeLimit? = none,
+}
 
 pub type StepCount = Int where it >= 1
 
@@ -56,6 +66,8 @@ pub type DesignError =
   | step_too_long(Text)
   | memory_out_of_range(Text)
   | too_many_slots(Text)
+  | wrong_safe_value_count(Text)
+  | no_sensor_reaches(Text)
 
 DesignError is Shown {
   fn text(self) -> Text {
@@ -70,6 +82,9 @@ DesignError is Shown {
       :memory_out_of_range(name) =>
         "the task {name} has to remember from 0 to {max_remembered} jobs"
       :too_many_slots(name) => "the channel {name} needs more slots than any memory can hold"
+      :wrong_safe_value_count(name) =>
+        "the motor {name} needs as many safe values as its channel has values"
+      :no_sensor_reaches(name) => "the motor {name} has an age limit, but no sensor can reach it"
     }
   }
 }
@@ -107,6 +122,22 @@ fn Design.check_steps(self) fails DesignError {
   }
 }
 
+// Refuses an age limit whose safe values don't fit its channel, or that has no age to judge.
+fn Design.check_age_limits(self, wiring: Wiring) fails DesignError {
+  if @motors.all(motor => motor.age_limit is none) { return }
+
+  is_reached = wiring.reached_writers()
+  for index, motor in @motors {
+    limit = motor.age_limit else continue
+    channel = wiring.motors[index].reads[0]
+    if limit.safe_values.size != @channels[channel].initial.size {
+      fail DesignError.wrong_safe_value_count(motor.name)
+    }
+
+    if not is_reached[wiring.writers[channel]] { fail DesignError.no_sensor_reaches(motor.name) }
+  }
+}
+
 // When a sensor, a task or a motor acts, and the positions of the channels that it uses.
 internal data Node { windows: Windows, reads: List<Size> = [], writes: List<Size> = [] }
 
@@ -118,6 +149,24 @@ internal data Wiring {
   // Each channel's writer, as a position among the sensors and then the tasks.
   writers: List<Size>,
   slots: List<Int>,
+}
+
+// Returns whether each sensor, and then each task, can have any sensor's data in its outputs.
+fn Wiring.reached_writers(self) -> List<Bool> {
+  var readers = List.filled(@sensors.size + @tasks.size, List<Size>())
+  for task, node in @tasks {
+    for channel in node.reads { readers[@writers[channel]].push(@sensors.size + task) }
+  }
+
+  var is_reached = List.filled(readers.size, false)
+  var to_visit: List<Size> = List.filled_by(@sensors.size, sensor => sensor)
+  while to_visit.pop() is some(writer) {
+    if is_reached[writer] { continue }
+    is_reached[writer] = true
+    to_visit.extend(readers[writer])
+  }
+
+  is_reached
 }
 
 internal spec fn Wiring.nodes(self) -> [Node] { @sensors + @tasks + @motors }
@@ -223,7 +272,9 @@ internal fn Design.wiring(self) -> Wiring fails DesignError {
 
   nodes = sensors + tasks + motors
   writers = find_writers(@channels, nodes)
-  Wiring { sensors, tasks, motors, writers, slots: count_slots(writers, nodes) }
+  wiring = Wiring { sensors, tasks, motors, writers, slots: count_slots(writers, nodes) }
+  @check_age_limits(wiring)
+  wiring
 }
 
 fn positions(names: [Text]) -> Map<Text, Size> {

@@ -108,6 +108,8 @@ test "each refusal names what's at fault" {
     :step_too_long("lidar"),
     :memory_out_of_range("lidar"),
     :too_many_slots("lidar"),
+    :wrong_safe_value_count("lidar"),
+    :no_sensor_reaches("lidar"),
   )
 
   expect "{error}".contains("lidar")

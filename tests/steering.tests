@@ -1,0 +1,16 @@
+// A small design whose motor has an age limit: a task steers a wheel by an encoder's readings.
+import letkernel { AgeLimit, Channel, Design, Job, Motor, Outputs, Sensor, Task }
+
+fn steer(job: Job, edit outputs: Outputs) { outputs.at(0)[0] = job.input(0)[0] + 100 }
+
+pub fn steering(limit: Int = 20) -> Design {
+  age_limit = AgeLimit { ticks: limit, safe_values: [-1] }
+  Design {
+    channels: [Channel { name: "speed" }, Channel { name: "power" }],
+    sensors: [Sensor { name: "encoder", writes: "speed", period: 10 }],
+    tasks: [
+      Task { name: "steer", period: 10, reads: ["speed"], writes: ["power"], compute: steer },
+    ],
+    motors: [Motor { name: "wheel", reads: "power", period: 10, age_limit }],
+  }
+}
