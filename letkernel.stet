@@ -4,6 +4,7 @@
 pub module
 
 import ./src/ages
+import ./src/brake
 import ./src/design
 import ./src/exchange
 import ./src/job
@@ -42,6 +43,10 @@ pub type Work = kernel.Work
 pub type TaskReport = runner.TaskReport
 pub type DataAge = ages.DataAge
 pub type AgeRange = ages.AgeRange
+
+// Stopping a motor whose data is stale.
+pub type MotorStop = brake.MotorStop
+pub type MotorError = brake.MotorError
 
 // Recording a run.
 pub type Recording = recording.Recording

@@ -159,4 +159,19 @@ fn including(range: AgeRange?, age: Ticks) -> AgeRange {
   AgeRange { latest: age, least: min(before.least, age), most: max(before.most, age) }
 }
 
+// Among the sensors that reach a motor, returns the position of the one whose newest sample is the
+// oldest, and that sample's age. Among equals, it's the one that was declared first.
+internal fn Ages.stalest(self, motor: Size, time: Ticks) -> (Size, Int) {
+  stamps = @published[@motors[motor].source]
+  position = stamps.find_min_by(stamp => stamp.sampled_at()) else panic("no sensor reaches a motor")
+  (position, time - stamps[position].sampled_at())
+}
+
+// Data that hasn't arrived yet counts as sampled at instant 0.
+fn Stamp.sampled_at(self) -> Int { max(@newest, 0) }
+
+internal fn Ages.sensor_name(self, motor: Size, position: Size) -> Str {
+  @motors[motor].ages[position].sensor
+}
+
 internal fn Ages.report(self) -> List<DataAge> { @motors.flat_map(motor => motor.ages) }

@@ -1,4 +1,5 @@
 // Proves what the robot is told at a sample and at a motor update. Nothing here is built.
+import ./ages { Ages }
 import ./exchange { Device, Exchange, Robot }
 import ./timing { Ticks }
 
@@ -38,11 +39,13 @@ internal fn sample_by_witness(
   exchange.sample(index, time, edit robot)
 }
 
-// The motor is driven once, for its declared time, with its channel's latest value.
+// The motor is driven once, for its declared time, with its channel's latest value or, if it's
+// stopped, its safe values.
 internal fn drive_by_witness(
   edit exchange: Exchange,
   index: Size,
   time: Ticks,
+  ages: Ages,
   edit robot: Witness,
 ) {
   proved require exchange.is_next(:drive, index, time)
@@ -51,7 +54,12 @@ internal fn drive_by_witness(
     and robot.updates == old robot.updates + [call]
     and call.index == index
     and call.time == time
-    and call.values == exchange.rings[exchange.wiring.motors[index].reads[0]].latest()
+    and call.values
+      == if exchange.brakes[index] is some(brake) and brake.stop is not none {
+        brake.limit.safe_values
+      } else {
+        exchange.rings[exchange.wiring.motors[index].reads[0]].latest()
+      }
 
-  exchange.drive(index, time, edit robot)
+  exchange.drive(index, time, ages, edit robot)
 }

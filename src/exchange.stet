@@ -1,5 +1,7 @@
 // The channels, and everything that reads or writes them. All data changes hands here, and nothing
 // here knows which job has the processor.
+import ./ages { Ages }
+import ./brake { Brake, MotorError }
 import ./calendar { Action, Event, Plan, first_plan }
 import ./design { Design, Wiring }
 import ./ring { Ring, Writer }
@@ -9,7 +11,8 @@ import ./timing { Ticks, Windows, read_ends_in_time }
 // A sensor or a motor, with its position in the design's list of them.
 pub data Device { name: Str, index: Size }
 
-// The hardware, or a model of it. `values` is the channel's own slot.
+// The hardware, or a model of it. `values` is the channel's own slot, or a stopped motor's safe
+// values.
 pub trait Robot {
   // Fills in a sensor's reading. The values start at zero.
   sample(edit self, sensor: Device, time: Ticks, edit values: [Int])
@@ -28,6 +31,7 @@ internal type Exchange {
   internal readonly rings: List<Ring>,
   sensors: List<Attachment>,
   motors: List<Attachment>,
+  internal readonly brakes: List<Brake?>,
   internal readonly runners: List<Runner>,
   internal readonly wiring: ProofOnly<Wiring>,
 }
@@ -150,6 +154,7 @@ internal fn Exchange.new(design: Design, wiring: Wiring) -> Exchange {
     motors: List.filled_by(design.motors.size, i => {
       Attachment { name: design.motors[i].name, channel: wiring.motors[i].reads[0] }
     }),
+    brakes: design.motors.map(motor => motor.age_limit.map(limit => Brake.new(limit))),
     runners: List.filled_by(design.tasks.size, i => Runner.new(design.tasks[i], wiring.tasks[i])),
     wiring: proof_only(wiring),
   }
@@ -245,13 +250,13 @@ internal fn Exchange.sample(edit self, index: Size, time: Ticks, edit robot: any
   @sensors[index].uses = proof_only(Count { value: @sensors[index].uses.value + 1 })
 }
 
-internal fn Exchange.drive(edit self, index: Size, time: Ticks, edit robot: any Robot) {
+internal fn Exchange.drive(edit self, index: Size, time: Ticks, ages: Ages, edit robot: any Robot) {
   proved require @is_next(:drive, index, time)
   claim @has_acted(old self, :drive, index) and identical(@runners, old @runners)
   claim @rings == old @rings
 
-  motor = @motors[index]
-  robot.drive(Device { name: motor.name, index }, time, @rings[motor.channel].latest())
+  if edit @brakes[index] is some(brake) { brake.judge(ages, index, time) }
+  robot.drive(@motor(index), time, @motor_values(index))
   @motors[index].uses = proof_only(Count { value: @motors[index].uses.value + 1 })
 }
 
@@ -264,8 +269,13 @@ internal fn Exchange.motor(self, index: Size) -> Device {
   Device { name: @motors[index].name, index }
 }
 
-// What a motor's channel holds, which is what an update gives it.
+internal fn Exchange.find_motor(self, name: Str) -> Size fails MotorError {
+  @motors.find_where(motor => motor.name == name) else fail MotorError.unknown_motor(name)
+}
+
+// What an update gives a motor: what its channel holds, unless it's stopped.
 internal fn Exchange.motor_values(self, index: Size) -> [Int] {
+  if @brakes[index] is some(brake) and brake.stop is not none { return brake.limit.safe_values }
   @rings[@motors[index].channel].latest()
 }
 

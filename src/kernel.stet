@@ -1,6 +1,7 @@
 // The kernel: it acts on the calendar's events, and gives the time between them to the most urgent
 // job.
 import ./ages { Ages, DataAge }
+import ./brake { MotorError, MotorStop }
 import ./calendar { Action, Calendar, Event }
 import ./design { Design, DesignError, Task }
 import ./exchange { Device, Exchange, Robot }
@@ -286,6 +287,13 @@ pub fn Kernel.task_reports(self) -> List<TaskReport> {
 // Returns an entry for each motor and each sensor that can reach it, in the design's order.
 pub fn Kernel.data_ages(self) -> List<DataAge> { @ages.report() }
 
+// Returns when and why a motor stopped, or none if it isn't stopped.
+pub fn Kernel.motor_stop(self, name: Str) -> MotorStop? fails MotorError {
+  motor = @exchange.find_motor(name)
+  stop = try @exchange.brakes[motor]?.stop
+  MotorStop { time: stop.time, sensor: @ages.sensor_name(motor, stop.position) }
+}
+
 // Sets aside the room to record everything before `limit`. The run can go on past that.
 pub fn Kernel.record(edit self, limit: Ticks) fails RecordingError {
   claim identical(self, Kernel { ..old self, tape: @tape, is_recording: @is_recording })
@@ -400,7 +408,7 @@ fn Kernel.act_before(edit self, end: Ticks, edit robot: any Robot) -> Event? {
       }
     }
     :drive => {
-      @exchange.drive(member, time, edit robot)
+      @exchange.drive(member, time, @ages, edit robot)
       @ages.drive(member, time)
       if time < @tape.end {
         @tape.keep_update(member, time, @exchange.motor_values(member))

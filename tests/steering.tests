@@ -1,5 +1,5 @@
 // A small design whose motor has an age limit: a task steers a wheel by an encoder's readings.
-import letkernel { AgeLimit, Channel, Design, Job, Motor, Outputs, Sensor, Task }
+import letkernel { AgeLimit, Channel, Design, Job, Motor, Outputs, Sensor, Task, Ticks, Work }
 
 fn steer(job: Job, edit outputs: Outputs) { outputs.at(0)[0] = job.input(0)[0] + 100 }
 
@@ -13,4 +13,9 @@ pub fn steering(limit: Int = 20) -> Design {
     ],
     motors: [Motor { name: "wheel", reads: "power", period: 10, age_limit }],
   }
+}
+
+// The jobs with these releases are late.
+pub fn slow_at(work: Work, releases: [Int]) -> Ticks {
+  if releases.has(work.job * 10) { 12 } else { 1 }
 }
