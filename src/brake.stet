@@ -30,3 +30,6 @@ internal fn Brake.judge(edit self, ages: Ages, motor: Size, time: Ticks) {
   (position, age) = ages.stalest(motor, time)
   if age > @limit.ticks { @stop = Stop { time, position } }
 }
+
+// Returns whether the motor was stopped.
+internal fn Brake.restart(edit self) -> Bool { @stop.take() is not none }

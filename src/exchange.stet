@@ -260,6 +260,15 @@ internal fn Exchange.drive(edit self, index: Size, time: Ticks, ages: Ages, edit
   @motors[index].uses = proof_only(Count { value: @motors[index].uses.value + 1 })
 }
 
+// Returns whether the motor was stopped.
+internal fn Exchange.restart(edit self, index: Size) -> Bool {
+  claim @has_waited(old self) and identical(self, Exchange { ..old self, brakes: @brakes })
+  claim never allocates
+
+  edit brake = @brakes[index] else return false
+  brake.restart()
+}
+
 // What a sensor's channel holds, which is its latest reading.
 internal fn Exchange.sensor_values(self, index: Size) -> [Int] {
   @rings[@sensors[index].channel].latest()

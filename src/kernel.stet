@@ -294,6 +294,11 @@ pub fn Kernel.motor_stop(self, name: Str) -> MotorStop? fails MotorError {
   MotorStop { time: stop.time, sensor: @ages.sensor_name(motor, stop.position) }
 }
 
+// Has a stopped motor's next update judged afresh. It does nothing to a motor that isn't stopped.
+pub fn Kernel.restart(edit self, name: Str) fails MotorError {
+  _ = @exchange.restart(@exchange.find_motor(name))
+}
+
 // Sets aside the room to record everything before `limit`. The run can go on past that.
 pub fn Kernel.record(edit self, limit: Ticks) fails RecordingError {
   claim identical(self, Kernel { ..old self, tape: @tape, is_recording: @is_recording })
