@@ -224,6 +224,7 @@ internal fn Kernel.replay(
     Event { action, member, time } = event
     if action is :drive {
       on_update(@exchange.motor(member), time, @exchange.motor_values(member))
+      if player.restarts_after(member, time) { _ = @exchange.restart(member) }
     } else if action is :release and player.computes(member, @exchange.runners[member].deadline()) {
       @compute_job(member, time)
     }
@@ -296,7 +297,8 @@ pub fn Kernel.motor_stop(self, name: Str) -> MotorStop? fails MotorError {
 
 // Has a stopped motor's next update judged afresh. It does nothing to a motor that isn't stopped.
 pub fn Kernel.restart(edit self, name: Str) fails MotorError {
-  _ = @exchange.restart(@exchange.find_motor(name))
+  motor = @exchange.find_motor(name)
+  if @exchange.restart(motor) { @tape.keep_restart(motor, @now) }
 }
 
 // Sets aside the room to record everything before `limit`. The run can go on past that.

@@ -93,7 +93,8 @@ spec fn Player.follows(self, wanted: Recording, recording: Recording) -> Bool {
     })
     and every i, motor in wanted.motors {
       if @motors[i] is some(track) {
-        recording.motors.has(track) and DeviceTrack { ..motor, values: track.values } == track
+        recording.motors.has(track)
+          and DeviceTrack { ..motor, values: track.values, restarts: track.restarts } == track
       } else {
         recording.motors.all(track => track.name != motor.name)
       }
@@ -125,6 +126,11 @@ internal fn Player.computes(self, task: Size, deadline: Int) -> Bool {
   if deadline >= @end { return false }
   track = @tasks[task] else return true
   track.at(deadline)
+}
+
+// Whether to restart a motor between its update at this instant and its next.
+internal fn Player.restarts_after(self, motor: Size, time: Ticks) -> Bool {
+  @motors[motor] is some(track) and track.restarts_after(time)
 }
 
 pub Player is Robot {

@@ -1,4 +1,5 @@
-// What a run's sensors read, what its motors were given, and which of its jobs were on time.
+// What a run's sensors read, what its motors were given, which of its jobs were on time, and when a
+// motor was restarted.
 //
 // The design says when each of those happens, so a recording keeps no times. Each sensor, task and
 // motor has a track, with one entry for each of its instants before the recording's end.
@@ -33,6 +34,8 @@ internal data DeviceTrack is Json {
   offset: Ticks,
   width: Size,
   values: List<Int>,
+  // Only a motor with an age limit has these: whether each update is the first after a restart.
+  restarts: List<Bool>? = none,
 }
 
 // Whether each of a task's jobs was on time, by its number.
@@ -45,7 +48,8 @@ internal data TaskTrack is Json {
 } where deadline <= period
 
 // The version of the text's layout. Users keep the text in files, so a new layout needs a new one.
-type Version = Int where it == 1
+// Version 2 added the restarts, and is only used where there's a track of them.
+type Version = Int where 1 <= it <= 2
 
 pub type Recording {
   version: Version,
@@ -62,6 +66,13 @@ pub type Recording {
     "a task has the wrong number of jobs"
   claim every track in @motors { track.values.size == track.size_before(@end) },
     "a motor has the wrong number of values"
+  claim every track in @motors {
+    if track.restarts is some(restarts) { restarts.size == track.count_before(@end) }
+  },
+    "a motor has the wrong number of restarts"
+  claim every track in @sensors { track.restarts is none }, "a sensor can't be restarted"
+  claim (@version == 2) == @motors.any(track => track.restarts is not none),
+    "the layout isn't that version's"
 
 Recording is Json { version as "letkernel_recording" }
 
@@ -121,7 +132,7 @@ internal fn Recording.empty(design: Design, wiring: Wiring) -> Recording {
   claim result.end == 0 and result.describes(design, wiring)
 
   Recording {
-    version: 1,
+    version: if design.motors.any(motor => motor.age_limit is not none) { 2 } else { 1 },
     end: 0,
     sensors: List.filled_by(design.sensors.size, i => {
       sensor = design.sensors[i]
@@ -147,6 +158,7 @@ internal fn Recording.empty(design: Design, wiring: Wiring) -> Recording {
         offset: motor.offset,
         width,
         values: [],
+        restarts: motor.age_limit.map(_ => List<Bool>()),
       }
     }),
   }
@@ -170,6 +182,7 @@ spec fn Recording.describes(self, design: Design, wiring: Wiring) -> Bool {
       motor = design.motors[i]
       (track.name, track.period, track.offset) == (motor.name, motor.period, motor.offset)
         and track.width == design.channels[wiring.motors[i].reads[0]].initial.size
+        and (track.restarts is none) == (motor.age_limit is none)
     }
 }
 
@@ -177,13 +190,12 @@ spec fn Recording.describes(self, design: Design, wiring: Wiring) -> Bool {
 internal fn Recording.with_room(self, limit: Ticks) -> Recording fails RecordingError {
   if @bytes_before(limit) > addressable_bytes { fail RecordingError.too_large }
 
-  // A list of zeros would get its memory a page at a time, as the run first wrote to each.
   Recording {
     version: @version,
     end: limit,
-    sensors: @sensors.map(track => track.holding(List.filled(Int(track.size_before(limit)), -1))),
+    sensors: @sensors.map(track => track.with_room(limit)),
     tasks: @tasks.map(track => track.holding(List.filled(track.size_before(limit), true))),
-    motors: @motors.map(track => track.holding(List.filled(Int(track.size_before(limit)), -1))),
+    motors: @motors.map(track => track.with_room(limit)),
   }
 }
 
@@ -195,9 +207,9 @@ internal fn Recording.before(self, end: Ticks) -> Recording {
   Recording {
     version: @version,
     end,
-    sensors: @sensors.map(track => track.holding(copy track.values[..Int(track.size_before(end))])),
+    sensors: @sensors.map(track => track.before(end)),
     tasks: @tasks.map(track => track.holding(copy track.on_time[..track.size_before(end)])),
-    motors: @motors.map(track => track.holding(copy track.values[..Int(track.size_before(end))])),
+    motors: @motors.map(track => track.before(end)),
   }
 }
 
@@ -212,8 +224,10 @@ internal spec fn Recording.agrees_with(self, other: Recording, time: Ticks) -> B
 }
 
 spec fn DeviceTrack.agrees_with(self, other: DeviceTrack, time: Ticks) -> Bool {
-  DeviceTrack { ..self, values: other.values } == other
-    and every i in 0..@size_before(time) { @values.get(i) == other.values.get(i) }
+  DeviceTrack { ..self, values: other.values, restarts: other.restarts } == other
+    and (every i in 0..@size_before(time) { @values.get(i) == other.values.get(i) })
+    and (@restarts is none) == (other.restarts is none)
+    and every i in 0..@count_before(time) { @has_restart(i) == other.has_restart(i) }
 }
 
 spec fn TaskTrack.agrees_with(self, other: TaskTrack, time: Ticks) -> Bool {
@@ -221,11 +235,13 @@ spec fn TaskTrack.agrees_with(self, other: TaskTrack, time: Ticks) -> Bool {
     and every i in 0..@size_before(time) { @on_time.get(i) == other.on_time.get(i) }
 }
 
-// A value takes 8 bytes, and a job's outcome takes 1.
+// A value takes 8 bytes, and a job's outcome takes 1. So does each update that could follow a
+// restart.
 fn Recording.bytes_before(self, end: Ticks) -> i128 {
   8 * @sensors.sum(track => track.size_before(end))
     + @tasks.sum(track => i128(track.size_before(end)))
     + 8 * @motors.sum(track => track.size_before(end))
+    + @motors.sum(track => i128(if track.restarts is none { 0 } else { track.count_before(end) }))
 }
 
 internal fn Recording.keep_sample(edit self, sensor: Size, time: Ticks, values: [Int]) {
@@ -240,6 +256,17 @@ internal fn Recording.keep_update(edit self, motor: Size, time: Ticks, values: [
   claim motor < @motors.size and @motors[motor].has(time, values)
 
   @motors[motor].keep(time, values)
+}
+
+// Marks the motor's first update from this instant on, unless that's past the end.
+internal fn Recording.keep_restart(edit self, motor: Size, time: Ticks) {
+  claim @end == old @end and @agrees_with(old self, time)
+  claim never allocates
+
+  edit track = @motors[motor]
+  update = track.count_before(time)
+  edit restarts = track.restarts else panic("only a motor with an age limit can stop")
+  if update < restarts.size { restarts[update] = true }
 }
 
 internal fn Recording.keep_outcome(edit self, task: Size, deadline: Ticks, is_on_time: Bool) {
@@ -257,17 +284,28 @@ fn count_before(end: Ticks, first: Int, period: PositiveTicks) -> Ticks {
   if end <= first { 0 } else { (end - first - 1) / period + 1 }
 }
 
-fn DeviceTrack.size_before(self, end: Ticks) -> i128 {
-  i128(count_before(end, @offset, @period)) * @width
-}
+fn DeviceTrack.count_before(self, end: Ticks) -> Ticks { count_before(end, @offset, @period) }
+
+fn DeviceTrack.size_before(self, end: Ticks) -> i128 { i128(@count_before(end)) * @width }
 
 // A job's outcome is known once its deadline has been acted on.
 fn TaskTrack.size_before(self, end: Ticks) -> Int {
   count_before(end, @offset + @deadline, @period)
 }
 
-fn DeviceTrack.holding(self, take values: List<Int>) -> DeviceTrack {
-  DeviceTrack { name: @name, period: @period, offset: @offset, width: @width, values }
+fn DeviceTrack.with_room(self, limit: Ticks) -> DeviceTrack {
+  // A list of zeros would get its memory a page at a time, as the run first wrote to each.
+  values = List.filled(Int(@size_before(limit)), -1)
+  @holding(values, @restarts.map(_ => List.filled(@count_before(limit), false)))
+}
+
+fn DeviceTrack.before(self, end: Ticks) -> DeviceTrack {
+  values = copy @values[..Int(@size_before(end))]
+  @holding(values, if @restarts is some(all) { copy all[..@count_before(end)] } else { none })
+}
+
+fn DeviceTrack.holding(self, take values: List<Int>, take restarts: List<Bool>?) -> DeviceTrack {
+  DeviceTrack { name: @name, period: @period, offset: @offset, width: @width, values, restarts }
 }
 
 fn TaskTrack.holding(self, take on_time: List<Bool>) -> TaskTrack {
@@ -296,6 +334,17 @@ internal spec fn TaskTrack.has(self, deadline: Ticks, is_on_time: Bool) -> Bool 
 internal fn DeviceTrack.at(self, time: Ticks) -> [Int] {
   start = Int(@size_before(time))
   @values[start..start + @width]
+}
+
+// Whether the update with this number is the first after a restart.
+fn DeviceTrack.has_restart(self, update: Int) -> Bool {
+  @restarts is some(restarts) and restarts.get(update) == true
+}
+
+// Whether the motor was restarted between its update at this instant and a next one that's
+// recorded.
+internal fn DeviceTrack.restarts_after(self, time: Ticks) -> Bool {
+  @restarts is not none and @has_restart(@count_before(time) + 1)
 }
 
 // Returns whether the job with this deadline was on time.

@@ -1,0 +1,92 @@
+import letkernel { Design, Difference, Kernel, Recording, Replay, Ticks }
+import ./steering { slow_at, steering }
+import ./summing { Bench }
+
+// Records a run until 71, in which the wheel stops at 40, and is restarted at each of these times.
+fn recorded(restart_times: [Ticks], limit: Ticks = 100, design: Design = steering()) -> Recording {
+  var kernel = Kernel.new(design), bench = Bench {}
+  kernel.record(limit)
+  for time in restart_times {
+    kernel.simulate(edit bench, time, work => slow_at(work, [20, 30]))
+    kernel.restart("wheel")
+  }
+
+  kernel.simulate(edit bench, 71, work => slow_at(work, [20, 30]))
+  kernel.recording()
+}
+
+// Returns the replay at its end, and what its motors got.
+fn replayed(design: Design, recording: Recording) -> (Replay, List<Int>) {
+  var replay = Replay.new(design, recording), driven = List<Int>()
+  replay.run(recording.end, (_, _, values) => driven.push(values[0]))
+  (replay, driven)
+}
+
+// Users have files with this layout, so it has to stay readable.
+const saved_text = `{"letkernel_recording":2,"end":71,"sensors":[`
+  + `{"name":"encoder","period":10,"offset":0,"width":1,"values":[0,10,20,30,40,50,60,70]}],`
+  + `"tasks":[{"name":"steer","period":10,"offset":0,"deadline":10,`
+  + `"on_time":[true,true,false,false,true,true,true]}],`
+  + `"motors":[{"name":"wheel","period":10,"offset":0,"width":1,`
+  + `"values":[0,100,110,110,-1,-1,150,160],`
+  + `"restarts":[false,false,false,false,false,false,true,false]}]}`
+
+test "a recording's text has the safe values and the restarts, and reads back" {
+  expect recorded([each(51, 60)]).to_text() == saved_text
+  expect Recording.from_text(saved_text).to_text() == saved_text
+}
+
+test "text whose restarts no run could have written is refused" {
+  (right, wrong) = each(
+    (`"letkernel_recording":2`, `"letkernel_recording":1`),
+    (`"letkernel_recording":2`, `"letkernel_recording":3`),
+    ("true,false]", "true]"),
+    ("true,false]", "true,false,false]"),
+    ("60,70]", `60,70],"restarts":[false,false,false,false,false,false,false,false]`),
+  )
+
+  expect Recording.from_text(saved_text.replace(right, wrong)) fails :bad_text(_)
+}
+
+test "a replay stops and restarts a motor as the run did" {
+  (time, last_values) = each((50, [140, 150, 160]), (51, [-1, 150, 160]), (71, [-1, -1, -1]))
+  (replay, driven) = replayed(steering(), Recording.from_text(recorded([time]).to_text()))
+  expect driven[..5] == [0, 100, 110, 110, -1] and driven[5..] == last_values
+  expect replay.difference_count() == 0
+}
+
+test "a restart that does nothing isn't recorded" {
+  expect recorded([0, 31, 51, 51, 61]).to_text() == saved_text
+}
+
+test "a restart is recorded only if the update after it is" {
+  limit = each(0, 45, 51, 55, 60)
+  expect recorded([51], limit).to_text() == recorded([], limit).to_text()
+  expect replayed(steering(), recorded([51], limit: 61)).1 == [0, 100, 110, 110, -1, -1, 150]
+}
+
+test "a replay with no limit shows what the channel held" {
+  var design = steering()
+  design.motors[0].age_limit = none
+  (replay, driven) = replayed(design, recorded([51]))
+  expect driven == [0, 100, 110, 110, 110, 140, 150, 160] and replay.difference_count() == 2
+}
+
+test "a replay with a tighter limit has the same restarts" {
+  expect replayed(steering(limit: 10), recorded([51])).1 == [0, 100, 110, -1, -1, -1, 150, 160]
+}
+
+test "a limit can be tried on a recording that had none" {
+  var design = steering()
+  design.motors[0].age_limit = none
+  (replay, driven) = replayed(steering(), recorded([51], design: design))
+  expect driven == [0, 100, 110, 110, -1, -1, -1, -1]
+  expect replay.first_difference()
+    == Difference { time: 40, motor: "wheel", position: 0, recorded: 110, replayed: -1 }
+}
+
+test "the room for restarts counts toward a recording's size" {
+  // Each period takes 17 bytes, and 1 more for the restart.
+  var kernel = Kernel.new(steering())
+  expect kernel.record(((1 << 48) / 18 + 1) * 10 + 1) fails :too_large
+}
