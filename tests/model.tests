@@ -1,8 +1,10 @@
 // The spec's rules in the plainest form: one tick at a time, with a copy at every handover, and no
 // slots, queues or calendar. It takes only the declarations from the package.
-import letkernel { AgeRange, DataAge, Design, LateJob, Task, TaskReport, TimeSource, Work }
+import letkernel {
+  AgeRange, DataAge, Design, LateJob, Motor, MotorStop, Task, TaskReport, TimeSource, Work,
+}
 import ./clocks { ScriptedClock }
-import ./worlds { Jitter, mix, reading }
+import ./worlds { Jitter, mix, reaches, reading }
 
 pub data Outcome {
   updates: Map<Text, List<(Int, List<Int>)>>,
@@ -14,7 +16,14 @@ pub data Outcome {
   // By sensor and time.
   readings: Map<(Text, Int), List<Int>> = Map(),
   late_jobs: List<LateJob> = [],
+  // The motors that are stopped, by name.
+  stops: Map<Text, MotorStop> = Map(),
+  // The restarts that found their motor stopped.
+  restarts: List<Restart> = [],
 }
+
+// A restart between a call that runs until `time` and the next call.
+pub data Restart { time: Int, motor: Text }
 
 // Every sample that a value came from, as its sensor's position and its time.
 type Samples = Set<(Int, Int)>
@@ -53,9 +62,10 @@ pub fn Model.new(design: Design) -> Model {
   }
 }
 
-pub fn run_model(design: Design, jitter: Jitter, until: Int) -> Outcome {
+pub fn run_model(design: Design, jitter: Jitter, until: Int, restarts: [Restart] = []) -> Outcome {
   var model = Model.new(design)
   for now in 0..until {
+    model.restart(now, restarts)
     model.act(now, work => jitter.of(work))
     model.work_one_tick(now)
   }
@@ -63,12 +73,13 @@ pub fn run_model(design: Design, jitter: Jitter, until: Int) -> Outcome {
   model.outcome
 }
 
-// Runs with an earlier run's readings. A job is late if the one with its task's name and its number
-// was late there, and otherwise finishes at once.
+// Runs with an earlier run's readings and restarts. A job is late if the one with its task's name
+// and its number was late there, and otherwise finishes at once.
 pub fn replay_model(design: Design, recorded: Outcome, until: Int) -> Outcome {
   var model = Model.new(design)
   model.outcome.readings = recorded.readings
   for now in 0..until {
+    model.restart(now, recorded.restarts)
     model.act(now, _ => 0)
     for index, edit entry in model.jobs {
       edit job = entry else continue
@@ -85,12 +96,18 @@ pub fn replay_model(design: Design, recorded: Outcome, until: Int) -> Outcome {
 
 // Runs in real time, up to each of `stops` in turn. It reads the clock at the start of each run,
 // and after each event, step and wait, so a script gives it the same delays as it gives the kernel.
-pub fn run_model_by_clock(design: Design, edit clock: ScriptedClock, stops: [Int]) -> Outcome {
+pub fn run_model_by_clock(
+  design: Design,
+  edit clock: ScriptedClock,
+  stops: [Int],
+  restarts: [Restart] = [],
+) -> Outcome {
   var model = Model.new(design), instant = 0
   for until in stops {
     var time = clock.now()
     while instant < until or time < until {
       if instant <= time {
+        model.restart(instant, restarts)
         model.act(instant, _ => 1)
         for event in 0..event_count(design, instant) {
           model.outcome.worst_lag = max(model.outcome.worst_lag, time - instant)
@@ -231,7 +248,11 @@ fn Model.sample(edit self, now: Int) {
 fn Model.drive(edit self, now: Int) {
   for motor in @design.motors {
     if not is_due(now, motor.offset, motor.period) { continue }
-    values = @value(motor.reads)
+    if not @outcome.stops.has(motor.name) and @stop_for(motor, now) is some(stop) {
+      @outcome.stops[motor.name] = stop
+    }
+
+    values = @command(motor)
     @outcome.updates.get_or_insert(motor.name, []).push((now, values))
     for index, sensor in @design.sensors {
       times = @samples_in(motor.reads).filter(sample => sample.0 == index).map(sample => sample.1)
@@ -241,6 +262,36 @@ fn Model.drive(edit self, now: Int) {
       edit age = @outcome.ages.get_or_insert((motor.name, sensor.name), unseen)
       age.newest_sample = widened(age.newest_sample, now - newest)
       age.oldest_sample = widened(age.oldest_sample, now - oldest)
+    }
+  }
+}
+
+// Returns the stop that this update calls for, if any of the motor's data is too old.
+fn Model.stop_for(self, motor: Motor, now: Int) -> MotorStop? {
+  var greatest = (try motor.age_limit).ticks
+  var stop: MotorStop? = none
+  for index, sensor in @design.sensors {
+    if not reaches(@design, sensor.writes, motor.reads) { continue }
+    times = @samples_in(motor.reads).filter(sample => sample.0 == index).map(sample => sample.1)
+    age = now - (times.max() else 0)
+    if age > greatest {
+      greatest = age
+      stop = MotorStop { time: now, sensor: sensor.name }
+    }
+  }
+
+  stop
+}
+
+fn Model.command(self, motor: Motor) -> List<Int> {
+  if @outcome.stops.has(motor.name) and motor.age_limit is some(limit) { return limit.safe_values }
+  @value(motor.reads)
+}
+
+fn Model.restart(edit self, now: Int, restarts: [Restart]) {
+  for restart in restarts {
+    if restart.time == now and @outcome.stops.swap_remove(restart.motor) is not none {
+      @outcome.restarts.push(restart)
     }
   }
 }

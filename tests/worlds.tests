@@ -1,5 +1,7 @@
 // Random designs, with a robot and computations in which any wrong value shows at the motors.
-import letkernel { Channel, Design, Device, Job, Motor, Outputs, Robot, Sensor, Task, Ticks, Work }
+import letkernel {
+  AgeLimit, Channel, Design, Device, Job, Motor, Outputs, Robot, Sensor, Task, Ticks, Work,
+}
 import random { Rng }
 
 pub fn mix(a: Int, b: Int) -> Int { (a * 31 + b * 17 + 1).floor_mod(1_000_003) }
@@ -90,6 +92,37 @@ pub fn random_design_with_steps(edit rng: Rng) -> Design {
     task.period *= gap
     task.deadline = task.deadline.map(deadline => deadline * gap)
     task.longest_step = 1 + rng.below(gap)
+  }
+
+  design
+}
+
+// Whether data can flow from one channel to another.
+pub fn reaches(design: Design, from: Str, to: Str) -> Bool {
+  var reached = Set<Text>()
+  reached.add(from)
+  for _ in design.tasks {
+    for task in design.tasks {
+      if task.reads.any(name => reached.has(name)) { reached.extend(task.writes) }
+    }
+  }
+
+  reached.has(to)
+}
+
+// The same design with new limits on most of the motors that a sensor can reach. The safe values
+// are negative, so no channel has them.
+pub fn with_age_limits(take design: Design, edit rng: Rng) -> Design {
+  for index in 0..design.motors.size {
+    reads = design.motors[index].reads
+    channel = design.channels.first_where(one => one.name == reads) else panic("no such channel")
+    safe_values = List.filled_by(channel.initial.size, i => -1 - i - 10 * index)
+    is_reached = design.sensors.any(sensor => reaches(design, sensor.writes, reads))
+    design.motors[index].age_limit = if is_reached and rng.below(4) > 0 {
+      AgeLimit { ticks: rng.below(8) * rng.below(8), safe_values }
+    } else {
+      none
+    }
   }
 
   design

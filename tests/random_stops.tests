@@ -1,0 +1,191 @@
+import letkernel {
+  AgeLimit, Design, Device, Job, Kernel, MotorStop, Outputs, Recording, Replay, Robot, Ticks,
+}
+import random { Rng }
+import ./clocks { ScriptedClock }
+import ./model { Restart, replay_model, run_model, run_model_by_clock }
+import ./worlds { Jitter, Recorder, changed_design, random_design, reaches, with_age_limits }
+
+const run_length = 120
+
+// Returns restarts of any motors, stopped or not, in order of time.
+fn random_restarts(design: Design, edit rng: Rng) -> List<Restart> {
+  restarts = List.filled_by(rng.below(30), _ => {
+    Restart { time: rng.below(run_length), motor: "m{rng.below(design.motors.size)}" }
+  })
+
+  restarts.sorted_by(restart => restart.time)
+}
+
+// Simulates the whole run, and returns what the motors got.
+fn simulate_with(edit kernel: Kernel, jitter: Jitter, restarts: [Restart]) -> Recorder {
+  var robot = Recorder {}
+  for restart in restarts {
+    kernel.simulate(edit robot, restart.time, work => jitter.of(work))
+    kernel.restart(restart.motor)
+  }
+
+  kernel.simulate(edit robot, run_length, work => jitter.of(work))
+  robot
+}
+
+fn stops_of(kernel: Kernel, design: Design) -> Map<Text, MotorStop> {
+  var stops = Map<Text, MotorStop>()
+  for motor in design.motors {
+    if kernel.motor_stop(motor.name) is some(stop) { stops[motor.name] = stop }
+  }
+
+  stops
+}
+
+test "a limit is accepted on just the motors that a sensor can reach" (seed: u32) {
+  var rng = random.new(seed)
+  design = random_design(edit rng)
+  for index, motor in design.motors {
+    var limited = copy design
+    limited.motors[index].age_limit = AgeLimit {
+      ticks: 5,
+      safe_values: design.channels[index].initial,
+    }
+
+    if design.sensors.any(sensor => reaches(design, sensor.writes, motor.reads)) {
+      expect Kernel.new(limited) succeeds
+    } else {
+      expect Kernel.new(limited) fails :no_sensor_reaches(name) and name == motor.name
+    }
+  }
+}
+
+test "any design's motors stop and restart as the model's do, and nothing else changes" {
+  var rng = random.new(5), restarted_count = 0
+  for seed in 0..400 {
+    plain = random_design(edit rng)
+    design = with_age_limits(plain, edit rng)
+    (jitter, restarts) = (Jitter { seed, most: rng.below(4) }, random_restarts(design, edit rng))
+    var kernel = Kernel.new(design)
+    robot = simulate_with(edit kernel, jitter, restarts)
+    expected = run_model(design, jitter, run_length, restarts)
+    expect robot.updates == expected.updates and stops_of(kernel, design) == expected.stops
+
+    var twin = Kernel.new(plain)
+    twin_robot = simulate_with(edit twin, jitter, [])
+    expect kernel.task_reports() == twin.task_reports() and kernel.data_ages() == twin.data_ages()
+    for motor in design.motors.filter(motor => motor.age_limit is none) {
+      expect robot.updates.get(motor.name) == twin_robot.updates.get(motor.name)
+    }
+
+    if expected.restarts.any(restart => not expected.stops.has(restart.motor)) {
+      restarted_count += 1
+    }
+  }
+
+  // Make sure that plenty of these had a motor that stopped and later ran on.
+  expect restarted_count >= 40
+}
+
+test "they do in real time too, with stalls, and the run replays with the same commands" (
+  seed: u32,
+) {
+  var rng = random.new(seed)
+  design = with_age_limits(random_design(edit rng), edit rng)
+  restarts = random_restarts(design, edit rng)
+  var clock = ScriptedClock {
+    delays: List.filled_by(2000, _ => if rng.below(15) == 0 { rng.below(12) } else { 0 }),
+    oversleeps: List.filled_by(200, _ => rng.below(7) - 3),
+  }
+
+  var model_clock = copy clock
+  stops = restarts.map(restart => restart.time) + [run_length]
+  expected = run_model_by_clock(design, edit model_clock, stops, restarts)
+
+  var kernel = Kernel.new(design), robot = Recorder {}
+  kernel.record(run_length)
+  for index, until in stops {
+    kernel.run(edit robot, until, edit clock)
+    if restarts.get(index) is some(restart) { kernel.restart(restart.motor) }
+  }
+
+  expect robot.updates == expected.updates and stops_of(kernel, design) == expected.stops
+
+  var replay = Replay.new(design, Recording.from_text(kernel.recording().to_text()))
+  var motors = Recorder {}
+  for until in [rng.below(run_length), run_length] {
+    replay.run(until, (motor, time, values) => motors.drive(motor, time, values))
+  }
+
+  expect motors == robot and replay.difference_count() == 0
+}
+
+test "a changed design with other limits replays the restarts as the model does" (seed: u32) {
+  var rng = random.new(seed)
+  design = with_age_limits(random_design(edit rng), edit rng)
+  (jitter, restarts) = (Jitter { seed, most: rng.below(4) }, random_restarts(design, edit rng))
+  limit = rng.below(run_length + 1)
+  var kernel = Kernel.new(design)
+  kernel.record(limit)
+  _ = simulate_with(edit kernel, jitter, restarts)
+
+  changed = with_age_limits(changed_design(design, edit rng), edit rng)
+  var replay = Replay.new(changed, kernel.recording()), motors = Recorder {}
+  replay.run(limit, (motor, time, values) => motors.drive(motor, time, values))
+  expect motors.updates
+    == replay_model(changed, run_model(design, jitter, limit, restarts), limit).updates
+}
+
+// In the next test, a value has a place for each sensor, with the time of its newest sample. It's
+// `unreached` where the sensor has no route, so the data itself says how stale it is.
+const unreached = -1
+
+fn keep_newest(job: Job, edit outputs: Outputs, input_count: Int, output_count: Int) {
+  for output in 0..output_count {
+    for sensor, edit newest in outputs.at(output) {
+      newest = unreached
+      for input in 0..input_count { newest = max(newest, job.input(input)[sensor]) }
+    }
+  }
+}
+
+// Keeps the values of each motor's latest update.
+data Tracer { latest: Map<Text, List<Int>> = Map() }
+
+Tracer is Robot {
+  fn sample(edit self, sensor: Device, time: Ticks, edit values: [Int]) {
+    values.fill(unreached)
+    values[sensor.index] = time
+  }
+
+  fn drive(edit self, motor: Device, _time: Ticks, values: [Int]) {
+    @latest[motor.name] = copy values
+  }
+}
+
+test "no motor with a limit is driven on data that's older, even if it's always restarted" (
+  seed: u32,
+) {
+  var rng = random.new(seed)
+  var traced = random_design(edit rng)
+  for index in 0..traced.channels.size {
+    name = traced.channels[index].name
+    traced.channels[index].initial =
+      traced.sensors.map(sensor => if reaches(traced, sensor.writes, name) { 0 } else { unreached })
+  }
+
+  for edit task in traced.tasks {
+    task.compute = keep_newest(_, _, task.reads.size, task.writes.size)
+  }
+
+  design = with_age_limits(traced, edit rng)
+  jitter = Jitter { seed, most: rng.below(4) }
+  var kernel = Kernel.new(design)
+  for now in 0..run_length {
+    var robot = Tracer {}
+    kernel.simulate(edit robot, now + 1, work => jitter.of(work))
+    for motor in design.motors {
+      limit = motor.age_limit else continue
+      values = robot.latest.get(motor.name) else continue
+      expect values == limit.safe_values
+        or values.all(newest => newest == unreached or now - newest <= limit.ticks)
+      kernel.restart(motor.name)
+    }
+  }
+}
