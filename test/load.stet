@@ -1,8 +1,8 @@
 // Times the kernel's own work, on chains of tasks whose computations do next to nothing. It also
 // checks each run's results, and panics if they're wrong. A tick is a microsecond.
 import letkernel {
-  Channel, Design, Device, Job, Kernel, Motor, Outputs, Recording, Replay, Robot, Sensor, Task,
-  Ticks, TimeSource,
+  AgeLimit, Channel, Design, Device, Job, Kernel, Motor, Outputs, Recording, Replay, Robot, Sensor,
+  Task, Ticks, TimeSource,
 }
 
 const periods = [1000, 2000, 5000, 10_000, 20_000, 50_000, 100_000, 200_000]
@@ -41,6 +41,15 @@ fn with_declarations(take design: Design) -> Design {
     task.longest_step = 1
     task.reads.push(task.writes[0])
     task.remembers = 1000
+  }
+
+  design
+}
+
+// Each motor's limit is just the age that its data has when no job is late.
+fn with_age_limits(take design: Design) -> Design {
+  for edit motor in design.motors {
+    motor.age_limit = AgeLimit { ticks: chain_length * motor.period, safe_values: [-1] }
   }
 
   design
@@ -130,6 +139,37 @@ fn measure_replay(title: Str, design: Design, until: Ticks) {
   )
 }
 
+// Every hundredth job is late, and each motor that has stopped is restarted after each of 20 calls.
+fn measure_stops(title: Str, design: Design, until: Ticks) {
+  var kernel = Kernel.new(design), robot = Stopwatch { ages: List.filled(design.motors.size, 0) }
+  var stop_count = 0, asking_micros = 0
+  kernel.record(until)
+  for call in 1..=20 {
+    kernel.simulate(edit robot, until * call / 20, work => if work.job % 100 == 2 {
+      until
+    } else {
+      0
+    })
+
+    start = Clock.monotonic_micros()
+    for motor in design.motors {
+      if kernel.motor_stop(motor.name) is none { continue }
+      kernel.restart(motor.name)
+      stop_count += 1
+    }
+
+    asking_micros += Clock.monotonic_micros() - start
+  }
+
+  if stop_count < design.motors.size { panic("too few motors stopped") }
+  var replay = Replay.new(design, Recording.from_text(kernel.recording().to_text()))
+  replay.run(until, (_, _, _) => {})
+  if replay.difference_count() > 0 { panic("the replay isn't like the run") }
+  Console.print(
+    "{title}: {stop_count.with_commas()} stops, found and restarted in {asking_micros / 1000} ms"
+  )
+}
+
 fn main() {
   hour = 3600 * 1_000_000
   measure("40 tasks, 4 rates", chains(4, chain => periods[chain]), hour, 40)
@@ -139,4 +179,11 @@ fn main() {
   measure("1,000 tasks with declared steps and memory, in real time", declared, hour / 240, none)
   measure_replay("40 tasks, 4 rates", chains(4, chain => periods[chain]), hour / 6)
   measure_replay("100,000 tasks", chains(10_000, chain => 200_000 + chain), hour / 1000)
+  limited = with_age_limits(chains(4, chain => periods[chain]))
+  measure("40 tasks, 4 rates, with age limits", limited, hour / 6, 40)
+  measure_stops(
+    "10,000 motors",
+    with_age_limits(chains(10_000, chain => 200_000 + chain)),
+    hour / 1000,
+  )
 }
