@@ -159,9 +159,26 @@ fn including(range: AgeRange?, age: Ticks) -> AgeRange {
   AgeRange { latest: age, least: min(before.least, age), most: max(before.most, age) }
 }
 
+// For each sensor that reaches a motor, the age of its newest sample behind the channel's value.
+internal spec fn Ages.newest_ages(self, motor: Size, time: Int) -> [Int] {
+  entry = @motors.get(motor) else return []
+  stamps = @published.get(entry.source) else return []
+  stamps.map(stamp => if stamp.newest < 0 { time } else { time - stamp.newest })
+}
+
+internal spec fn is_first_greatest(ages: [Int], position: Int) -> Bool {
+  0 <= position < ages.size and every other, age in ages {
+    age < ages[position] or (age == ages[position] and other >= position)
+  }
+}
+
 // Among the sensors that reach a motor, returns the position of the one whose newest sample is the
 // oldest, and that sample's age. Among equals, it's the one that was declared first.
 internal fn Ages.stalest(self, motor: Size, time: Ticks) -> (Size, Int) {
+  spec ages = @newest_ages(motor, time)
+
+  claim is_first_greatest(ages, result.0) and result.1 == ages[result.0]
+
   stamps = @published[@motors[motor].source]
   position = stamps.find_min_by(stamp => stamp.sampled_at()) else panic("no sensor reaches a motor")
   (position, time - stamps[position].sampled_at())

@@ -1,5 +1,5 @@
 // Stops a motor whose data has gone stale. Only a motor with an age limit has a brake.
-import ./ages { Ages }
+import ./ages { Ages, is_first_greatest }
 import ./design { AgeLimit }
 import ./timing { Ticks }
 
@@ -24,8 +24,55 @@ internal type Brake { internal readonly limit: AgeLimit, internal readonly stop:
 
 internal fn Brake.new(limit: AgeLimit) -> Brake { Brake { limit } }
 
+// What an update with these ages does to a brake.
+internal spec fn Brake.is_judged(self, before: Brake, ages: [Int], time: Int) -> Bool {
+  @limit == before.limit
+    and if before.stop is none and ages.any(age => age > @limit.ticks) {
+      @stop is some(stop) and stop.time == time and is_first_greatest(ages, stop.position)
+    } else {
+      @stop == before.stop
+    }
+}
+
+// Whether this motor's brake, if it has one, has been judged, and every other is as it was.
+internal spec fn has_judged(
+  before: [Brake?],
+  after: [Brake?],
+  motor: Size,
+  ages: [Int],
+  time: Int,
+) -> Bool {
+  after.size == before.size and every i, entry in before {
+    if i == motor and entry is some(earlier) {
+      after[i] is some(brake) and brake.is_judged(earlier, ages, time)
+    } else {
+      after[i] == entry
+    }
+  }
+}
+
+// Whether this motor isn't stopped now, and nothing else has changed.
+internal spec fn has_restarted(before: [Brake?], after: [Brake?], motor: Size) -> Bool {
+  have_same_limits(before, after) and every i, brake in before {
+    after[i]?.stop == if i == motor { none } else { brake?.stop }
+  }
+}
+
+internal spec fn have_same_limits(before: [Brake?], after: [Brake?]) -> Bool {
+  after.size == before.size and every i, brake in before { after[i]?.limit == brake?.limit }
+}
+
+// Whether each motor that was stopped still is, since the same instant and for the same sensor.
+internal spec fn stay_stopped(before: [Brake?], after: [Brake?]) -> Bool {
+  after.size == before.size and every i, brake in before {
+    if brake?.stop is not none { after[i]?.stop == brake?.stop }
+  }
+}
+
 // Decides whether the motor stops at this update.
 internal fn Brake.judge(edit self, ages: Ages, motor: Size, time: Ticks) {
+  claim @is_judged(old self, ages.newest_ages(motor, time), time)
+
   if @stop is not none { return }
   (position, age) = ages.stalest(motor, time)
   if age > @limit.ticks { @stop = Stop { time, position } }

@@ -39,8 +39,8 @@ internal fn sample_by_witness(
   exchange.sample(index, time, edit robot)
 }
 
-// The motor is driven once, for its declared time, with its channel's latest value or, if it's
-// stopped, its safe values.
+// The motor is driven once, for its declared time. It gets its safe values if it was stopped or any
+// age is over its limit, and otherwise its channel's latest value.
 internal fn drive_by_witness(
   edit exchange: Exchange,
   index: Size,
@@ -54,12 +54,14 @@ internal fn drive_by_witness(
     and robot.updates == old robot.updates + [call]
     and call.index == index
     and call.time == time
-    and call.values
-      == if exchange.brakes[index] is some(brake) and brake.stop is not none {
-        brake.limit.safe_values
-      } else {
-        exchange.rings[exchange.wiring.motors[index].reads[0]].latest()
-      }
+    and call.values == exchange.motor_values(index)
+    and if (old exchange).brakes[index] is some(brake)
+        and (brake.stop is not none
+          or ages.newest_ages(index, time).any(age => age > brake.limit.ticks)) {
+            call.values == brake.limit.safe_values
+          } else {
+            call.values == exchange.rings[exchange.wiring.motors[index].reads[0]].latest()
+          }
 
   exchange.drive(index, time, ages, edit robot)
 }

@@ -1,7 +1,7 @@
 // The channels, and everything that reads or writes them. All data changes hands here, and nothing
 // here knows which job has the processor.
 import ./ages { Ages }
-import ./brake { Brake, MotorError }
+import ./brake { Brake, has_judged, has_restarted }
 import ./calendar { Action, Event, Plan, first_plan }
 import ./design { Design, Wiring }
 import ./ring { Ring, Writer }
@@ -131,6 +131,17 @@ internal spec fn Exchange.has_jobs_after(self, before: Exchange, event: Event) -
   }
 }
 
+// Whether each motor has the name and the age limit that it declared, and none is stopped.
+internal spec fn Exchange.has_limits_of(self, design: Design) -> Bool {
+  @motors.size == design.motors.size
+    and @brakes.size == design.motors.size
+    and every i, motor in design.motors {
+      @motors[i].name == motor.name
+        and @brakes[i]?.limit == motor.age_limit
+        and @brakes[i]?.stop is none
+    }
+}
+
 internal fn Exchange.new(design: Design, wiring: Wiring) -> Exchange {
   proved require wiring.is_valid() and wiring.follows(design)
   claim result.wiring == wiring
@@ -142,6 +153,7 @@ internal fn Exchange.new(design: Design, wiring: Wiring) -> Exchange {
 
   claim every i, channel in design.channels { result.rings[i].latest() == channel.initial }
   claim every runner in result.runners { not runner.is_open }
+  claim result.has_limits_of(design)
 
   Exchange {
     rings: List.filled_by(
@@ -254,6 +266,7 @@ internal fn Exchange.drive(edit self, index: Size, time: Ticks, ages: Ages, edit
   proved require @is_next(:drive, index, time)
   claim @has_acted(old self, :drive, index) and identical(@runners, old @runners)
   claim @rings == old @rings
+  claim has_judged(old @brakes, @brakes, index, ages.newest_ages(index, time), time)
 
   if edit @brakes[index] is some(brake) { brake.judge(ages, index, time) }
   robot.drive(@motor(index), time, @motor_values(index))
@@ -263,6 +276,8 @@ internal fn Exchange.drive(edit self, index: Size, time: Ticks, ages: Ages, edit
 // Returns whether the motor was stopped.
 internal fn Exchange.restart(edit self, index: Size) -> Bool {
   claim @has_waited(old self) and identical(self, Exchange { ..old self, brakes: @brakes })
+  claim has_restarted(old @brakes, @brakes, index)
+  claim result == ((old @brakes)[index]?.stop is not none)
   claim never allocates
 
   edit brake = @brakes[index] else return false
@@ -278,8 +293,11 @@ internal fn Exchange.motor(self, index: Size) -> Device {
   Device { name: @motors[index].name, index }
 }
 
-internal fn Exchange.find_motor(self, name: Str) -> Size fails MotorError {
-  @motors.find_where(motor => motor.name == name) else fail MotorError.unknown_motor(name)
+internal fn Exchange.find_motor(self, name: Str) -> Size? {
+  claim (result is none) == @motors.all(motor => motor.name != name)
+  claim if result is some(index) { @motors.get(index)?.name == name }
+
+  @motors.find_where(motor => motor.name == name)
 }
 
 // What an update gives a motor: what its channel holds, unless it's stopped.

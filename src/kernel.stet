@@ -1,7 +1,7 @@
 // The kernel: it acts on the calendar's events, and gives the time between them to the most urgent
 // job.
 import ./ages { Ages, DataAge }
-import ./brake { MotorError, MotorStop }
+import ./brake { MotorError, MotorStop, has_judged, has_restarted, have_same_limits, stay_stopped }
 import ./calendar { Action, Calendar, Event }
 import ./design { Design, DesignError, Task }
 import ./exchange { Device, Exchange, Robot }
@@ -71,6 +71,12 @@ pub type Kernel {
   }
   // Each task keeps the priority and the longest step that it declared.
   claim every method { have_same_declarations(old @contenders, @contenders) }
+  // Each motor keeps its age limit, and only a restart ends a stop. A replay makes the recorded
+  // ones.
+  claim every method { have_same_limits(old @exchange.brakes, @exchange.brakes) }
+  claim every method except [restart, restart_motor, replay] {
+    stay_stopped(old @exchange.brakes, @exchange.brakes)
+  }
 
 spec fn have_same_declarations(before: [Contender], after: [Contender]) -> Bool {
   after.size == before.size and every i, one in before {
@@ -110,6 +116,7 @@ spec fn Kernel.has_room(self, task: Size, start: Int) -> Bool {
 // Checks a design, and sets aside all the memory that running it takes.
 pub fn Kernel.new(design: Design) -> Kernel fails DesignError {
   claim if succeeds { result.exchange.wiring.follows(design) }
+  claim if succeeds { result.exchange.has_limits_of(design) }
   claim if succeeds { result.exchange.runners.all(runner => not runner.is_open) }
   claim if succeeds {
     every i, task in design.tasks { result.contenders[i].follows(task) }
@@ -224,7 +231,7 @@ internal fn Kernel.replay(
     Event { action, member, time } = event
     if action is :drive {
       on_update(@exchange.motor(member), time, @exchange.motor_values(member))
-      if player.restarts_after(member, time) { _ = @exchange.restart(member) }
+      if player.restarts_after(member, time) { _ = @restart_motor(member) }
     } else if action is :release and player.computes(member, @exchange.runners[member].deadline()) {
       @compute_job(member, time)
     }
@@ -290,15 +297,37 @@ pub fn Kernel.data_ages(self) -> List<DataAge> { @ages.report() }
 
 // Returns when and why a motor stopped, or none if it isn't stopped.
 pub fn Kernel.motor_stop(self, name: Str) -> MotorStop? fails MotorError {
-  motor = @exchange.find_motor(name)
+  claim succeeds == (@exchange.find_motor(name) is not none)
+  claim if succeeds and @exchange.find_motor(name) is some(index) {
+    result?.time == @exchange.brakes[index]?.stop?.time
+  }
+
+  motor = @exchange.find_motor(name) else fail MotorError.unknown_motor(name)
   stop = try @exchange.brakes[motor]?.stop
   MotorStop { time: stop.time, sensor: @ages.sensor_name(motor, stop.position) }
 }
 
 // Has a stopped motor's next update judged afresh. It does nothing to a motor that isn't stopped.
 pub fn Kernel.restart(edit self, name: Str) fails MotorError {
-  motor = @exchange.find_motor(name)
-  if @exchange.restart(motor) { @tape.keep_restart(motor, @now) }
+  claim succeeds == ((old @exchange).find_motor(name) is not none)
+  claim if (old @exchange).find_motor(name) is some(index)
+      and (old @exchange.brakes)[index]?.stop is not none {
+    has_restarted(old @exchange.brakes, @exchange.brakes, index)
+      and @tape.agrees_with(old @tape, @now)
+  } else {
+    identical(self, old self)
+  }
+
+  motor = @exchange.find_motor(name) else fail MotorError.unknown_motor(name)
+  if @restart_motor(motor) { @tape.keep_restart(motor, @now) }
+}
+
+// Returns whether the motor was stopped.
+fn Kernel.restart_motor(edit self, motor: Size) -> Bool {
+  claim identical(self, Kernel { ..old self, exchange: @exchange })
+  claim identical(@exchange.runners, old @exchange.runners)
+
+  @exchange.restart(motor)
 }
 
 // Sets aside the room to record everything before `limit`. The run can go on past that.
@@ -389,6 +418,19 @@ fn Kernel.act_before(edit self, end: Ticks, edit robot: any Robot) -> Event? {
     @exchange.has_jobs_after(old @exchange, event)
   } else {
     identical(@exchange, old @exchange)
+  }
+
+  // Each update is judged by the ages of that moment, and nothing else stops a motor.
+  claim if result is some(event) and event.action is :drive {
+    has_judged(
+      old @exchange.brakes,
+      @exchange.brakes,
+      event.member,
+      (old @ages).newest_ages(event.member, event.time),
+      event.time,
+    )
+  } else {
+    @exchange.brakes == old @exchange.brakes
   }
 
   claim @tape.end == old @tape.end
