@@ -23,7 +23,8 @@ None.
    the run did, whichever jobs were late, however samples were delayed and whenever I restarted a motor.
 10. Recording changes no command, report or age of a simulation.
 11. A motor with an age limit never gets its channel's values while the newest sample behind them, of
-    any sensor that can reach it, is older than the limit. Data that hasn't arrived counts from instant 0.
+    any sensor that can reach it, is older than the limit. Ages go by declared instants, in real time
+    too, and data that hasn't arrived counts from instant 0.
 12. A stopped motor gets only its safe values until I restart it.
 13. A stop changes no channel, job, age or other motor.
 14. A design that declares no age limit is never stopped, and its recording's text keeps the first layout.

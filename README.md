@@ -4,6 +4,7 @@ computations and the channels between them, and it runs them preemptively on one
 *logical execution time*: a job reads its inputs at its release, and its outputs are published at its
 deadline, however soon it finished. So as long as no job is late, the same sensor readings give the
 same motor commands, whatever the execution times. A late job is dropped and publishes nothing.
+A motor can stop itself when its data goes stale.
 You can record a run, and replay it later with the same code or a changed controller.
 
 ## A first program
@@ -79,6 +80,7 @@ Time is in ticks of a length that you choose, from 0 to 2^61. Anything periodic 
 | `kernel.run(edit robot, until, edit clock)` | Runs in real time, by your `TimeSource`. A job can be preempted between its steps. |
 | `kernel.task_reports()` | Returns each task's jobs on time and late, its first miss, its worst response time and its overruns. |
 | `kernel.data_ages()` | Returns the latest, least and greatest age of each sensor's data at each motor that it reaches. |
+| `kernel.motor_stop(name)`, `kernel.restart(name)` | Say when and why a motor stopped, and restart it. Both fail with a `MotorError` for an unknown name. |
 
 Either way of running can be called again with a later `until`.
 
@@ -128,6 +130,55 @@ times, so a simulation with durations of 0 predicts them.
 - With nothing declared, such a task is taken to remember all of its on-time jobs, as an integral does,
   so the oldest sample behind it keeps aging. So does one in a loop through other tasks.
 - In real time, the delays that `worst_device_lag` measures aren't counted.
+
+## Stopping a motor on stale data
+Give a motor an `age_limit`, with as many safe values as its channel has. Some sensor has to reach it.
+
+```stet
+import lab/letkernel { AgeLimit, Channel, Design, Device, Job, Kernel, Motor, Outputs, Robot, Sensor, Task, Ticks }
+
+fn steer(job: Job, edit outputs: Outputs) { outputs.at(0)[0] = job.input(0)[0] + 100 }
+
+data Bench { commands: List<Int> = [] }
+
+Bench is Robot {
+  fn sample(edit self, _sensor: Device, time: Ticks, edit values: [Int]) { values[0] = time }
+  fn drive(edit self, _motor: Device, _time: Ticks, values: [Int]) { @commands.push(values[0]) }
+}
+
+fn main() {
+  age_limit = AgeLimit { ticks: 20, safe_values: [-1] }
+  design = Design {
+    channels: [Channel { name: "speed" }, Channel { name: "power" }],
+    sensors: [Sensor { name: "encoder", writes: "speed", period: 10 }],
+    tasks: [Task { name: "steer", period: 10, reads: ["speed"], writes: ["power"], compute: steer }],
+    motors: [Motor { name: "wheel", reads: "power", period: 10, age_limit }],
+  }
+
+  // Two jobs in a row are late.
+  var kernel = Kernel.new(design), bench = Bench {}
+  kernel.simulate(edit bench, 51, work => if work.job is 2 | 3 { 12 } else { 1 })
+  if kernel.motor_stop("wheel") is some(stop) {
+    Console.print("stopped at {stop.time}, for {stop.sensor}")
+    kernel.restart("wheel")
+  }
+
+  kernel.simulate(edit bench, 71, _ => 1)
+  Console.print("{bench.commands}")
+}
+```
+```text
+stopped at 40, for encoder
+[0, 100, 110, 110, -1, -1, 150, 160]
+```
+- Each update judges the `newest_sample` age of every sensor that can reach the motor. Data that hasn't
+  arrived counts as sampled at instant 0, so leave room for offsets and for the first jobs.
+- If any is over the limit, the motor gets its safe values from that update on, **even once the data is
+  fresh.** The stop names the sensor with the greatest age, and the first declared among equals.
+- After a restart, the next update is judged afresh. Restarting a motor that isn't stopped does nothing.
+- A stop changes no channel, job or other motor, and `data_ages` still describes the channel's value.
+- **This isn't a watchdog.** Ages go by declared instants, so in real time a stop waits for the step
+  that's under way, and the updates that the step delayed are judged as if they were on time.
 
 ## Recording and replaying
 This records a run with a late job, keeps it in a file, and replays it with two controllers. On a
@@ -193,7 +244,7 @@ at 20, wheel[0] was 10 and is 20
 
 | Call | What it does |
 |-|-|
-| `kernel.record(limit)` | Sets aside the room for every reading, motor update and job's outcome before `limit`. Call it once, at instant 0. At the limit the recording stops, and the run goes on. |
+| `kernel.record(limit)` | Sets aside the room for every reading, motor update, restart and job's outcome before `limit`. Call it once, at instant 0. At the limit the recording stops, and the run goes on. |
 | `kernel.recording()` | Returns a copy of the recording so far. Its `end` is `kernel.now` or the limit, whichever is earlier. |
 | `recording.late_jobs()` | Returns each late job's task, number and deadline, in order of deadline and then of declaration. |
 | `recording.to_text()`, `Recording.from_text(text)` | Turn it into JSON and back. Text that's cut short, or isn't a recording, is refused. |
@@ -215,13 +266,16 @@ Sensors, tasks and motors are matched with the recorded ones by name, in any ord
   number of values. Otherwise the replay is refused, naming it. Anything else may differ.
 - A new task is always on time. A new motor isn't compared, so add one to watch an inner channel.
 - A new sensor is refused, and what the design no longer has is ignored.
+- A motor stops by the replay's own age limit, so you can try one on any recording. It's restarted
+  wherever the recorded motor was, and its safe values are compared like any others.
 
 **A recording takes 8 bytes for each value of each sample and motor update, and 1 byte for each job,**
-beside its names. For an hour of the demo's rover that's 267 MB, of which the lidar's 360 values every
+beside its names. Each update of a motor with an age limit takes 1 byte more, for a restart.
+For an hour of the demo's rover that's 267 MB, of which the lidar's 360 values every
 40 ms take 259 MB. `record` takes all of that for the whole limit at once. It refuses a recording that
 no machine could hold, and one that's only too large for yours ends the program. Each recording that
 you take is a copy of the part that's filled, and each `Replay` has a copy of what it matched. The text
-takes a byte more than each value's sign and digits, and 5 or 6 bytes for each job.
+takes a byte more than each value's sign and digits, and 5 or 6 bytes for each of those single bytes.
 
 ## What's proved, and what isn't
 **Proved,** for every design that `Kernel.new` accepts, in both ways of running, however long a run
@@ -235,7 +289,13 @@ is and whichever jobs are late:
 - Each deadline, sample, motor update and release is taken once, with its declared time, in order of
   time and then in that order. When a run returns, none before `until` is left.
 - At each sample, the robot is called once, with that time, and its reading becomes the channel's
-  value. At each motor update, it's called once, with that time and the channel's latest value.
+  value. At each motor update, it's called once, with that time and the channel's latest value,
+  unless the motor is stopped.
+- **A motor gets its safe values exactly if it was already stopped, or an age is over its limit.** The
+  ages here are the kernel's own, and that those are right is only tested. A stop has that update's
+  instant, and is for the first of the greatest ages. A motor with no limit never stops.
+- **Only a restart ends a stop,** or changes its instant or its sensor. It changes no other motor, and
+  nothing at all if the motor isn't stopped or the name is unknown.
 - Each channel has one writer, and the number of slots that the formula gives. Above the minimum of
   two (one for a sensor), some read overlaps so many writes that one slot fewer wouldn't do.
 - Each step that's computed belongs to the most urgent job that has been released and hasn't finished.
@@ -262,7 +322,8 @@ clock and the robot use ones that can give any readings (src/preemption.stet and
 
 **Checked by the compiler:** a whole run allocates no memory, recorded or not, if your own code doesn't,
 so no sensor, job or motor is handed a new copy of a value. Nor does `replay.run`. test/no_copies.stet
-has those claims, and also tests that large channels are quick to read.
+has those claims, and also tests that large channels are quick to read. A restart allocates only the
+error for an unknown name.
 
 **Checked at run time,** with a panic: that the clock never goes backward, within a run or between two,
 and that neither it nor `until` is behind `kernel.now`.
@@ -279,16 +340,19 @@ moves one tick at a time:
 - **The ages.** The oldest is also compared with the data itself, in designs whose values carry their
   samples' times through loops, filters and late jobs. One part is proved: that the record of a declared
   memory gives the earliest of the last times that it was handed (src/recent.stet).
+- Which sensors can reach a motor, and the sensor's name in a stop. In designs whose values carry their
+  samples' times, the data itself shows that none over the limit reaches a motor.
 - The task reports with their overruns, both lags, what `design.slots_needed()` returns, and which
   designs are accepted.
 - **That a replay gives the motors what the run did,** with the same reports and ages, and **that
-  recording changes nothing in a simulation.** No proof compares two runs here either.
+  recording changes nothing in a simulation.** No proof compares two runs here either. That each restart
+  is recorded and replayed is only tested too.
 - The list of late jobs, a replay's differences, that a changed design replays as the model does, and
   which recordings are too large and which texts and changed designs are accepted.
 
 `run` is tested against that model and against `simulate`, with late jobs, by scripted clocks that stall
 and whose waits end early or late. It's also tested with live sensors, which read the present time.
-test/importer.sh releases both programs above from a new project. Nothing has been tried on hardware.
+test/importer.sh releases the three programs above from a new project. Nothing has been tried on hardware.
 
 ## Speed
 test/load.stet times the kernel's own work. On one core of our test machine a simulated job cost
@@ -303,3 +367,6 @@ in `run`. If those 20 tasks each remember 1,000 jobs of all 2,000 sensors, it's 
 
 Recording adds a copy of each reading and motor update. With 40 tasks, a recorded job cost about 80 ns,
 and so did a replayed one.
+
+An age limit adds another look at each of its motor's sensors. `motor_stop` and `restart` search the
+motors' names in order, which took about 4 µs with 10,000 motors.

@@ -1,4 +1,4 @@
-import letkernel { Recording, Replay }
+import letkernel { AgeLimit, Recording, Replay }
 import system { FakeLog, FakeStdout }
 
 test "the rover gets the same commands in each trial that has no late job" {
@@ -27,4 +27,16 @@ test "the slowest trial's 43 late jobs are listed, and its replay has the same c
   var replay = Replay.new(rover_design(), recording), commands = List<Int>()
   replay.run(recording.end, (_, _, values) => commands.push(values[0]))
   expect commands == rover.commands and replay.difference_count() == 0
+}
+
+test "in ten minutes of the slowest trial, an age limit stops the wheel for its stale lidar data" {
+  var design = rover_design()
+  design.motors[0].age_limit = AgeLimit { ticks: 500 * ms, safe_values: [0] }
+  var kernel = Kernel.new(design), rover = Rover {}, rng = random.new(1)
+  kernel.simulate(edit rover, 600_000 * ms, _ => rng.below(17 * ms + 1))
+
+  stop = try kernel.motor_stop("wheel")
+  expect stop.sensor == "lidar"
+  expect rover.commands[stop.time / (20 * ms)..].all(power => power == 0)
+  expect kernel.data_ages()[0].newest_sample is some(range) and range.most > 6000 * ms
 }

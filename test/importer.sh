@@ -16,7 +16,7 @@ block() {
 
 stet new . tool empty
 stet add "$package" lab/letkernel
-for heading in "A first program" "Recording and replaying"; do
+for heading in "A first program" "Stopping a motor on stale data" "Recording and replaying"; do
   block stet "$heading" > src/main.stet
   stet needs src/main.stet --fix
   stet release
