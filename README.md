@@ -278,52 +278,56 @@ you take is a copy of the part that's filled, and each `Replay` has a copy of wh
 takes a byte more than each value's sign and digits, and 5 or 6 bytes for each of those single bytes.
 
 ## What's proved, and what isn't
-**Proved,** for every design that `Kernel.new` accepts, in both ways of running, however long a run
-is and whichever jobs are late:
+**Proved of runs,** for every design that `Kernel.new` accepts, in both ways of running, however long
+a run is and whichever jobs are late:
 - **A slot is never rewritten while a job holds it.** Each step of a job sees what its inputs held at
-  its release. Every write still checks that its slot is free, and that check can't fail.
+  its release.
 - **A late job publishes nothing,** and every channel keeps its value. A job that's on time publishes
-  all of its outputs, at its deadline. It's on time exactly when its recorded finish is no later.
-- Nothing else changes a channel's value but a sample by its own sensor, and no step changes another
-  job's outputs.
-- Each deadline, sample, motor update and release is taken once, with its declared time, in order of
-  time and then in that order. When a run returns, none before `until` is left.
-- At each sample, the robot is called once, with that time, and its reading becomes the channel's
-  value. At each motor update, it's called once, with that time and the channel's latest value,
-  unless the motor is stopped.
+  all of its outputs, at its deadline. It's on time exactly if the kernel marked it as finished by then.
+  That it's marked after its last step, and no sooner, is only tested.
+- Only a publication or a sensor's sample changes a channel's value, and no step changes another job's
+  outputs.
+- Each deadline, sample, motor update and release happens once, with its declared time. They come in
+  order of time, and at one instant in the order just listed. When a run returns, none before `until`
+  is left.
+- A sample asks the robot for one reading, which becomes the channel's value. A motor update gives the
+  robot one command, which is the channel's latest value unless the motor is stopped. That the robot is
+  told the right name, and gets no other calls, is only tested.
 - **A motor gets its safe values exactly if it was already stopped, or an age is over its limit.** The
-  ages here are the kernel's own, and that those are right is only tested. A stop has that update's
-  instant, and is for the first of the greatest ages. A motor with no limit never stops.
-- **Only a restart ends a stop,** or changes its instant or its sensor. It changes no other motor, and
-  nothing at all if the motor isn't stopped or the name is unknown.
-- Each channel has one writer, and the number of slots that the formula gives. Above the minimum of
+  stop has that update's instant, and is for the greatest age, or the first among equals. A motor with
+  no limit never stops. The ages go by declared instants and not by the clock, and that the kernel
+  works them out correctly is only tested.
+- **Only a restart ends a stop,** or changes its instant or its sensor. A restart changes no other
+  motor, and nothing at all if the motor isn't stopped or the name is unknown.
+- Each channel has one writer, and the number of slots that's given under Slots. Above the minimum of
   two (one for a sensor), some read overlaps so many writes that one slot fewer wouldn't do.
 - Each step that's computed belongs to the most urgent job that has been released and hasn't finished.
-- **`run` starts a declared step only if it fits.** The clock's latest reading plus the declared length
-  is no later than any sensor's or motor's next instant, so a step that keeps to it is over by then.
+- **`run` starts a declared step only if it fits.** Going by the clock's latest reading, a step that
+  keeps to its declared length is over by the next sample or motor update.
 - `run` reads the clock between any two steps and after each wait, and never asks to wait past the next
-  event. A job's recorded finish is the reading after its last step.
+  event. A job's finishing time is a reading taken after its latest step.
 
 **Proved of recordings and replays:**
-- Each reading, motor update and job's outcome before the limit goes into the recording as it's acted
-  on, and changes nothing that was recorded for an earlier instant. A recording that you take has just
-  what the kernel had recorded before its end.
+- Each reading, motor update and job's outcome before the limit is written to the recording as it
+  happens, and that write leaves earlier instants alone. `kernel.recording()` copies what's there.
+  That nothing else overwrites an entry in between is only tested.
 - A recording's text is never read back as a different recording. That it's accepted is only tested.
-- If `Replay.new` succeeds, each sensor has a recorded one with its name, times and size. So does each
-  task and motor, unless none has its name.
 - **In a replay, a job is late exactly if it was recorded as late,** and each sample gives its recorded
-  reading. No late job is computed, and nor is one whose deadline isn't before the end.
-- `replay.run` is refused exactly if `until` is past the end or already behind it. That refusal, or one
-  by `record`, changes nothing.
+  reading. No late job is computed, and nor is one whose deadline is at or after the recording's end.
+- A sensor, task or motor is matched only with a recorded one that has its name, times and size. Only a
+  task or a motor whose name wasn't recorded goes unmatched. That `Replay.new` applies this matching to
+  your design is only tested.
+- `replay.run` is refused exactly if `until` is past the recording's end or before `replay.now()`. That
+  refusal changes nothing, and nor does one by `record`.
 
 **Where the proofs stop.** They say nothing of a run that panics or never returns. They're checked with
 the robots, clocks and computations in this package, and not again with yours. The claims about the
 clock and the robot use ones that can give any readings (src/preemption.stet and src/devices.stet).
 
-**Checked by the compiler:** a whole run allocates no memory, recorded or not, if your own code doesn't,
-so no sensor, job or motor is handed a new copy of a value. Nor does `replay.run`. test/no_copies.stet
-has those claims, and also tests that large channels are quick to read. A restart allocates only the
-error for an unknown name.
+**Checked by the compiler:** if your own code allocates no memory, then nor does a run, recorded or
+not, or `replay.run`. test/no_copies.stet has those claims, and also tests that large channels are
+quick to read. A restart allocates only the error for an unknown name, but no claim covers that whole
+call.
 
 **Checked at run time,** with a panic: that the clock never goes backward, within a run or between two,
 and that neither it nor `until` is behind `kernel.now`.
@@ -332,23 +336,23 @@ and that neither it nor `until` is behind `kernel.now`.
 moves one tick at a time:
 - **That the motors' commands don't depend on execution times.** The proofs above are the reasons for
   it, but none of them compares two runs.
-- That a job's outputs start at zero, that it takes all of its steps, and how a simulation counts their
-  ticks and records a finish.
+- That a job's outputs start at zero, and how a simulation counts its steps' ticks.
 - That `run` acts on an instant, such as an urgent job's release, as soon as it sees that the clock has
   reached it and no sooner, and that neither way of running goes past `until`.
 - That `run` starts a step as soon as it fits.
 - **The ages.** The oldest is also compared with the data itself, in designs whose values carry their
-  samples' times through loops, filters and late jobs. One part is proved: that the record of a declared
-  memory gives the earliest of the last times that it was handed (src/recent.stet).
+  samples' times through loops, filters and late jobs. One part is proved: picking the earliest sample
+  time among the jobs that a task remembers (src/recent.stet).
 - Which sensors can reach a motor, and the sensor's name in a stop. In designs whose values carry their
   samples' times, the data itself shows that none over the limit reaches a motor.
-- The task reports with their overruns, both lags, what `design.slots_needed()` returns, and which
-  designs are accepted.
+- The task reports with their overruns, `worst_lag` and `worst_device_lag`, what `design.slots_needed()`
+  returns, and which designs are accepted.
 - **That a replay gives the motors what the run did,** with the same reports and ages, and **that
   recording changes nothing in a simulation.** No proof compares two runs here either. That each restart
   is recorded and replayed is only tested too.
-- The list of late jobs, a replay's differences, that a changed design replays as the model does, and
-  which recordings are too large and which texts and changed designs are accepted.
+- The list of late jobs, a replay's differences, and the values that `replay.run` hands you, safe values
+  included, with the same design or a changed one.
+- Which recordings are too large, and which texts and changed designs are accepted.
 
 `run` is tested against that model and against `simulate`, with late jobs, by scripted clocks that stall
 and whose waits end early or late. It's also tested with live sensors, which read the present time.
