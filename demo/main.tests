@@ -40,3 +40,31 @@ test "in ten minutes of the slowest trial, an age limit stops the wheel for its 
   expect rover.commands[stop.time / (20 * ms)..].all(power => power == 0)
   expect kernel.data_ages()[0].newest_sample is some(range) and range.most > 6000 * ms
 }
+
+// Its encoder dies after half a second, and fills in nothing from then on.
+data BrokenRover { rover: Rover = Rover {} }
+
+fn is_alive(sensor: Device, time: Ticks) -> Bool { sensor.name != "encoder" or time < 500 * ms }
+
+BrokenRover is Robot {
+  fn has_reading(edit self, sensor: Device, time: Ticks) -> Bool { is_alive(sensor, time) }
+
+  fn sample(edit self, sensor: Device, time: Ticks, edit values: [Int]) {
+    if is_alive(sensor, time) { @rover.sample(sensor, time, edit values) }
+  }
+
+  fn drive(edit self, motor: Device, time: Ticks, values: [Int]) {
+    @rover.drive(motor, time, values)
+  }
+}
+
+test "a rover whose encoder dies stops short of the wall" {
+  var design = rover_design()
+  design.motors[0].age_limit = AgeLimit { ticks: 300 * ms, safe_values: [0] }
+  var kernel = Kernel.new(design), broken = BrokenRover {}
+  kernel.simulate(edit broken, run_length, _ => 0)
+  expect broken.rover.distance_mm() > gap_mm
+
+  stop = try kernel.motor_stop("wheel")
+  expect stop.time == 815 * ms and stop.sensor == "encoder"
+}

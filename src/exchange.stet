@@ -14,6 +14,10 @@ pub data Device { name: Str, index: Size }
 // The hardware, or a model of it. `values` is the channel's own slot, or a stopped motor's safe
 // values.
 pub trait Robot {
+  // Asked once at each sample, just before `sample`. If it's false, `sample` isn't called, and the
+  // channel keeps its value, which goes on aging.
+  has_reading(edit self, _sensor: Device, _time: Ticks) -> Bool { true }
+
   // Fills in a sensor's reading. The values start at zero.
   sample(edit self, sensor: Device, time: Ticks, edit values: [Int])
   drive(edit self, motor: Device, time: Ticks, values: [Int])

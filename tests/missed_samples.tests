@@ -1,0 +1,47 @@
+import letkernel { AgeRange, Channel, Design, Kernel, Motor, MotorStop, Sensor }
+import ./clocks { ScriptedClock }
+import ./steering { Patchy, steering }
+
+test "a sensor that has no more readings stops the motor, in real time too" {
+  var kernel = Kernel.new(steering()), robot = Patchy { dead_from: 30 }, clock = ScriptedClock {}
+  if each(false, true) {
+    kernel.run(edit robot, 71, edit clock)
+  } else {
+    kernel.simulate(edit robot, 71, _ => 1)
+  }
+
+  expect robot.driven == [0, 100, 110, 120, 120, -1, -1, -1]
+  expect kernel.motor_stop("wheel") == MotorStop { time: 50, sensor: "encoder" }
+  expect kernel.task_reports()[0].late == 0
+  expect kernel.data_ages()[0].newest_sample == AgeRange { latest: 50, least: 10, most: 50 }
+}
+
+test "a missed sample stops nothing while the last reading is within the limit" {
+  var kernel = Kernel.new(steering()), robot = Patchy { missed: [30] }
+  kernel.simulate(edit robot, 71, _ => 1)
+  expect robot.driven == [0, 100, 110, 120, 120, 140, 150, 160]
+  expect kernel.motor_stop("wheel") is none
+}
+
+test "a sensor that never has a reading leaves its channel's first value, which has no age" {
+  var design = steering()
+  design.channels[0].initial = [7]
+  var kernel = Kernel.new(design), robot = Patchy { dead_from: 0 }
+  kernel.simulate(edit robot, 41, _ => 1)
+  expect robot.driven == [0, 107, 107, -1, -1]
+  expect kernel.motor_stop("wheel") == MotorStop { time: 30, sensor: "encoder" }
+  expect kernel.data_ages().map(age => (age.newest_sample, age.oldest_sample)) == [(none, none)]
+}
+
+test "a channel with just one slot keeps its value through missed samples" {
+  design = Design {
+    channels: [Channel { name: "speed" }],
+    sensors: [Sensor { name: "encoder", writes: "speed", period: 10 }],
+    motors: [Motor { name: "wheel", reads: "speed", period: 10 }],
+  }
+
+  expect design.slots_needed().get("speed") == 1
+  var kernel = Kernel.new(design), robot = Patchy { missed: [20, 30] }
+  kernel.simulate(edit robot, 41, _ => 1)
+  expect robot.driven == [0, 10, 10, 10, 40]
+}
