@@ -4,7 +4,7 @@ import letkernel {
   AgeRange, DataAge, Design, LateJob, Motor, MotorStop, Task, TaskReport, TimeSource, Work,
 }
 import ./clocks { ScriptedClock }
-import ./worlds { Jitter, mix, reaches, reading }
+import ./worlds { Jitter, Outages, mix, reaches, reading }
 
 pub data Outcome {
   updates: Map<Text, List<(Int, List<Int>)>>,
@@ -15,6 +15,7 @@ pub data Outcome {
   worst_device_lag: Int = 0,
   // By sensor and time.
   readings: Map<(Text, Int), List<Int>> = Map(),
+  outages: Outages = Set(),
   late_jobs: List<LateJob> = [],
   // The motors that are stopped, by name.
   stops: Map<Text, MotorStop> = Map(),
@@ -49,7 +50,7 @@ pub data Model {
   outcome: Outcome,
 }
 
-pub fn Model.new(design: Design) -> Model {
+pub fn Model.new(design: Design, outages: Outages = Set()) -> Model {
   Model {
     design,
     values: Map.of(design.channels, channel => (channel.name, channel.initial)),
@@ -58,12 +59,19 @@ pub fn Model.new(design: Design) -> Model {
     outcome: Outcome {
       updates: Map(),
       reports: design.tasks.map(task => TaskReport { name: task.name }),
+      outages,
     },
   }
 }
 
-pub fn run_model(design: Design, jitter: Jitter, until: Int, restarts: [Restart] = []) -> Outcome {
-  var model = Model.new(design)
+pub fn run_model(
+  design: Design,
+  jitter: Jitter,
+  until: Int,
+  restarts: [Restart] = [],
+  outages: Outages = Set(),
+) -> Outcome {
+  var model = Model.new(design, outages)
   for now in 0..until {
     model.restart(now, restarts)
     model.act(now, work => jitter.of(work))
@@ -73,10 +81,10 @@ pub fn run_model(design: Design, jitter: Jitter, until: Int, restarts: [Restart]
   model.outcome
 }
 
-// Runs with an earlier run's readings and restarts. A job is late if the one with its task's name
-// and its number was late there, and otherwise finishes at once.
+// Runs with an earlier run's readings, outages and restarts. A job is late if the one with its
+// task's name and its number was late there, and otherwise finishes at once.
 pub fn replay_model(design: Design, recorded: Outcome, until: Int) -> Outcome {
-  var model = Model.new(design)
+  var model = Model.new(design, recorded.outages)
   model.outcome.readings = recorded.readings
   for now in 0..until {
     model.restart(now, recorded.restarts)
@@ -101,8 +109,9 @@ pub fn run_model_by_clock(
   edit clock: ScriptedClock,
   stops: [Int],
   restarts: [Restart] = [],
+  outages: Outages = Set(),
 ) -> Outcome {
-  var model = Model.new(design), instant = 0
+  var model = Model.new(design, outages), instant = 0
   for until in stops {
     var time = clock.now()
     while instant < until or time < until {
@@ -238,6 +247,7 @@ fn Model.value(self, channel: Str) -> List<Int> {
 fn Model.sample(edit self, now: Int) {
   for index, sensor in @design.sensors {
     if not is_due(now, sensor.offset, sensor.period) { continue }
+    if @outcome.outages.has((sensor.name, now)) { continue }
     size = @value(sensor.writes).size
     fresh = List.filled_by(size, position => reading(index, now, position))
     @values[sensor.writes] = @outcome.readings.get_or_insert((sensor.name, now), fresh)

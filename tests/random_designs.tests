@@ -2,7 +2,7 @@ import letkernel { Design, Kernel, PositiveTicks }
 import random { Rng }
 import ./clocks { ScriptedClock }
 import ./model { Outcome, event_count, run_model, run_model_by_clock }
-import ./worlds { Jitter, Recorder, random_design, random_design_with_steps }
+import ./worlds { Jitter, Recorder, random_design, random_design_with_steps, random_outages }
 
 const run_length = 120
 
@@ -10,7 +10,8 @@ test "any design runs as the plain model does, however the run is cut up" (seed:
   var rng = random.new(seed)
   design = if each(false, true) { mixed_design(edit rng) } else { random_design(edit rng) }
   jitter = Jitter { seed, most: rng.below(5) }
-  var kernel = Kernel.new(design), robot = Recorder {}
+  outages = if each(false, true) { random_outages(design, run_length, edit rng) } else { Set() }
+  var kernel = Kernel.new(design), robot = Recorder { outages }
   while kernel.now < run_length {
     kernel.simulate(
       edit robot,
@@ -19,7 +20,7 @@ test "any design runs as the plain model does, however the run is cut up" (seed:
     )
   }
 
-  expect_outcome(kernel, robot, run_model(design, jitter, run_length))
+  expect_outcome(kernel, robot, run_model(design, jitter, run_length, outages: outages))
 }
 
 test "with periods of any length, a design is refused for its slots or else runs" (seed: u32) {

@@ -18,10 +18,15 @@ fn replay_in_parts(edit replay: Replay, end: Ticks, edit rng: Rng) -> Recorder {
   motors
 }
 
-// Its readings can't be worked out from their times, and they depend on the commands so far.
-data Noisy { rng: Rng, motors: Recorder = Recorder {}, total: Int = 0 }
+// Its readings can't be worked out from their times, and they depend on the commands so far. Nor
+// can the samples that it misses.
+data Noisy { rng: Rng, percent_missed: Int, motors: Recorder = Recorder {}, total: Int = 0 }
 
 Noisy is Robot {
+  fn has_reading(edit self, _sensor: Device, _time: Ticks) -> Bool {
+    @rng.below(100) >= @percent_missed
+  }
+
   fn sample(edit self, _sensor: Device, _time: Ticks, edit values: [Int]) {
     for edit value in values { value = @total - @rng.below(1000) }
   }
@@ -46,7 +51,8 @@ test "any run replays with the same commands, reports and ages, however it was r
     oversleeps: List.filled_by(200, _ => rng.below(7) - 3),
   }
 
-  var kernel = Kernel.new(design), robot = Noisy { rng: random.new(seed) }
+  var kernel = Kernel.new(design)
+  var robot = Noisy { rng: random.new(seed), percent_missed: each(0, rng.below(101)) }
   kernel.record(run_length + rng.below(2) * rng.below(50))
   while kernel.now < run_length {
     until = min(kernel.now + rng.below(30), run_length)

@@ -4,7 +4,10 @@ import letkernel {
 import random { Rng }
 import ./clocks { ScriptedClock }
 import ./model { Restart, replay_model, run_model, run_model_by_clock }
-import ./worlds { Jitter, Recorder, changed_design, random_design, reaches, with_age_limits }
+import ./worlds {
+  Jitter, Outages, Recorder, changed_design, random_design, random_outages, reaches,
+  with_age_limits,
+}
 
 const run_length = 120
 
@@ -18,8 +21,13 @@ fn random_restarts(design: Design, edit rng: Rng) -> List<Restart> {
 }
 
 // Simulates the whole run, and returns what the motors got.
-fn simulate_with(edit kernel: Kernel, jitter: Jitter, restarts: [Restart]) -> Recorder {
-  var robot = Recorder {}
+fn simulate_with(
+  edit kernel: Kernel,
+  jitter: Jitter,
+  restarts: [Restart],
+  outages: Outages,
+) -> Recorder {
+  var robot = Recorder { outages }
   for restart in restarts {
     kernel.simulate(edit robot, restart.time, work => jitter.of(work))
     kernel.restart(restart.motor)
@@ -62,13 +70,14 @@ test "any design's motors stop and restart as the model's do, and nothing else c
     plain = random_design(edit rng)
     design = with_age_limits(plain, edit rng)
     (jitter, restarts) = (Jitter { seed, most: rng.below(4) }, random_restarts(design, edit rng))
+    outages = random_outages(design, run_length, edit rng)
     var kernel = Kernel.new(design)
-    robot = simulate_with(edit kernel, jitter, restarts)
-    expected = run_model(design, jitter, run_length, restarts)
+    robot = simulate_with(edit kernel, jitter, restarts, outages)
+    expected = run_model(design, jitter, run_length, restarts, outages)
     expect robot.updates == expected.updates and stops_of(kernel, design) == expected.stops
 
     var twin = Kernel.new(plain)
-    twin_robot = simulate_with(edit twin, jitter, [])
+    twin_robot = simulate_with(edit twin, jitter, [], outages)
     expect kernel.task_reports() == twin.task_reports() and kernel.data_ages() == twin.data_ages()
     for motor in design.motors.filter(motor => motor.age_limit is none) {
       expect robot.updates.get(motor.name) == twin_robot.updates.get(motor.name)
@@ -96,9 +105,10 @@ test "they do in real time too, with stalls, and the run replays with the same c
 
   var model_clock = copy clock
   stops = restarts.map(restart => restart.time) + [run_length]
-  expected = run_model_by_clock(design, edit model_clock, stops, restarts)
+  outages = random_outages(design, run_length, edit rng)
+  expected = run_model_by_clock(design, edit model_clock, stops, restarts, outages)
 
-  var kernel = Kernel.new(design), robot = Recorder {}
+  var kernel = Kernel.new(design), robot = Recorder { outages }
   kernel.record(run_length)
   for index, until in stops {
     kernel.run(edit robot, until, edit clock)
@@ -113,23 +123,23 @@ test "they do in real time too, with stalls, and the run replays with the same c
     replay.run(until, (motor, time, values) => motors.drive(motor, time, values))
   }
 
-  expect motors == robot and replay.difference_count() == 0
+  expect motors.updates == robot.updates and replay.difference_count() == 0
 }
 
 test "a changed design with other limits replays the restarts as the model does" (seed: u32) {
   var rng = random.new(seed)
   design = with_age_limits(random_design(edit rng), edit rng)
   (jitter, restarts) = (Jitter { seed, most: rng.below(4) }, random_restarts(design, edit rng))
-  limit = rng.below(run_length + 1)
+  (limit, outages) = (rng.below(run_length + 1), random_outages(design, run_length, edit rng))
   var kernel = Kernel.new(design)
   kernel.record(limit)
-  _ = simulate_with(edit kernel, jitter, restarts)
+  _ = simulate_with(edit kernel, jitter, restarts, outages)
 
   changed = with_age_limits(changed_design(design, edit rng), edit rng)
   var replay = Replay.new(changed, kernel.recording()), motors = Recorder {}
   replay.run(limit, (motor, time, values) => motors.drive(motor, time, values))
   expect motors.updates
-    == replay_model(changed, run_model(design, jitter, limit, restarts), limit).updates
+    == replay_model(changed, run_model(design, jitter, limit, restarts, outages), limit).updates
 }
 
 // In the next test, a value has a place for each sensor, with the time of its newest sample. It's
@@ -145,11 +155,16 @@ fn keep_newest(job: Job, edit outputs: Outputs, input_count: Int, output_count: 
   }
 }
 
-// Keeps the values of each motor's latest update.
-data Tracer { latest: Map<Text, List<Int>> = Map() }
+// Keeps the values of each motor's latest update. In an outage it fills in nothing.
+data Tracer { outages: Outages, latest: Map<Text, List<Int>> = Map() }
 
 Tracer is Robot {
+  fn has_reading(edit self, sensor: Device, time: Ticks) -> Bool {
+    not @outages.has((sensor.name, time))
+  }
+
   fn sample(edit self, sensor: Device, time: Ticks, edit values: [Int]) {
+    if not @has_reading(sensor, time) { return }
     values.fill(unreached)
     values[sensor.index] = time
   }
@@ -177,8 +192,9 @@ test "no motor with a limit is driven on data that's older, even if it's always 
   design = with_age_limits(traced, edit rng)
   jitter = Jitter { seed, most: rng.below(4) }
   var kernel = Kernel.new(design)
+  var robot = Tracer { outages: random_outages(design, run_length, edit rng) }
   for now in 0..run_length {
-    var robot = Tracer {}
+    robot.latest.clear()
     kernel.simulate(edit robot, now + 1, work => jitter.of(work))
     for motor in design.motors {
       limit = motor.age_limit else continue

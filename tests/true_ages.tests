@@ -2,7 +2,7 @@
 // place for each sensor, which holds the time of the oldest sample that went into it.
 import letkernel { Channel, Design, Device, Job, Kernel, Outputs, Robot, Ticks }
 import random { Rng }
-import ./worlds { Jitter, random_design }
+import ./worlds { Jitter, Outages, random_design, random_outages }
 
 const no_sample = Int.max_value()
 
@@ -55,10 +55,16 @@ fn traced_design(edit rng: Rng) -> Design {
 }
 
 // Keeps the age of the oldest data in each motor's latest value, by the motor and the sensor.
-data Tracer { ages: Map<(Text, Text), Int> = Map() }
+// In an outage it fills in nothing.
+data Tracer { outages: Outages, ages: Map<(Text, Text), Int> = Map() }
 
 Tracer is Robot {
+  fn has_reading(edit self, sensor: Device, time: Ticks) -> Bool {
+    not @outages.has((sensor.name, time))
+  }
+
   fn sample(edit self, sensor: Device, time: Ticks, edit values: [Int]) {
+    if not @has_reading(sensor, time) { return }
     values.fill(no_sample)
     values[sensor.index] = time
   }
@@ -70,11 +76,12 @@ Tracer is Robot {
   }
 }
 
-test "the oldest age is that of the oldest data in a motor's value, whichever jobs are late" (
+test "the oldest age is that of the oldest data in a motor's value, whatever is late or missed" (
   seed: u32,
 ) {
   var rng = random.new(seed)
-  var kernel = Kernel.new(traced_design(edit rng)), robot = Tracer {}
+  design = traced_design(edit rng)
+  var kernel = Kernel.new(design), robot = Tracer { outages: random_outages(design, 150, edit rng) }
   jitter = Jitter { seed, most: rng.below(4) }
   for until in 1..=150 {
     kernel.simulate(edit robot, until, work => jitter.of(work))

@@ -20,10 +20,31 @@ fn stir(job: Job, edit outputs: Outputs, input_count: Int, output_count: Int) {
 
 pub fn reading(sensor: Int, time: Int, position: Int) -> Int { mix(mix(sensor, time), position) }
 
+// The instants at which a sensor has no reading, by its name.
+pub type Outages = Set<(Text, Int)>
+
+// Each sensor is sound, or has a few outages, each of which may last to the end.
+pub fn random_outages(design: Design, until: Int, edit rng: Rng) -> Outages {
+  var outages = Outages()
+  for sensor in design.sensors {
+    for _ in 0..rng.below(2) * rng.below(8) {
+      start = if rng.below(8) == 0 { 0 } else { rng.below(until) }
+      length = if rng.below(12) == 0 { until } else { 1 + rng.below(20) }
+      for time in start..start + length { outages.add((sensor.name, time)) }
+    }
+  }
+
+  outages
+}
+
 // Keeps the updates that each motor got, by its name.
-pub data Recorder { updates: Map<Text, List<(Int, List<Int>)>> = Map() }
+pub data Recorder { outages: Outages = Set(), updates: Map<Text, List<(Int, List<Int>)>> = Map() }
 
 pub Recorder is Robot {
+  fn has_reading(edit self, sensor: Device, time: Ticks) -> Bool {
+    not @outages.has((sensor.name, time))
+  }
+
   fn sample(edit self, sensor: Device, time: Ticks, edit values: [Int]) {
     for position in 0..values.size { values[position] += reading(sensor.index, time, position) }
   }
