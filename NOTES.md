@@ -28,6 +28,7 @@ None.
 12. A stopped motor gets only its safe values until I restart it.
 13. A stop changes no channel, job, age or other motor.
 14. A design that declares no age limit is never stopped, and its recording's text keeps the first layout.
+15. A missed sample changes no channel's value, and never makes data count as younger.
 
 ## Other rules
 - The slots have no memory budget, so a design that needs more than the machine has ends the program in
@@ -47,6 +48,8 @@ None.
 - Names are unique among the channels, among the sensors, among the tasks and among the motors.
 - A channel with no writer is refused, and one with no reader is allowed.
 - A sensor's slot is all zeros when the robot is asked to fill it in.
+- A missed sample is still one of its sensor's instants: it holds a declared step back, and its delay
+  counts in `worst_device_lag`.
 - When `run` falls behind its clock, it acts on every instant that it missed, in order, and the robot
   is given each one's declared time.
 - A panic in a computation, such as an overflow, ends the run. So does a clock that goes backward,

@@ -71,6 +71,10 @@ Time is in ticks of a length that you choose, from 0 to 2^61. Anything periodic 
 - A long task can have several **steps**. It's then called once for each, with `job.step`. To run in
   real time, declare its `longest_step` too.
 - Your **`Robot`** fills in each sensor's readings and is given each motor's commands.
+- If a sensor can fail, give your robot `fn has_reading(edit self, sensor: Device, time: Ticks) -> Bool`,
+  which is asked just before each `sample`. If it's false, the sample is **missed**: `sample` isn't
+  called, and the channel keeps its value, which goes on aging. **Whatever `sample` leaves counts as a
+  fresh reading,** zeros included, so do a read that can fail in `has_reading`, and keep it for `sample`.
 
 | Call | What it does |
 |-|-|

@@ -39,8 +39,9 @@ internal fn sample_by_witness(
   index: Size,
   time: Ticks,
   edit robot: Witness,
-) {
+) -> Bool {
   proved require exchange.is_next(:sample, index, time)
+  claim result == (robot.reading is not none)
   claim robot.updates == old robot.updates
   claim robot.questions == old robot.questions + [Call { index, time, values: [] }]
   claim if robot.reading is some(reading) {

@@ -249,21 +249,34 @@ internal fn Exchange.close_job(edit self, task: Size, time: ProofOnly<Ticks>) ->
   @runners[task].close_job(edit @rings)
 }
 
-internal fn Exchange.sample(edit self, index: Size, time: Ticks, edit robot: any Robot) {
+// Returns whether the robot had a reading.
+internal fn Exchange.sample(edit self, index: Size, time: Ticks, edit robot: any Robot) -> Bool {
   proved require @is_next(:sample, index, time)
   claim @has_acted(old self, :sample, index) and identical(@runners, old @runners)
   claim every i, ring in old @rings {
     @wiring.writers[i] == index or @rings[i].latest() == ring.latest()
   }
 
+  claim result or keeps_latest(old @rings, @rings)
+
   proof deadlines_are_ahead(self, :sample, index, time)
   sensor = @sensors[index]
   edit ring = @rings[sensor.channel]
-  var draft = List<Int>()
-  ring.begin_write(time, edit draft)
-  robot.sample(Device { name: sensor.name, index }, time, edit draft)
-  ring.publish(edit draft)
+  device = Device { name: sensor.name, index }
+
+  // The robot is asked before it gets the slot, which may hold the channel's only value.
+  has_reading = robot.has_reading(device, time)
+  if has_reading {
+    var draft = List<Int>()
+    ring.begin_write(time, edit draft)
+    robot.sample(device, time, edit draft)
+    ring.publish(edit draft)
+  } else {
+    ring.skip_write()
+  }
+
   @sensors[index].uses = proof_only(Count { value: @sensors[index].uses.value + 1 })
+  has_reading
 }
 
 internal fn Exchange.drive(edit self, index: Size, time: Ticks, ages: Ages, edit robot: any Robot) {

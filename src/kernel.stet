@@ -450,8 +450,8 @@ fn Kernel.act_before(edit self, end: Ticks, edit robot: any Robot) -> Event? {
       if time < @tape.end { @tape.keep_outcome(member, time, is_on_time) }
     }
     :sample => {
-      @exchange.sample(member, time, edit robot)
-      @ages.sample(member, time)
+      has_reading = @exchange.sample(member, time, edit robot)
+      if has_reading { @ages.sample(member, time) }
       if time < @tape.end {
         @tape.keep_sample(member, time, @exchange.sensor_values(member))
       }

@@ -104,6 +104,14 @@ pub fn Ring.discard(edit self, edit draft: List<Int>) {
   @writer = proof_only(@writer.after_write())
 }
 
+// Passes over a write that never began. No slot is touched, so even a ring of one keeps its value.
+pub fn Ring.skip_write(edit self) {
+  claim identical(self, Ring { ..old self, writer: @writer })
+  claim @writer == (old @writer).after_write()
+
+  @writer = proof_only(@writer.after_write())
+}
+
 fn Ring.next(self) -> Size {
   claim result == (@current + 1) % @slots.size
 
