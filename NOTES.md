@@ -20,14 +20,17 @@ None.
    and memories.
 8. A run allocates nothing, even if it's recorded, and nor does a replay once it's set up.
 9. Replayed with its own design, a recording gives every motor the same values at the same instants as
-   the run did, whichever jobs were late, however samples were delayed and whenever I restarted a motor.
+   the run did, whichever jobs were late, whichever samples were missed or delayed, and whenever I
+   restarted a motor.
 10. Recording changes no command, report or age of a simulation.
 11. A motor with an age limit never gets its channel's values while the newest sample behind them, of
     any sensor that can reach it, is older than the limit. Ages go by declared instants, in real time
     too, and data that hasn't arrived counts from instant 0.
 12. A stopped motor gets only its safe values until I restart it.
 13. A stop changes no channel, job, age or other motor.
-14. A design that declares no age limit is never stopped, and its recording's text keeps the first layout.
+14. A design that declares no age limit is never stopped. A recording's text has the earliest layout that
+    can hold it: the first, the second if a motor has an age limit, or the third if a sample was missed.
+    All three still read.
 15. A missed sample changes no channel's value, and never makes data count as younger.
 
 ## Other rules
@@ -57,8 +60,11 @@ None.
 - A declared step is checked against each device's period alone. One that fits no gap between different
   devices is accepted, and in real time each of its jobs is late, and keeps less urgent ones waiting.
 - A number of remembered jobs outside 0 to 1,000 is refused on any task, even one with no memory.
-- A recording has no memory budget either. It's refused only if its values, outcomes and restarts would
-  take over 2^48 bytes in all, and one that's only too large for the machine ends the program in `record`.
+- A recording has no memory budget either. It's refused only if its values, outcomes, restarts and
+  room for missed samples would take over 2^48 bytes in all, and one that's only too large for the
+  machine ends the program in `record`.
+- For a missed sample, a recording's text has the values that the channel kept. A replay doesn't use
+  them, so its channel keeps its own, such as a changed first value.
 - Taking a recording from a kernel that wasn't asked to record is refused.
 - A recording's text may have white space added, but no unknown field, and no name twice in one list.
 - A replay refuses to go back to an earlier instant, with an error, where a run panics.

@@ -248,7 +248,7 @@ at 20, wheel[0] was 10 and is 20
 
 | Call | What it does |
 |-|-|
-| `kernel.record(limit)` | Sets aside the room for every reading, motor update, restart and job's outcome before `limit`. Call it once, at instant 0. At the limit the recording stops, and the run goes on. |
+| `kernel.record(limit)` | Sets aside the room for every sample, motor update, restart and job's outcome before `limit`. Call it once, at instant 0. At the limit the recording stops, and the run goes on. |
 | `kernel.recording()` | Returns a copy of the recording so far. Its `end` is `kernel.now` or the limit, whichever is earlier. |
 | `recording.late_jobs()` | Returns each late job's task, number and deadline, in order of deadline and then of declaration. |
 | `recording.to_text()`, `Recording.from_text(text)` | Turn it into JSON and back. Text that's cut short, or isn't a recording, is refused. |
@@ -260,10 +260,11 @@ at 20, wheel[0] was 10 and is 20
 Each refusal is a `RecordingError` or a `ReplayError` that you can catch, and changes nothing.
 `Replay.new` can also fail with a `DesignError`.
 
-A replay needs no clock and no robot. Each sample gives its recorded reading, and a job is late exactly
-if it was in the recording. A late job isn't computed, and nor is one whose deadline is at or after the
-recording's end. **The readings and the late jobs don't respond to a changed controller,** so from the
-first difference on, a replay shows what your code would command, and not what the robot would do.
+A replay needs no clock and no robot. Each sample gives its recorded reading, or is missed if it was,
+and a job is late exactly if it was in the recording. A late job isn't computed, and nor is one whose
+deadline is at or after the recording's end. **The readings and the late jobs don't respond to a changed
+controller,** so from the first difference on, a replay shows what your code would command, and not
+what the robot would do.
 
 Sensors, tasks and motors are matched with the recorded ones by name, in any order:
 - A match needs the same period and offset, a task the same deadline, and a sensor or a motor the same
@@ -274,12 +275,13 @@ Sensors, tasks and motors are matched with the recorded ones by name, in any ord
   wherever the recorded motor was, and its safe values are compared like any others.
 
 **A recording takes 8 bytes for each value of each sample and motor update, and 1 byte for each job,**
-beside its names. Each update of a motor with an age limit takes 1 byte more, for a restart.
-For an hour of the demo's rover that's 267 MB, of which the lidar's 360 values every
-40 ms take 259 MB. `record` takes all of that for the whole limit at once. It refuses a recording that
-no machine could hold, and one that's only too large for yours ends the program. Each recording that
-you take is a copy of the part that's filled, and each `Replay` has a copy of what it matched. The text
-takes a byte more than each value's sign and digits, and 5 or 6 bytes for each of those single bytes.
+beside its names. Each sample takes 1 byte more, in case it's missed, and so does each update of a motor
+with an age limit, for a restart. For an hour of the demo's rover that's 267 MB, of which the lidar's 360
+values every 40 ms take 259 MB. `record` takes all of that for the whole limit at once. It refuses a
+recording that no machine could hold, and one that's only too large for yours ends the program. Each
+recording that you take is a copy of the part that's filled, and each `Replay` has a copy of what it
+matched. The text takes a byte more than each value's sign and digits, and 5 or 6 bytes for each of
+those single bytes. It has the samples' bytes only for a sensor that missed some.
 
 ## What's proved, and what isn't
 **Proved of runs,** for every design that `Kernel.new` accepts, in both ways of running, however long

@@ -453,7 +453,7 @@ fn Kernel.act_before(edit self, end: Ticks, edit robot: any Robot) -> Event? {
       has_reading = @exchange.sample(member, time, edit robot)
       if has_reading { @ages.sample(member, time) }
       if time < @tape.end {
-        @tape.keep_sample(member, time, @exchange.sensor_values(member))
+        @tape.keep_sample(member, time, @exchange.sensor_values(member), is_missed: not has_reading)
       }
     }
     :drive => {

@@ -82,7 +82,8 @@ spec fn Player.follows(self, wanted: Recording, recording: Recording) -> Bool {
     and @motors.size == wanted.motors.size
     and (every i, sensor in wanted.sensors {
       recording.sensors.has(@sensors[i])
-        and DeviceTrack { ..sensor, values: @sensors[i].values } == @sensors[i]
+        and DeviceTrack { ..sensor, values: @sensors[i].values, missed: @sensors[i].missed }
+          == @sensors[i]
     })
     and (every i, task in wanted.tasks {
       if @tasks[i] is some(track) {
@@ -134,6 +135,12 @@ internal fn Player.restarts_after(self, motor: Size, time: Ticks) -> Bool {
 }
 
 pub Player is Robot {
+  fn has_reading(edit self, sensor: Device, time: Ticks) -> Bool {
+    claim result == not @sensors[sensor.index].misses(time)
+
+    not @sensors[sensor.index].misses(time)
+  }
+
   fn sample(edit self, sensor: Device, time: Ticks, edit values: [Int]) {
     claim @sensors[sensor.index].has(time, values)
 

@@ -1,5 +1,5 @@
-// What a run's sensors read, what its motors were given, which of its jobs were on time, and when a
-// motor was restarted.
+// What a run's sensors read or missed, what its motors were given, which of its jobs were on time,
+// and when a motor was restarted.
 //
 // The design says when each of those happens, so a recording keeps no times. Each sensor, task and
 // motor has a track, with one entry for each of its instants before the recording's end.
@@ -36,6 +36,9 @@ internal data DeviceTrack is Json {
   values: List<Int>,
   // Only a motor with an age limit has these: whether each update is the first after a restart.
   restarts: List<Bool>? = none,
+  // Whether each of a sensor's samples was missed. The values of one that was are those that its
+  // channel kept. A recording that's taken has these only for a sensor that missed some.
+  missed: List<Bool>? = none,
 }
 
 // Whether each of a task's jobs was on time, by its number.
@@ -48,8 +51,14 @@ internal data TaskTrack is Json {
 } where deadline <= period
 
 // The version of the text's layout. Users keep the text in files, so a new layout needs a new one.
-// Version 2 added the restarts, and is only used where there's a track of them.
-type Version = Int where 1 <= it <= 2
+// Version 2 added the restarts, and 3 the missed samples.
+type Version = Int where 1 <= it <= 3
+
+// Returns the earliest version whose layout can hold these tracks.
+fn version_for(sensors: [DeviceTrack], motors: [DeviceTrack]) -> Version {
+  if sensors.any(track => track.missed is not none) { return 3 }
+  if motors.any(track => track.restarts is not none) { 2 } else { 1 }
+}
 
 pub type Recording {
   version: Version,
@@ -71,8 +80,12 @@ pub type Recording {
   },
     "a motor has the wrong number of restarts"
   claim every track in @sensors { track.restarts is none }, "a sensor can't be restarted"
-  claim (@version == 2) == @motors.any(track => track.restarts is not none),
-    "the layout isn't that version's"
+  claim every track in @sensors {
+    if track.missed is some(missed) { missed.size == track.count_before(@end) }
+  },
+    "a sensor has the wrong number of entries for its missed samples"
+  claim every track in @motors { track.missed is none }, "a motor can't miss a sample"
+  claim @version == version_for(@sensors, @motors), "the layout isn't that version's"
 
 Recording is Json { version as "letkernel_recording" }
 
@@ -190,13 +203,14 @@ spec fn Recording.describes(self, design: Design, wiring: Wiring) -> Bool {
 internal fn Recording.with_room(self, limit: Ticks) -> Recording fails RecordingError {
   if @bytes_before(limit) > addressable_bytes { fail RecordingError.too_large }
 
-  Recording {
-    version: @version,
-    end: limit,
-    sensors: @sensors.map(track => track.with_room(limit)),
-    tasks: @tasks.map(track => track.holding(List.filled(track.size_before(limit), true))),
-    motors: @motors.map(track => track.with_room(limit)),
-  }
+  // The run writes each of `missed`, so like the values, they don't start as zeros.
+  sensors = @sensors.map(track => {
+    DeviceTrack { ..track.with_room(limit), missed: List.filled(track.count_before(limit), true) }
+  })
+
+  tasks = @tasks.map(track => track.holding(List.filled(track.size_before(limit), true)))
+  motors = @motors.map(track => track.with_room(limit))
+  Recording { version: version_for(sensors, motors), end: limit, sensors, tasks, motors }
 }
 
 // Returns a copy of what happened before this instant.
@@ -204,13 +218,10 @@ internal fn Recording.before(self, end: Ticks) -> Recording {
   require end <= @end
   claim result.end == end and result.agrees_with(self, end)
 
-  Recording {
-    version: @version,
-    end,
-    sensors: @sensors.map(track => track.before(end)),
-    tasks: @tasks.map(track => track.holding(copy track.on_time[..track.size_before(end)])),
-    motors: @motors.map(track => track.before(end)),
-  }
+  sensors = @sensors.map(track => track.before(end))
+  tasks = @tasks.map(track => track.holding(copy track.on_time[..track.size_before(end)]))
+  motors = @motors.map(track => track.before(end))
+  Recording { version: version_for(sensors, motors), end, sensors, tasks, motors }
 }
 
 // Whether both have the same tracks, with the same entries before this instant.
@@ -224,10 +235,13 @@ internal spec fn Recording.agrees_with(self, other: Recording, time: Ticks) -> B
 }
 
 spec fn DeviceTrack.agrees_with(self, other: DeviceTrack, time: Ticks) -> Bool {
-  DeviceTrack { ..self, values: other.values, restarts: other.restarts } == other
+  DeviceTrack { ..self, values: other.values, restarts: other.restarts, missed: other.missed }
+      == other
     and (every i in 0..@size_before(time) { @values.get(i) == other.values.get(i) })
     and (@restarts is none) == (other.restarts is none)
-    and every i in 0..@count_before(time) { @has_restart(i) == other.has_restart(i) }
+    and every i in 0..@count_before(time) {
+      @has_restart(i) == other.has_restart(i) and @has_miss(i) == other.has_miss(i)
+    }
 }
 
 spec fn TaskTrack.agrees_with(self, other: TaskTrack, time: Ticks) -> Bool {
@@ -235,20 +249,32 @@ spec fn TaskTrack.agrees_with(self, other: TaskTrack, time: Ticks) -> Bool {
     and every i in 0..@size_before(time) { @on_time.get(i) == other.on_time.get(i) }
 }
 
-// A value takes 8 bytes, and a job's outcome takes 1. So does each update that could follow a
-// restart.
+// A value takes 8 bytes, and a job's outcome takes 1. So does each sample, which could be missed,
+// and each update that could follow a restart.
 fn Recording.bytes_before(self, end: Ticks) -> i128 {
   8 * @sensors.sum(track => track.size_before(end))
+    + @sensors.sum(track => i128(track.count_before(end)))
     + @tasks.sum(track => i128(track.size_before(end)))
     + 8 * @motors.sum(track => track.size_before(end))
     + @motors.sum(track => i128(if track.restarts is none { 0 } else { track.count_before(end) }))
 }
 
-internal fn Recording.keep_sample(edit self, sensor: Size, time: Ticks, values: [Int]) {
+internal fn Recording.keep_sample(
+  edit self,
+  sensor: Size,
+  time: Ticks,
+  values: [Int],
+  is_missed: Bool,
+) {
   claim @end == old @end and @agrees_with(old self, time)
   claim sensor < @sensors.size and @sensors[sensor].has(time, values)
+  claim @sensors[sensor].misses(time) == is_missed
 
-  @sensors[sensor].keep(time, values)
+  edit track = @sensors[sensor]
+  track.keep(time, values)
+  sample = track.count_before(time)
+  edit missed = track.missed else panic("a sensor has no room for its missed samples")
+  missed[sample] = is_missed
 }
 
 internal fn Recording.keep_update(edit self, motor: Size, time: Ticks, values: [Int]) {
@@ -301,7 +327,10 @@ fn DeviceTrack.with_room(self, limit: Ticks) -> DeviceTrack {
 
 fn DeviceTrack.before(self, end: Ticks) -> DeviceTrack {
   values = copy @values[..Int(@size_before(end))]
-  @holding(values, if @restarts is some(all) { copy all[..@count_before(end)] } else { none })
+  count = @count_before(end)
+  var track = @holding(values, if @restarts is some(all) { copy all[..count] } else { none })
+  if @missed is some(all) and all[..count].has(true) { track.missed = copy all[..count] }
+  track
 }
 
 fn DeviceTrack.holding(self, take values: List<Int>, take restarts: List<Bool>?) -> DeviceTrack {
@@ -334,6 +363,16 @@ internal spec fn TaskTrack.has(self, deadline: Ticks, is_on_time: Bool) -> Bool 
 internal fn DeviceTrack.at(self, time: Ticks) -> [Int] {
   start = Int(@size_before(time))
   @values[start..start + @width]
+}
+
+// Whether the sample with this number was missed.
+fn DeviceTrack.has_miss(self, sample: Int) -> Bool {
+  @missed is some(missed) and missed.get(sample) == true
+}
+
+// Whether the sample at this instant was missed.
+internal fn DeviceTrack.misses(self, time: Ticks) -> Bool {
+  @missed is not none and @has_miss(@count_before(time))
 }
 
 // Whether the update with this number is the first after a restart.

@@ -1,5 +1,5 @@
-// Runs a design again from a recording, which supplies the readings, the late jobs and the
-// restarts.
+// Runs a design again from a recording, which supplies the readings, the missed samples, the late
+// jobs and the restarts.
 import ./ages { DataAge }
 import ./design { Design, DesignError }
 import ./exchange { Device }

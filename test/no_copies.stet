@@ -24,7 +24,7 @@ fn large_channels() -> Design {
       Channel { name: "map", initial },
       Channel { name: "sum" },
     ],
-    sensors: [Sensor { name: "camera", writes: "image", period: run_length }],
+    sensors: [Sensor { name: "camera", writes: "image", period: run_length / 2 }],
     tasks: [
       Task {
         name: "draw",
@@ -47,6 +47,9 @@ fn large_channels() -> Design {
 data Display { latest: [Int; 3] = [0; 3] }
 
 Display is Robot {
+  // The camera misses its second sample.
+  fn has_reading(edit self, _sensor: Device, time: Ticks) -> Bool { time == 0 }
+
   fn sample(edit self, _sensor: Device, _time: Ticks, edit values: [Int]) { values[0] = 7 }
   fn drive(edit self, motor: Device, _time: Ticks, values: [Int]) {
     @latest[motor.index] = values[0]

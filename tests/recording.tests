@@ -59,8 +59,8 @@ test "a recording that no machine could hold is refused, and a smaller one is th
   var kernel = Kernel.new(summing())
   expect kernel.record(1 << 61) fails :too_large
 
-  // Each period takes 17 bytes, so no track is too large by itself.
-  expect kernel.record(((1 << 48) / 17 + 1) * 10 + 1) fails :too_large
+  // Each period takes 18 bytes, so no track is too large by itself.
+  expect kernel.record(((1 << 48) / 18 + 1) * 10 + 1) fails :too_large
   expect kernel.record(100) succeeds
 }
 

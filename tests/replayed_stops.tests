@@ -1,5 +1,5 @@
-import letkernel { Design, Difference, Kernel, Recording, Replay, Ticks }
-import ./steering { slow_at, steering }
+import letkernel { Design, Difference, Kernel, Recording, Ticks }
+import ./steering { replayed, slow_at, steering }
 import ./summing { Bench }
 
 // Records a run until 71, in which the wheel stops at 40, and is restarted at each of these times.
@@ -13,13 +13,6 @@ fn recorded(restart_times: [Ticks], limit: Ticks = 100, design: Design = steerin
 
   kernel.simulate(edit bench, 71, work => slow_at(work, [20, 30]))
   kernel.recording()
-}
-
-// Returns the replay at its end, and what its motors got.
-fn replayed(design: Design, recording: Recording) -> (Replay, List<Int>) {
-  var replay = Replay.new(design, recording), driven = List<Int>()
-  replay.run(recording.end, (_, _, values) => driven.push(values[0]))
-  (replay, driven)
 }
 
 // Users have files with this layout, so it has to stay readable.
@@ -86,7 +79,7 @@ test "a limit can be tried on a recording that had none" {
 }
 
 test "the room for restarts counts toward a recording's size" {
-  // Each period takes 17 bytes, and 1 more for the restart.
+  // Each period takes 18 bytes, and 1 more for the restart.
   var kernel = Kernel.new(steering())
-  expect kernel.record(((1 << 48) / 18 + 1) * 10 + 1) fails :too_large
+  expect kernel.record(((1 << 48) / 19 + 1) * 10 + 1) fails :too_large
 }

@@ -1,6 +1,7 @@
 // A small design whose motor has an age limit: a task steers a wheel by an encoder's readings.
 import letkernel {
-  AgeLimit, Channel, Design, Device, Job, Motor, Outputs, Robot, Sensor, Task, Ticks, Work,
+  AgeLimit, Channel, Design, Device, Job, Motor, Outputs, Recording, Replay, Robot, Sensor, Task,
+  Ticks, Work,
 }
 
 fn steer(job: Job, edit outputs: Outputs) { outputs.at(0)[0] = job.input(0)[0] + 100 }
@@ -33,4 +34,11 @@ pub Patchy is Robot {
 
   fn sample(edit self, _sensor: Device, time: Ticks, edit values: [Int]) { values.fill(time) }
   fn drive(edit self, _motor: Device, _time: Ticks, values: [Int]) { @driven.push(values[0]) }
+}
+
+// Returns the replay at its end, and what its motors got.
+pub fn replayed(design: Design, recording: Recording) -> (Replay, List<Int>) {
+  var replay = Replay.new(design, recording), driven = List<Int>()
+  replay.run(recording.end, (_, _, values) => driven.push(values[0]))
+  (replay, driven)
 }
