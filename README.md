@@ -163,7 +163,11 @@ fn main() {
   var kernel = Kernel.new(design), bench = Bench {}
   kernel.simulate(edit bench, 51, work => if work.job is 2 | 3 { 12 } else { 1 })
   if kernel.motor_stop("wheel") is some(stop) {
-    Console.print("stopped at {stop.time}, for {stop.sensor}")
+    match stop.cause {
+      :sensor(name) => Console.print("stopped at {stop.time}, for the sensor {name}")
+      :task(name) => Console.print("stopped at {stop.time}, for the task {name}")
+    }
+
     kernel.restart("wheel")
   }
 
@@ -172,7 +176,7 @@ fn main() {
 }
 ```
 ```text
-stopped at 40, for encoder
+stopped at 40, for the sensor encoder
 [0, 100, 110, 110, -1, -1, 150, 160]
 ```
 - Each update judges the `newest_sample` age of every sensor that can reach the motor. Data that hasn't

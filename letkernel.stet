@@ -46,6 +46,7 @@ pub type AgeRange = ages.AgeRange
 
 // Stopping a motor whose data is stale.
 pub type MotorStop = brake.MotorStop
+pub type StopCause = brake.StopCause
 pub type MotorError = brake.MotorError
 
 // Recording a run.

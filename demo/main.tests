@@ -36,7 +36,7 @@ test "in ten minutes of the slowest trial, an age limit stops the wheel for its 
   kernel.simulate(edit rover, 600_000 * ms, _ => rng.below(17 * ms + 1))
 
   stop = try kernel.motor_stop("wheel")
-  expect stop.sensor == "lidar"
+  expect stop.cause == :sensor("lidar")
   expect rover.commands[stop.time / (20 * ms)..].all(power => power == 0)
   expect kernel.data_ages()[0].newest_sample is some(range) and range.most > 6000 * ms
 }
@@ -66,5 +66,5 @@ test "a rover whose encoder dies stops short of the wall" {
   expect broken.rover.distance_mm() > gap_mm
 
   stop = try kernel.motor_stop("wheel")
-  expect stop.time == 815 * ms and stop.sensor == "encoder"
+  expect stop.time == 815 * ms and stop.cause == :sensor("encoder")
 }

@@ -3,8 +3,11 @@ import ./ages { Ages, is_first_greatest }
 import ./design { AgeLimit }
 import ./timing { Ticks }
 
-// The update at which a motor stopped, and the sensor whose data was the oldest then.
-pub data MotorStop { time: Ticks, sensor: Text }
+// The name of the sensor whose data was the oldest, or of the task that had been overdue longest.
+pub type StopCause = sensor(Text) | task(Text)
+
+// The update at which a motor stopped, and why.
+pub data MotorStop { time: Ticks, cause: StopCause }
 
 pub type MotorError = unknown_motor(Text)
 

@@ -304,7 +304,7 @@ pub fn Kernel.motor_stop(self, name: Str) -> MotorStop? fails MotorError {
 
   motor = @exchange.find_motor(name) else fail MotorError.unknown_motor(name)
   stop = try @exchange.brakes[motor]?.stop
-  MotorStop { time: stop.time, sensor: @ages.sensor_name(motor, stop.position) }
+  MotorStop { time: stop.time, cause: :sensor(@ages.sensor_name(motor, stop.position)) }
 }
 
 // Has a stopped motor's next update judged afresh. It does nothing to a motor that isn't stopped.

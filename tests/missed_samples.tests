@@ -11,7 +11,7 @@ test "a sensor that has no more readings stops the motor, in real time too" {
   }
 
   expect robot.driven == [0, 100, 110, 120, 120, -1, -1, -1]
-  expect kernel.motor_stop("wheel") == MotorStop { time: 50, sensor: "encoder" }
+  expect kernel.motor_stop("wheel") == MotorStop { time: 50, cause: :sensor("encoder") }
   expect kernel.task_reports()[0].late == 0
   expect kernel.data_ages()[0].newest_sample == AgeRange { latest: 50, least: 10, most: 50 }
 }
@@ -29,7 +29,7 @@ test "a sensor that never has a reading leaves its channel's first value, which 
   var kernel = Kernel.new(design), robot = Patchy { dead_from: 0 }
   kernel.simulate(edit robot, 41, _ => 1)
   expect robot.driven == [0, 107, 107, -1, -1]
-  expect kernel.motor_stop("wheel") == MotorStop { time: 30, sensor: "encoder" }
+  expect kernel.motor_stop("wheel") == MotorStop { time: 30, cause: :sensor("encoder") }
   expect kernel.data_ages().map(age => (age.newest_sample, age.oldest_sample)) == [(none, none)]
 }
 

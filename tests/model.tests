@@ -286,7 +286,7 @@ fn Model.stop_for(self, motor: Motor, now: Int) -> MotorStop? {
     age = now - (times.max() else 0)
     if age > greatest {
       greatest = age
-      stop = MotorStop { time: now, sensor: sensor.name }
+      stop = MotorStop { time: now, cause: :sensor(sensor.name) }
     }
   }
 

@@ -30,7 +30,7 @@ test "a restarted motor stops again if its data is still stale" {
 
   kernel.simulate(edit bench, 61, work => slow_at(work, [20, 30, 40]))
   expect bench.driven == [0, 100, 110, 110, -1, -1, -1]
-  expect kernel.motor_stop("wheel") == MotorStop { time: 50, sensor: "encoder" }
+  expect kernel.motor_stop("wheel") == MotorStop { time: 50, cause: :sensor("encoder") }
 }
 
 test "a restart leaves every other motor stopped" {

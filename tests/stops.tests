@@ -28,7 +28,7 @@ test "an age that's just at the limit is allowed" {
 test "a motor stops when an age is over its limit, and stays stopped once the data is fresh" {
   (kernel, driven) = simulated(steering(), 61, [20, 30])
   expect driven == [0, 100, 110, 110, -1, -1, -1]
-  expect kernel.motor_stop("wheel") == MotorStop { time: 40, sensor: "encoder" }
+  expect kernel.motor_stop("wheel") == MotorStop { time: 40, cause: :sensor("encoder") }
   expect kernel.data_ages()[0].newest_sample == AgeRange { latest: 10, least: 10, most: 30 }
 }
 
@@ -44,13 +44,13 @@ test "a stop doesn't affect another motor on the same channel" {
 test "data that hasn't arrived counts as sampled at instant 0" {
   (kernel, driven) = simulated(steering(), 41, [0, 10, 20])
   expect driven == [0, 0, 0, -1, -1]
-  expect kernel.motor_stop("wheel") == MotorStop { time: 30, sensor: "encoder" }
+  expect kernel.motor_stop("wheel") == MotorStop { time: 30, cause: :sensor("encoder") }
 }
 
 test "a slow sensor stops a motor though no job is late" {
   (kernel, driven) = simulated(with_lidar(steering(), period: 50), 41, [])
   expect driven == [0, 100, 110, -1, -1]
-  expect kernel.motor_stop("wheel") == MotorStop { time: 30, sensor: "lidar" }
+  expect kernel.motor_stop("wheel") == MotorStop { time: 30, cause: :sensor("lidar") }
 }
 
 test "only the newest samples are judged, however old a task's memory gets" {
@@ -64,7 +64,8 @@ test "among equal ages, the stop is for the sensor that was declared first" {
   var design = with_lidar(steering(), period: 10)
   if each(false, true) { design.sensors.reverse() }
   (kernel, _) = simulated(design, 61, [20, 30])
-  expect kernel.motor_stop("wheel") == MotorStop { time: 40, sensor: design.sensors[0].name }
+  expect kernel.motor_stop("wheel")
+    == MotorStop { time: 40, cause: :sensor(design.sensors[0].name) }
 }
 
 test "data that hasn't arrived is just as old as a sample from instant 0" {
@@ -72,7 +73,7 @@ test "data that hasn't arrived is just as old as a sample from instant 0" {
   design.sensors[0].period = 50
   design.sensors[each(0, 1)].offset = 1 << 61
   (kernel, _) = simulated(design, 41, [])
-  expect kernel.motor_stop("wheel") == MotorStop { time: 30, sensor: "encoder" }
+  expect kernel.motor_stop("wheel") == MotorStop { time: 30, cause: :sensor("encoder") }
 }
 
 test "a sensor that can't reach the motor isn't judged" {
@@ -80,7 +81,7 @@ test "a sensor that can't reach the motor isn't judged" {
   design.channels.push(Channel { name: "unused" })
   design.sensors.insert(0, Sensor { name: "ear", writes: "unused", period: 1000 })
   (kernel, _) = simulated(design, 61, [20, 30])
-  expect kernel.motor_stop("wheel") == MotorStop { time: 40, sensor: "encoder" }
+  expect kernel.motor_stop("wheel") == MotorStop { time: 40, cause: :sensor("encoder") }
 }
 
 test "a limit of 0 allows only that instant's sample, and the greatest limit allows any" {
@@ -99,7 +100,7 @@ test "a motor stops in real time too" {
   kernel.run(edit bench, 61, edit clock)
   expect kernel.task_reports()[0].first_miss == 30 and kernel.worst_device_lag == 15
   expect bench.driven == [0, 100, 110, 110, -1, -1, -1]
-  expect kernel.motor_stop("wheel") == MotorStop { time: 40, sensor: "encoder" }
+  expect kernel.motor_stop("wheel") == MotorStop { time: 40, cause: :sensor("encoder") }
 }
 
 test "asking about an unknown motor is an error, and the run can go on" {
