@@ -47,6 +47,8 @@ pub data Model {
   jobs: List<ModelJob?>,
   // What each of a task's on-time jobs read from other writers.
   histories: List<List<Samples>>,
+  // The deadlines that each task has missed since it last published.
+  misses: List<List<Int>>,
   outcome: Outcome,
 }
 
@@ -56,6 +58,7 @@ pub fn Model.new(design: Design, outages: Outages = Set()) -> Model {
     values: Map.of(design.channels, channel => (channel.name, channel.initial)),
     jobs: design.tasks.map(_ => none),
     histories: design.tasks.map(_ => List<Samples>()),
+    misses: design.tasks.map(_ => List<Int>()),
     outcome: Outcome {
       updates: Map(),
       reports: design.tasks.map(task => TaskReport { name: task.name }),
@@ -203,6 +206,7 @@ fn Model.publish(edit self, now: Int) {
     if job.finish is some(finish) and finish <= job.deadline {
       report.on_time += 1
       report.worst_response = max(report.worst_response else 0, finish - job.release)
+      @misses[index].clear()
       @histories[index].push(job.samples)
       samples = samples_behind(task, @histories[index])
       for output, name in task.writes {
@@ -211,6 +215,7 @@ fn Model.publish(edit self, now: Int) {
       }
     } else {
       report.late += 1
+      @misses[index].push(now)
       report.first_miss = report.first_miss else now
       @outcome.late_jobs.push(LateJob { task: task.name, job: job.number, deadline: now })
     }
@@ -276,7 +281,8 @@ fn Model.drive(edit self, now: Int) {
   }
 }
 
-// Returns the stop that this update calls for, if any of the motor's data is too old.
+// Returns the stop that this update calls for, if any of the motor's data is too old, or else if a
+// task that reaches it has been overdue for too long.
 fn Model.stop_for(self, motor: Motor, now: Int) -> MotorStop? {
   var greatest = (try motor.age_limit).ticks
   var stop: MotorStop? = none
@@ -287,6 +293,15 @@ fn Model.stop_for(self, motor: Motor, now: Int) -> MotorStop? {
     if age > greatest {
       greatest = age
       stop = MotorStop { time: now, cause: :sensor(sensor.name) }
+    }
+  }
+
+  if stop is not none { return stop }
+  for index, task in @design.tasks {
+    since = @misses[index].first() else continue
+    if now - since > greatest and task.writes.any(name => reaches(@design, name, motor.reads)) {
+      greatest = now - since
+      stop = MotorStop { time: now, cause: :task(task.name) }
     }
   }
 

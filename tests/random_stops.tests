@@ -65,7 +65,7 @@ test "a limit is accepted on just the motors that a sensor can reach" (seed: u32
 }
 
 test "any design's motors stop and restart as the model's do, and nothing else changes" {
-  var rng = random.new(5), restarted_count = 0
+  var rng = random.new(5), restarted_count = 0, overdue_count = 0
   for seed in 0..400 {
     plain = random_design(edit rng)
     design = with_age_limits(plain, edit rng)
@@ -86,10 +86,13 @@ test "any design's motors stop and restart as the model's do, and nothing else c
     if expected.restarts.any(restart => not expected.stops.has(restart.motor)) {
       restarted_count += 1
     }
+
+    if expected.stops.any((_, stop) => stop.cause is :task(_)) { overdue_count += 1 }
   }
 
-  // Make sure that plenty of these had a motor that stopped and later ran on.
-  expect restarted_count >= 40
+  // Make sure that plenty of these had a motor that stopped and later ran on, or one that a task
+  // stopped.
+  expect restarted_count >= 40 and overdue_count >= 20
 }
 
 test "they do in real time too, with stalls, and the run replays with the same commands" (
@@ -140,6 +143,38 @@ test "a changed design with other limits replays the restarts as the model does"
   replay.run(limit, (motor, time, values) => motors.drive(motor, time, values))
   expect motors.updates
     == replay_model(changed, run_model(design, jitter, limit, restarts, outages), limit).updates
+}
+
+test "no motor with a limit is driven while a task behind it is silent for a period more than that" {
+  var rng = random.new(6)
+  for seed in 0..300 {
+    design = with_age_limits(random_design(edit rng), edit rng)
+    jitter = Jitter { seed, most: 1 + rng.below(6) }
+    var kernel = Kernel.new(design)
+
+    // When each task last published, or would have, a period before its first deadline.
+    var heard_at =
+      design.tasks.map(task => task.offset + (task.deadline else task.period) - task.period)
+    for now in 0..run_length {
+      before = kernel.task_reports()
+      var robot = Recorder {}
+      kernel.simulate(edit robot, now + 1, work => jitter.of(work))
+      for index, report in kernel.task_reports() {
+        if report.on_time > before[index].on_time { heard_at[index] = now }
+      }
+
+      for motor in design.motors {
+        limit = motor.age_limit else continue
+        [(_, values)] = robot.updates.get(motor.name) else continue
+        kernel.restart(motor.name)
+        for index, task in design.tasks {
+          expect values == limit.safe_values
+            or now - heard_at[index] <= limit.ticks + task.period
+            or not task.writes.any(name => reaches(design, name, motor.reads))
+        }
+      }
+    }
+  }
 }
 
 // In the next test, a value has a place for each sensor, with the time of its newest sample. It's
