@@ -1,7 +1,8 @@
 # Notes
 
 ## Open questions about the spec
-None.
+- Should a motor that no sensor reaches be allowed an age limit, now that the limit also watches tasks?
+  It's still refused, so a motor that only a planner with no inputs drives can't be stopped for it.
 
 ## Rules that must always hold
 1. As long as every job meets its deadline, my motors get the same values at the same instants,
@@ -21,7 +22,7 @@ None.
 8. A run allocates nothing, even if it's recorded, and nor does a replay once it's set up.
 9. Replayed with its own design, a recording gives every motor the same values at the same instants as
    the run did, whichever jobs were late, whichever samples were missed or delayed, and whenever I
-   restarted a motor.
+   restarted a motor. Rule 16 outranks this for a recording from before overdue tasks were judged.
 10. Recording changes no command, report or age of a simulation.
 11. A motor with an age limit never gets its channel's values while the newest sample behind them, of
     any sensor that can reach it, is older than the limit. Ages go by declared instants, in real time
@@ -32,6 +33,8 @@ None.
     can hold it: the first, the second if a motor has an age limit, or the third if a sample was missed.
     All three still read.
 15. A missed sample changes no channel's value, and never makes data count as younger.
+16. A motor with an age limit never gets its channel's values while a task that can reach it has been
+    overdue for longer than the limit, in a run or in any replay.
 
 ## Other rules
 - The slots have no memory budget, so a design that needs more than the machine has ends the program in
@@ -76,6 +79,7 @@ None.
 - An age limit may be 0. One that the design can't meet even with no late job is accepted, and stops
   the motor.
 - If a motor has the wrong number of safe values and no sensor too, the refusal is for the values.
-- A stopped motor keeps the instant and the sensor of the update that stopped it, however old its data gets.
+- A stopped motor keeps the instant and the cause of the update that stopped it, however old its data gets.
+- A restart doesn't restart an overdue task's count, and a task that's new to a replay is never overdue.
 - A motor with no limit can be asked about and restarted like any other, and is never stopped.
 - A restart that does nothing isn't recorded, so it does nothing in a replay with a tighter limit either.

@@ -4,7 +4,7 @@ computations and the channels between them, and it runs them preemptively on one
 *logical execution time*: a job reads its inputs at its release, and its outputs are published at its
 deadline, however soon it finished. So as long as no job is late, the same sensor readings give the
 same motor commands, whatever the execution times. A late job is dropped and publishes nothing.
-A motor can stop itself when its data goes stale.
+A motor can stop itself when its data goes stale, or a task behind it stays late.
 You can record a run, and replay it later with the same code or a changed controller.
 
 ## A first program
@@ -183,6 +183,14 @@ stopped at 40, for the sensor encoder
   arrived counts as sampled at instant 0, so leave room for offsets and for the first jobs.
 - If any is over the limit, the motor gets its safe values from that update on, **even once the data is
   fresh.** The stop names the sensor with the greatest age, and the first declared among equals.
+- A task is **overdue** from a deadline that it misses until it next publishes, and further misses don't
+  restart the count. The motor also stops at an update where any task that can reach it has been overdue
+  for longer than the limit. Unless a sensor's age is over the limit too, the stop names the task that
+  has been overdue longest, and the first declared among equals.
+- **Data on one route can still be older than the limit,** while another route from its sensor is fresh,
+  or if it comes from no sensor. The count starts only at a missed deadline, so with periods of 10 and a
+  limit of 20, a dead planner's last reading can still drive the motor when it's 40 ticks old. A task
+  that's slow but on time is never overdue. `oldest_sample` shows such a sensor's data, but stops nothing.
 - After a restart, the next update is judged afresh. Restarting a motor that isn't stopped does nothing.
 - A stop changes no channel, job or other motor, and `data_ages` still describes the channel's value.
 - **This isn't a watchdog.** Ages go by declared instants, so in real time a stop waits for the step
@@ -276,7 +284,8 @@ Sensors, tasks and motors are matched with the recorded ones by name, in any ord
 - A new task is always on time. A new motor isn't compared, so add one to watch an inner channel.
 - A new sensor is refused, and what the design no longer has is ignored.
 - A motor stops by the replay's own age limit, so you can try one on any recording. It's restarted
-  wherever the recorded motor was, and its safe values are compared like any others.
+  wherever the recorded motor was, and its safe values are compared like any others. Overdue tasks are
+  judged too, so a recording from before the kernel did that can replay with a stop that its run lacked.
 
 **A recording takes 8 bytes for each value of each sample and motor update, and 1 byte for each job,**
 beside its names. Each sample takes 1 byte more, in case it's missed, and so does each update of a motor

@@ -10,7 +10,8 @@ pub data Channel { name: Text, initial: List<Int> = [0] }
 pub data Sensor { name: Text, writes: Text, period: PositiveTicks, offset: Ticks = 0 }
 
 // A motor stops at an update where any sensor's newest sample behind its channel's value is more
-// than `ticks` old. It then gets `safe_values` until it's restarted.
+// than `ticks` old, or any task that can reach it has been overdue for longer than that. It then
+// gets `safe_values` until it's restarted.
 pub data AgeLimit { ticks: Ticks, safe_values: List<Int> }
 
 // Reads a channel at `offset`, and every `period` ticks after that.

@@ -1,6 +1,7 @@
 // Proves what the robot is told at a sample and at a motor update. Nothing here is built.
 import ./ages { Ages }
 import ./exchange { Device, Exchange, Robot }
+import ./overdue { Overdue }
 import ./runner { keeps_latest }
 import ./timing { Ticks }
 
@@ -58,13 +59,15 @@ internal fn sample_by_witness(
   exchange.sample(index, time, edit robot)
 }
 
-// The motor is driven once, for its declared time. It gets its safe values if it was stopped or any
-// age is over its limit, and otherwise its channel's latest value.
+// The motor is driven once, for its declared time. It gets its safe values if it was stopped, any
+// age is over its limit or a task behind it has been overdue for longer than that, and otherwise
+// its channel's latest value.
 internal fn drive_by_witness(
   edit exchange: Exchange,
   index: Size,
   time: Ticks,
   ages: Ages,
+  overdue: Overdue,
   edit robot: Witness,
 ) {
   proved require exchange.is_next(:drive, index, time)
@@ -76,11 +79,12 @@ internal fn drive_by_witness(
     and call.values == exchange.motor_values(index)
     and if (old exchange).brakes[index] is some(brake)
         and (brake.stop is not none
-          or ages.newest_ages(index, time).any(age => age > brake.limit.ticks)) {
+          or ages.newest_ages(index, time).any(age => age > brake.limit.ticks)
+          or overdue.delays(index, time).any(delay => delay > brake.limit.ticks)) {
             call.values == brake.limit.safe_values
           } else {
             call.values == exchange.rings[exchange.wiring.motors[index].reads[0]].latest()
           }
 
-  exchange.drive(index, time, ages, edit robot)
+  exchange.drive(index, time, ages, overdue, edit robot)
 }

@@ -4,6 +4,7 @@ import ./ages { Ages }
 import ./brake { Brake, has_judged, has_restarted }
 import ./calendar { Action, Event, Plan, first_plan }
 import ./design { Design, Wiring }
+import ./overdue { Overdue }
 import ./ring { Ring, Writer }
 import ./runner { Runner, keeps_latest }
 import ./timing { Ticks, Windows, read_ends_in_time }
@@ -279,13 +280,27 @@ internal fn Exchange.sample(edit self, index: Size, time: Ticks, edit robot: any
   has_reading
 }
 
-internal fn Exchange.drive(edit self, index: Size, time: Ticks, ages: Ages, edit robot: any Robot) {
+internal fn Exchange.drive(
+  edit self,
+  index: Size,
+  time: Ticks,
+  ages: Ages,
+  overdue: Overdue,
+  edit robot: any Robot,
+) {
   proved require @is_next(:drive, index, time)
   claim @has_acted(old self, :drive, index) and identical(@runners, old @runners)
   claim @rings == old @rings
-  claim has_judged(old @brakes, @brakes, index, ages.newest_ages(index, time), time)
+  claim has_judged(
+    old @brakes,
+    @brakes,
+    index,
+    ages.newest_ages(index, time),
+    overdue.delays(index, time),
+    time,
+  )
 
-  if edit @brakes[index] is some(brake) { brake.judge(ages, index, time) }
+  if edit @brakes[index] is some(brake) { brake.judge(ages, overdue, index, time) }
   robot.drive(@motor(index), time, @motor_values(index))
   @motors[index].uses = proof_only(Count { value: @motors[index].uses.value + 1 })
 }

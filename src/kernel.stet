@@ -1,10 +1,13 @@
 // The kernel: it acts on the calendar's events, and gives the time between them to the most urgent
 // job.
 import ./ages { Ages, DataAge }
-import ./brake { MotorError, MotorStop, has_judged, has_restarted, have_same_limits, stay_stopped }
+import ./brake {
+  MotorError, MotorStop, StopCause, has_judged, has_restarted, have_same_limits, stay_stopped,
+}
 import ./calendar { Action, Calendar, Event }
 import ./design { Design, DesignError, Task }
 import ./exchange { Device, Exchange, Robot }
+import ./overdue { Overdue }
 import ./player { Player }
 import ./queue { Queue, Rank }
 import ./recording { Recording, RecordingError }
@@ -48,6 +51,7 @@ pub type Kernel {
   contenders: List<Contender>,
   ready: Queue,
   ages: Ages,
+  overdue: Overdue,
   // It ends at the limit that `record` was given, or else at 0, and is filled in up to `now`.
   tape: Recording,
   is_recording: Bool = false,
@@ -130,6 +134,7 @@ pub fn Kernel.new(design: Design) -> Kernel fails DesignError {
     contenders: contenders_for(design.tasks),
     ready: Queue.new(design.tasks.size),
     ages: Ages.new(design, wiring),
+    overdue: Overdue.new(design, wiring),
     tape: Recording.empty(design, wiring),
   }
 }
@@ -304,7 +309,12 @@ pub fn Kernel.motor_stop(self, name: Str) -> MotorStop? fails MotorError {
 
   motor = @exchange.find_motor(name) else fail MotorError.unknown_motor(name)
   stop = try @exchange.brakes[motor]?.stop
-  MotorStop { time: stop.time, cause: :sensor(@ages.sensor_name(motor, stop.position)) }
+  cause: StopCause = match stop.cause {
+    :sensor(position) => :sensor(@ages.sensor_name(motor, position))
+    :task(task) => :task(@exchange.runners[task].report.name)
+  }
+
+  MotorStop { time: stop.time, cause }
 }
 
 // Has a stopped motor's next update judged afresh. It does nothing to a motor that isn't stopped.
@@ -420,13 +430,15 @@ fn Kernel.act_before(edit self, end: Ticks, edit robot: any Robot) -> Event? {
     identical(@exchange, old @exchange)
   }
 
-  // Each update is judged by the ages of that moment, and nothing else stops a motor.
+  // Each update is judged by the ages and the overdue tasks of that moment, and nothing else stops
+  // a motor.
   claim if result is some(event) and event.action is :drive {
     has_judged(
       old @exchange.brakes,
       @exchange.brakes,
       event.member,
       (old @ages).newest_ages(event.member, event.time),
+      (old @overdue).delays(event.member, event.time),
       event.time,
     )
   } else {
@@ -447,6 +459,7 @@ fn Kernel.act_before(edit self, end: Ticks, edit robot: any Robot) -> Event? {
     :publish => {
       is_on_time = @exchange.close_job(member, proof_only(time))
       if is_on_time { @ages.publish(member) } else { @ready.remove(member) }
+      @overdue.count_deadline(member, time, is_on_time)
       if time < @tape.end { @tape.keep_outcome(member, time, is_on_time) }
     }
     :sample => {
@@ -457,7 +470,7 @@ fn Kernel.act_before(edit self, end: Ticks, edit robot: any Robot) -> Event? {
       }
     }
     :drive => {
-      @exchange.drive(member, time, @ages, edit robot)
+      @exchange.drive(member, time, @ages, @overdue, edit robot)
       @ages.drive(member, time)
       if time < @tape.end {
         @tape.keep_update(member, time, @exchange.motor_values(member))

@@ -5,8 +5,8 @@ import random { Rng }
 import ./clocks { ScriptedClock }
 import ./model { Restart, replay_model, run_model, run_model_by_clock }
 import ./worlds {
-  Jitter, Outages, Recorder, changed_design, random_design, random_outages, reaches,
-  with_age_limits,
+  Jitter, Outages, Recorder, changed_design, design_with_hidden_routes, random_design,
+  random_outages, reaches, with_age_limits,
 }
 
 const run_length = 120
@@ -65,7 +65,7 @@ test "a limit is accepted on just the motors that a sensor can reach" (seed: u32
 }
 
 test "any design's motors stop and restart as the model's do, and nothing else changes" {
-  var rng = random.new(5), restarted_count = 0, overdue_count = 0
+  var rng = random.new(5), restarted_count = 0
   for seed in 0..400 {
     plain = random_design(edit rng)
     design = with_age_limits(plain, edit rng)
@@ -86,13 +86,32 @@ test "any design's motors stop and restart as the model's do, and nothing else c
     if expected.restarts.any(restart => not expected.stops.has(restart.motor)) {
       restarted_count += 1
     }
+  }
 
+  // Make sure that plenty of these had a motor that stopped and later ran on.
+  expect restarted_count >= 40
+}
+
+test "where fresh routes hide late tasks, the motors stop as the model's do, and so do a replay's" {
+  var rng = random.new(7), overdue_count = 0
+  for seed in 0..500 {
+    design = with_age_limits(design_with_hidden_routes(edit rng), edit rng)
+    (jitter, restarts) =
+      (Jitter { seed, most: 1 + rng.below(2) }, random_restarts(design, edit rng))
+    var kernel = Kernel.new(design)
+    kernel.record(run_length)
+    robot = simulate_with(edit kernel, jitter, restarts, Set())
+    expected = run_model(design, jitter, run_length, restarts)
+    expect robot.updates == expected.updates and stops_of(kernel, design) == expected.stops
+
+    var replay = Replay.new(design, kernel.recording())
+    replay.run(run_length, (_, _, _) => {})
+    expect replay.difference_count() == 0
     if expected.stops.any((_, stop) => stop.cause is :task(_)) { overdue_count += 1 }
   }
 
-  // Make sure that plenty of these had a motor that stopped and later ran on, or one that a task
-  // stopped.
-  expect restarted_count >= 40 and overdue_count >= 20
+  // Make sure that plenty of these had a motor that was stopped for a task.
+  expect overdue_count >= 40
 }
 
 test "they do in real time too, with stalls, and the run replays with the same commands" (
@@ -148,7 +167,13 @@ test "a changed design with other limits replays the restarts as the model does"
 test "no motor with a limit is driven while a task behind it is silent for a period more than that" {
   var rng = random.new(6)
   for seed in 0..300 {
-    design = with_age_limits(random_design(edit rng), edit rng)
+    plain = if seed % 2 == 0 {
+      random_design(edit rng)
+    } else {
+      design_with_hidden_routes(edit rng)
+    }
+
+    design = with_age_limits(plain, edit rng)
     jitter = Jitter { seed, most: 1 + rng.below(6) }
     var kernel = Kernel.new(design)
 

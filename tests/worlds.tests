@@ -118,6 +118,24 @@ pub fn random_design_with_steps(edit rng: Rng) -> Design {
   design
 }
 
+// A random design in which some tasks are often late, and the rest are urgent and read every sensor
+// too, so that their data stays fresh.
+pub fn design_with_hidden_routes(edit rng: Rng) -> Design {
+  var design = random_design(edit rng)
+  outputs = design.tasks.flat_map(task => task.writes)
+  for edit task in design.tasks {
+    if rng.below(2) == 0 {
+      task = Task { ..task, period: 2 + rng.below(3), deadline: 1, priority: -1, steps: 3 }
+    } else {
+      reads = design.sensors.map(sensor => sensor.writes) + outputs.filter(_ => rng.below(2) == 0)
+      compute = stir(_, _, reads.size, task.writes.size)
+      task = Task { ..task, period: 6, deadline: none, priority: 1, steps: 1, reads, compute }
+    }
+  }
+
+  design
+}
+
 // Whether data can flow from one channel to another.
 pub fn reaches(design: Design, from: Str, to: Str) -> Bool {
   var reached = Set<Text>()
