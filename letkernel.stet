@@ -56,5 +56,6 @@ pub type RecordingError = recording.RecordingError
 
 // Replaying a recording.
 pub type Replay = replay.Replay
+pub type Part = player.Part
 pub type Difference = player.Difference
 pub type ReplayError = player.ReplayError

@@ -28,6 +28,9 @@ ReplayError is Shown {
   }
 }
 
+// A sensor, a task or a motor, with its name.
+pub type Part = sensor(Text) | task(Text) | motor(Text)
+
 // A motor update that isn't as it was recorded, and the first position at which it isn't.
 pub data Difference { time: Ticks, motor: Text, position: Size, recorded: Int, replayed: Int }
 
@@ -40,6 +43,9 @@ internal type Player {
   // A task or a motor that's new has no track.
   tasks: List<TaskTrack?>,
   motors: List<DeviceTrack?>,
+  internal readonly new_parts: List<Part> = [],
+  internal readonly ignored_parts: List<Part> = [],
+  internal readonly compared_count: Int = 0,
   internal readonly difference_count: Int = 0,
   first: Mismatch? = none,
 }

@@ -4,7 +4,7 @@ import ./ages { DataAge }
 import ./design { Design, DesignError }
 import ./exchange { Device }
 import ./kernel { Kernel }
-import ./player { Difference, Player, ReplayError }
+import ./player { Difference, Part, Player, ReplayError }
 import ./recording { Recording }
 import ./runner { TaskReport }
 import ./timing { Ticks }
@@ -33,6 +33,17 @@ pub fn Replay.run(edit self, until: Ticks, on_update: fn(Device, Ticks, [Int])) 
   if until < @kernel.now { fail ReplayError.already_replayed }
   @kernel.replay(edit @player, until, on_update)
 }
+
+// Returns the tasks and then the motors that the recording doesn't have, in the design's order.
+// Such a task is always on time, and such a motor isn't compared.
+pub fn Replay.new_parts(self) -> List<Part> { @player.new_parts }
+
+// Returns the recorded sensors, tasks and then motors that the design doesn't have, in the
+// recording's order.
+pub fn Replay.ignored_parts(self) -> List<Part> { @player.ignored_parts }
+
+// Counts the motor updates so far that have been compared with recorded ones.
+pub fn Replay.compared_count(self) -> Int { @player.compared_count }
 
 // Counts the motor updates so far that aren't as they were recorded.
 pub fn Replay.difference_count(self) -> Int { @player.difference_count }
