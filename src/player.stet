@@ -56,6 +56,8 @@ internal fn Player.new(wanted: Recording, recording: Recording) -> Player fails 
     result.end == recording.end and result.follows(wanted, recording)
   }
 
+  claim if succeeds { result.lists_unmatched(wanted, recording) }
+
   sensors = positions(recording.sensors.map(track => track.name))
   tasks = positions(recording.tasks.map(track => track.name))
   motors = positions(recording.motors.map(track => track.name))
@@ -108,6 +110,27 @@ spec fn Player.follows(self, wanted: Recording, recording: Recording) -> Bool {
     }
 }
 
+// Whether a part is listed as new just if it has no track, and a recorded one as ignored just if
+// the design has none of its kind and name.
+spec fn Player.lists_unmatched(self, wanted: Recording, recording: Recording) -> Bool {
+  @tasks.size == wanted.tasks.size
+    and @motors.size == wanted.motors.size
+    and (every i, task in wanted.tasks { @new_parts.has(:task(task.name)) == (@tasks[i] is none) })
+    and (every i, motor in wanted.motors {
+      @new_parts.has(:motor(motor.name)) == (@motors[i] is none)
+    })
+    and (every track in recording.sensors {
+      @ignored_parts.has(:sensor(track.name))
+        == wanted.sensors.all(sensor => sensor.name != track.name)
+    })
+    and (every track in recording.tasks {
+      @ignored_parts.has(:task(track.name)) == wanted.tasks.all(task => task.name != track.name)
+    })
+    and every track in recording.motors {
+      @ignored_parts.has(:motor(track.name)) == wanted.motors.all(motor => motor.name != track.name)
+    }
+}
+
 fn positions(names: [Text]) -> Map<Text, Size> {
   claim every name, position in result { names.get(position) == name }
   claim every name in names { result.has(name) }
@@ -154,6 +177,8 @@ pub Player is Robot {
   }
 
   fn drive(edit self, motor: Device, time: Ticks, values: [Int]) {
+    claim @compared_count == old @compared_count + Int(@motors[motor.index] is not none)
+
     track = @motors[motor.index] else return
     recorded = track.at(time)
     if values == recorded { return }

@@ -1,4 +1,4 @@
-import letkernel { Design, Device, Difference, Kernel, Recording, Replay, Robot, Ticks }
+import letkernel { Design, Device, Difference, Kernel, Part, Recording, Replay, Robot, Ticks }
 import random { Rng }
 import ./clocks { ScriptedClock }
 import ./live { run_live }
@@ -129,6 +129,44 @@ fn differences(design: Design, recorded: Outcome, replayed: Outcome) -> List<Dif
   }
 
   found.sorted_by(difference => difference.time)
+}
+
+// The parts of one design that the other has none of the same kind and name for, in order.
+fn only_in(design: Design, other: Design) -> List<Part> {
+  var parts = List<Part>()
+  for sensor in design.sensors {
+    if other.sensors.all(one => one.name != sensor.name) { parts.push(:sensor(sensor.name)) }
+  }
+
+  for task in design.tasks {
+    if other.tasks.all(one => one.name != task.name) { parts.push(:task(task.name)) }
+  }
+
+  for motor in design.motors {
+    if other.motors.all(one => one.name != motor.name) { parts.push(:motor(motor.name)) }
+  }
+
+  parts
+}
+
+test "any replay lists what it didn't match, and each update is compared or its motor listed" (
+  seed: u32,
+) {
+  var rng = random.new(seed)
+  design = random_design(edit rng)
+  var kernel = Kernel.new(design), robot = Recorder {}
+  kernel.record(run_length)
+  kernel.simulate(edit robot, run_length, _ => 1)
+
+  changed = changed_design(design, edit rng)
+  var replay = Replay.new(changed, kernel.recording())
+  expect replay.new_parts() == only_in(changed, design)
+  expect replay.ignored_parts() == only_in(design, changed)
+
+  updates = replay_in_parts(edit replay, rng.below(run_length), edit rng).updates
+  counts =
+    updates.map((name, given) => if replay.new_parts().has(:motor(name)) { 0 } else { given.size })
+  expect replay.compared_count() == counts.sum()
 }
 
 test "any changed design replays as the plain model does" {
