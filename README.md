@@ -244,8 +244,11 @@ fn main() {
 
   for gain in [1, 2] {
     var replay = Replay.new(design_with(gain), recording), commands = List<Int>()
+    for part in replay.new_parts() { Console.print("{part} is new") }
+    for part in replay.ignored_parts() { Console.print("{part} is ignored") }
+
     replay.run(recording.end, (_motor, _time, values) => commands.push(values[0]))
-    Console.print("gain {gain}: {commands}, {replay.difference_count()} differ")
+    Console.print("gain {gain}: {commands}, {replay.compared_count()} compared, {replay.difference_count()} differ")
     first = replay.first_difference() else continue
     Console.print("at {first.time}, {first.motor}[{first.position}] was {first.recorded} and is {first.replayed}")
   }
@@ -253,8 +256,8 @@ fn main() {
 ```
 ```text
 job 2 of sum missed its deadline at 30
-gain 1: [0, 0, 10, 10, 40, 80], 0 differ
-gain 2: [0, 0, 20, 20, 80, 160], 4 differ
+gain 1: [0, 0, 10, 10, 40, 80], 6 compared, 0 differ
+gain 2: [0, 0, 20, 20, 80, 160], 6 compared, 4 differ
 at 20, wheel[0] was 10 and is 20
 ```
 
@@ -267,6 +270,9 @@ at 20, wheel[0] was 10 and is 20
 | `Replay.new(design, recording)` | Checks the design, and matches it with the recording. |
 | `replay.run(until, on_update)` | Replays from `replay.now()` up to `until`, which can't be past the recording's end, and hands you each motor update. |
 | `replay.task_reports()`, `replay.data_ages()` | Return what a kernel's do, with no response times or overruns. |
+| `replay.new_parts()` | Returns the tasks and then the motors that it treats as new, in the design's order. Each is a `Part`, such as `:task(name)`. |
+| `replay.ignored_parts()` | Returns the recorded sensors, tasks and then motors that it ignores, in the recording's order. |
+| `replay.compared_count()` | Returns how many motor updates it has compared so far. |
 | `replay.difference_count()`, `replay.first_difference()` | Return how many motor updates differ from the recorded ones so far, and the first. At one instant, that's the motor that the replay's design declares first. |
 
 Each refusal is a `RecordingError` or a `ReplayError` that you can catch, and changes nothing.
@@ -283,6 +289,8 @@ Sensors, tasks and motors are matched with the recorded ones by name, in any ord
   number of values. Otherwise the replay is refused, naming it. Anything else may differ.
 - A new task is always on time. A new motor isn't compared, so add one to watch an inner channel.
 - A new sensor is refused, and what the design no longer has is ignored.
+- So a renamed part is both new and ignored. **Look at those lists and the number compared** before you
+  take 0 differences for an all-clear.
 - A motor stops by the replay's own age limit, so you can try one on any recording. It's restarted
   wherever the recorded motor was, and its safe values are compared like any others. Overdue tasks are
   judged too, so a recording from before the kernel did that can replay with a stop that its run lacked.

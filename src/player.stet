@@ -43,8 +43,8 @@ internal type Player {
   // A task or a motor that's new has no track.
   tasks: List<TaskTrack?>,
   motors: List<DeviceTrack?>,
-  internal readonly new_parts: List<Part> = [],
-  internal readonly ignored_parts: List<Part> = [],
+  internal readonly new_parts: List<Part>,
+  internal readonly ignored_parts: List<Part>,
   internal readonly compared_count: Int = 0,
   internal readonly difference_count: Int = 0,
   first: Mismatch? = none,
@@ -79,7 +79,35 @@ internal fn Player.new(wanted: Recording, recording: Recording) -> Player fails 
       if not track.matches(motor) { fail ReplayError.changed_motor(motor.name) }
       track
     }),
+    new_parts: only_in(wanted, recording),
+    ignored_parts: only_in(recording, wanted),
   }
+}
+
+// Returns the parts of one recording that the other doesn't have, in order.
+fn only_in(recording: Recording, other: Recording) -> List<Part> {
+  claim every part: Part {
+    result.has(part) == (has_part(recording, part) and not has_part(other, part))
+  }
+
+  known = Set.of(parts_of(other))
+  parts_of(recording).filter(part => not known.has(part))
+}
+
+spec fn has_part(recording: Recording, part: Part) -> Bool {
+  match part {
+    :sensor(name) => recording.sensors.any(track => track.name == name)
+    :task(name) => recording.tasks.any(track => track.name == name)
+    :motor(name) => recording.motors.any(track => track.name == name)
+  }
+}
+
+fn parts_of(recording: Recording) -> List<Part> {
+  claim every part: Part { result.has(part) == has_part(recording, part) }
+
+  recording.sensors.map(track => Part.sensor(track.name))
+    + recording.tasks.map(track => Part.task(track.name))
+    + recording.motors.map(track => Part.motor(track.name))
 }
 
 // Whether each part has the recorded track with its name, times and size. Only a task or a motor
@@ -180,6 +208,7 @@ pub Player is Robot {
     claim @compared_count == old @compared_count + Int(@motors[motor.index] is not none)
 
     track = @motors[motor.index] else return
+    @compared_count += 1
     recorded = track.at(time)
     if values == recorded { return }
     @difference_count += 1
