@@ -1,4 +1,7 @@
-import letkernel { Design, Kernel, PositiveTicks, Replay, Task, Ticks }
+import letkernel { Channel, Design, Kernel, Motor, PositiveTicks, Replay, Sensor, Task, Ticks }
+import random
+import ./clocks { ScriptedClock }
+import ./model { run_model_by_clock }
 import ./rig { busy }
 import ./steering { Patchy, steering }
 
@@ -29,4 +32,44 @@ test "a replay refuses a step that fits no gap too" {
   kernel.record(100)
   kernel.simulate(edit robot, 100, _ => 1)
   expect Replay.new(logging(6, 5), kernel.recording()) fails :step_too_long("logger")
+}
+
+// Whether the model, in real time and with only the devices of this period, ever starts the step.
+fn ever_starts(take design: Design, period: Int) -> Bool {
+  design.sensors.retain(sensor => sensor.period == period)
+  design.motors.retain(motor => motor.period == period)
+  var clock = ScriptedClock {}
+  run_model_by_clock(design, edit clock, [61]).reports[0].on_time == 1
+}
+
+test "a step is accepted just if the devices of each period, by themselves, would let it start" (
+  seed: u32,
+) {
+  var rng = random.new(seed)
+  periods = List.filled_by(1 + rng.below(3), _ => 4 + rng.below(9))
+
+  // The job is released once every device has started, and has more than two of their periods.
+  task = Task {
+    ..busy("logger", 30),
+    offset: 30,
+    writes: ["log"],
+    longest_step: 1 + rng.below(periods[0]),
+  }
+
+  var design = Design { channels: [Channel { name: "log" }], tasks: [task] }
+  for index in 0..1 + rng.below(7) {
+    (name, period, offset) = ("d{index}", periods[rng.below(periods.size)], rng.below(30))
+    if rng.below(2) == 0 {
+      design.channels.push(Channel { name })
+      design.sensors.push(Sensor { name, writes: name, period, offset })
+    } else {
+      design.motors.push(Motor { name, reads: "log", period, offset })
+    }
+  }
+
+  if periods.all(period => ever_starts(design, period)) {
+    expect Kernel.new(design) succeeds
+  } else {
+    expect Kernel.new(design) fails :step_too_long("logger")
+  }
 }
