@@ -60,8 +60,8 @@
   is given each one's declared time.
 - A panic in a computation, such as an overflow, ends the run. So does a clock that goes backward,
   even between two runs, and a clock or an `until` that's before `kernel.now`.
-- A declared step is checked against each device's period alone. One that fits no gap between different
-  devices is accepted, and in real time each of its jobs is late, and keeps less urgent ones waiting.
+- If several tasks declare steps that fit no gap, the refusal names the first. A step that fits a gap is
+  accepted even if none of its jobs is ever waiting then.
 - A number of remembered jobs outside 0 to 1,000 is refused on any task, even one with no memory.
 - A recording has no memory budget either. It's refused only if its values, outcomes, restarts and
   room for missed samples would take over 2^48 bytes in all, and one that's only too large for the

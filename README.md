@@ -100,8 +100,11 @@ Task { name: "map", period: 100, steps: 10, longest_step: 4, compute: draw_map }
   one past `until`. Releases and deadlines hold no step back, and a task that declares none never waits.
 - If the most urgent job's step doesn't fit, the processor waits for the next event and then chooses
   afresh. No less urgent job runs instead. A job that finds no room in time is late like any other.
-- A step can't be longer than any sensor's or motor's period, so split long work into more `steps`.
-  Devices with different offsets or periods leave gaps that are shorter still.
+- Take the sensors and motors that share one period, once all have started. A design is refused if a
+  step is longer than the longest gap between their instants, so split long work into more `steps`. A
+  device that's alone in its period leaves that whole period.
+- **Devices of different periods can together still leave a step no room,** and that isn't refused. In
+  `run` each of that task's jobs is then late, and keeps less urgent ones waiting.
 - A step that takes longer than declared, from the clock's reading before it to the one after, is an
   *overrun*. The task's report counts it at once. An overrun alone doesn't make a job late.
 - `simulate` can preempt at any tick, so it holds nothing back and counts no overruns. A job that's on

@@ -45,7 +45,8 @@ pub data Task {
   // A job calls `compute` this many times, and other jobs can run between the calls.
   steps: StepCount = 1,
   // The most ticks that one of those calls takes. In real time, a step then starts only if it would
-  // end by the next sample or motor update. It can't exceed any sensor's or motor's period.
+  // end by the next sample or motor update. It has to fit a gap between the sensors and motors of
+  // each period.
   longest_step: PositiveTicks? = none,
   compute: fn(Job, edit Outputs),
 }
@@ -79,7 +80,7 @@ DesignError is Shown {
       :second_writer(name) => "the channel {name} is written in two places"
       :deadline_after_period(name) => "the deadline of the task {name} is longer than its period"
       :step_too_long(name) =>
-        "a step of the task {name} is longer than a sensor's or motor's period"
+        "a step of the task {name} fits no gap between the sensors and motors of one period"
       :memory_out_of_range(name) =>
         "the task {name} has to remember from 0 to {max_remembered} jobs"
       :too_many_slots(name) => "the channel {name} needs more slots than any memory can hold"
@@ -112,15 +113,29 @@ internal fn Design.check_room(self, slots: [Int]) fails DesignError {
   }
 }
 
-// Refuses a step that could never fit between two samples of a sensor, or two updates of a motor.
+// Refuses a step that could never fit between the instants of the sensors and motors that share a
+// period.
 fn Design.check_steps(self) fails DesignError {
-  periods = @sensors.map(sensor => sensor.period) + @motors.map(motor => motor.period)
-  shortest = periods.min() else return
+  var offsets = Map<PositiveTicks, List<Ticks>>()
+  for sensor in @sensors { offsets.get_or_insert(sensor.period, []).push(sensor.offset) }
+  for motor in @motors { offsets.get_or_insert(motor.period, []).push(motor.offset) }
+
+  room = offsets.map((period, group) => longest_gap(period, group)).min() else return
   for task in @tasks {
-    if task.longest_step is some(length) and length > shortest {
+    if task.longest_step is some(length) and length > room {
       fail DesignError.step_too_long(task.name)
     }
   }
+}
+
+// Returns the longest time from one instant of these devices to the next, once all have started.
+fn longest_gap(period: PositiveTicks, offsets: [Ticks]) -> Int {
+  phases = offsets.map(offset => offset % period).sorted()
+
+  // The last instant of one period is followed by the first of the next.
+  var longest = phases[0] + period - phases[phases.size - 1]
+  for i in 1..phases.size { longest = max(longest, phases[i] - phases[i - 1]) }
+  longest
 }
 
 // Refuses an age limit whose safe values don't fit its channel, or that has no age to judge.

@@ -109,13 +109,28 @@ pub fn random_design_with_steps(edit rng: Rng) -> Design {
     motor.offset *= gap
   }
 
+  // A sensor that's a tick behind can shorten a gap, and a step that fits none is refused.
+  longest = if leaves_room(design, gap) { gap } else { gap - 1 }
   for edit task in design.tasks {
     task.period *= gap
     task.deadline = task.deadline.map(deadline => deadline * gap)
-    task.longest_step = 1 + rng.below(gap)
+    task.longest_step = min(1 + rng.below(gap), longest)
   }
 
   design
+}
+
+// Whether the devices of each period leave some time at which a step of this length could start.
+fn leaves_room(design: Design, length: Int) -> Bool {
+  devices = design.sensors.map(sensor => (sensor.period, sensor.offset))
+    + design.motors.map(motor => (motor.period, motor.offset))
+  devices.all(((period, _)) => {
+    List.filled_by(period, start => start).any(start => {
+      devices.all(
+        ((other, offset)) => other != period or (offset - start - 1).floor_mod(period) + 1 >= length
+      )
+    })
+  })
 }
 
 // A random design in which some tasks are often late, and the rest are urgent and read every sensor
