@@ -320,14 +320,20 @@ a run is and whichever jobs are late:
 - Each deadline, sample, motor update and release happens once, with its declared time. They come in
   order of time, and at one instant in the order just listed. When a run returns, none before `until`
   is left.
-- A sample asks the robot for one reading, which becomes the channel's value. A motor update gives the
-  robot one command, which is the channel's latest value unless the motor is stopped. That the robot is
-  told the right name, and gets no other calls, is only tested.
-- **A motor gets its safe values exactly if it was already stopped, or an age is over its limit.** The
-  stop has that update's instant, and is for the greatest age, or the first among equals. A motor with
-  no limit never stops. The ages go by declared instants and not by the clock, and that the kernel
-  works them out correctly is only tested.
-- **Only a restart ends a stop,** or changes its instant or its sensor. A restart changes no other
+- A sample asks the robot once whether it has a reading, and if so for that reading, which becomes the
+  channel's value. **A missed sample changes no channel's value, and none of the sample times that ages
+  are counted from.**
+- A motor update gives the robot one command, which is the channel's latest value unless the motor is
+  stopped. That the robot is told the right name, and gets no other calls, is only tested.
+- **A motor gets its safe values exactly if it was already stopped, an age is over its limit, or a task
+  that was found to reach it has been overdue for longer than that.** The stop has that update's instant.
+  It's for the greatest age if any is over the limit, and otherwise for the task that has been overdue
+  longest, the first among equals. A motor with no limit never stops. The ages go by declared instants
+  and not by the clock. That the kernel works them out correctly, and finds just the tasks that can
+  reach the motor, is only tested.
+- A deadline that's missed makes its task overdue from then, unless it already is, and one that's met
+  ends that. No other deadline, sample, update or release changes it.
+- **Only a restart ends a stop,** or changes its instant or its cause. A restart changes no other
   motor, and nothing at all if the motor isn't stopped or the name is unknown.
 - Each channel has one writer, and the number of slots that's given under Slots. Above the minimum of
   two (one for a sensor), some read overlaps so many writes that one slot fewer wouldn't do.
@@ -338,15 +344,18 @@ a run is and whichever jobs are late:
   event. A job's finishing time is a reading taken after its latest step.
 
 **Proved of recordings and replays:**
-- Each reading, motor update and job's outcome before the limit is written to the recording as it
-  happens, and that write leaves earlier instants alone. `kernel.recording()` copies what's there.
-  That nothing else overwrites an entry in between is only tested.
+- Each reading, missed sample, motor update and job's outcome before the limit is written to the
+  recording as it happens, and that write leaves earlier instants alone. `kernel.recording()` copies
+  what's there. That nothing else overwrites an entry in between is only tested.
 - A recording's text is never read back as a different recording. That it's accepted is only tested.
-- **In a replay, a job is late exactly if it was recorded as late,** and each sample gives its recorded
-  reading. No late job is computed, and nor is one whose deadline is at or after the recording's end.
+- **In a replay, a job is late exactly if it was recorded as late,** and a sample is missed exactly if
+  it was recorded as missed. Any other gives its recorded reading. No late job is computed, and nor is
+  one whose deadline is at or after the recording's end.
 - A sensor, task or motor is matched only with a recorded one that has its name, times and size. Only a
-  task or a motor whose name wasn't recorded goes unmatched. That `Replay.new` applies this matching to
-  your design is only tested.
+  task or a motor whose name wasn't recorded goes unmatched. A task or a motor is listed as new exactly
+  if it's unmatched, and a recorded part as ignored exactly if the design has none of its kind and name.
+  That `Replay.new` applies this matching to your design is only tested, and so is that the lists are in
+  order and have nothing else.
 - `replay.run` is refused exactly if `until` is past the recording's end or before `replay.now()`. That
   refusal changes nothing, and nor does one by `record`.
 
@@ -373,16 +382,18 @@ moves one tick at a time:
 - **The ages.** The oldest is also compared with the data itself, in designs whose values carry their
   samples' times through loops, filters and late jobs. One part is proved: picking the earliest sample
   time among the jobs that a task remembers (src/recent.stet).
-- Which sensors can reach a motor, and the sensor's name in a stop. In designs whose values carry their
-  samples' times, the data itself shows that none over the limit reaches a motor.
+- Which sensors and tasks can reach a motor, and the kind and name that `motor_stop` gives. In designs
+  whose values carry their samples' times, the data itself shows that no sensor's newest sample at a
+  motor is over the limit, even through outages.
 - The task reports with their overruns, `worst_lag` and `worst_device_lag`, what `design.slots_needed()`
   returns, and which designs are accepted.
 - **That a replay gives the motors what the run did,** with the same reports and ages, and **that
   recording changes nothing in a simulation.** No proof compares two runs here either. That each restart
   is recorded and replayed is only tested too.
-- The list of late jobs, a replay's differences, and the values that `replay.run` hands you, safe values
-  included, with the same design or a changed one.
-- Which recordings are too large, and which texts and changed designs are accepted.
+- The list of late jobs, a replay's differences and its number compared, and the values that
+  `replay.run` hands you, safe values included, with the same design or a changed one.
+- Which recordings are too large, which texts and changed designs are accepted, and that a run with no
+  missed sample keeps the earlier layouts.
 
 `run` is tested against that model and against `simulate`, with late jobs, by scripted clocks that stall
 and whose waits end early or late. It's also tested with live sensors, which read the present time.

@@ -39,6 +39,8 @@ internal type Exchange {
   internal readonly brakes: List<Brake?>,
   internal readonly runners: List<Runner>,
   internal readonly wiring: ProofOnly<Wiring>,
+  // Whether the robot had no reading at the latest sample, whichever sensor that was for.
+  internal readonly has_missed: ProofOnly<Bool> = proof_only(false),
 }
   claim @wiring.is_valid()
   // Each ring has the slots that the formula gives it, and each user has its declared channels.
@@ -258,6 +260,7 @@ internal fn Exchange.sample(edit self, index: Size, time: Ticks, edit robot: any
     @wiring.writers[i] == index or @rings[i].latest() == ring.latest()
   }
 
+  claim result == not @has_missed
   claim result or keeps_latest(old @rings, @rings)
 
   proof deadlines_are_ahead(self, :sample, index, time)
@@ -277,6 +280,7 @@ internal fn Exchange.sample(edit self, index: Size, time: Ticks, edit robot: any
   }
 
   @sensors[index].uses = proof_only(Count { value: @sensors[index].uses.value + 1 })
+  @has_missed = proof_only(not has_reading)
   has_reading
 }
 

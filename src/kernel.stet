@@ -11,7 +11,7 @@ import ./overdue { Overdue }
 import ./player { Player }
 import ./queue { Queue, Rank }
 import ./recording { Recording, RecordingError }
-import ./runner { TaskReport }
+import ./runner { TaskReport, keeps_latest }
 import ./timing { PositiveTicks, Ticks }
 
 // A real clock, which counts ticks from the start of the run and never goes backward.
@@ -122,6 +122,7 @@ pub fn Kernel.new(design: Design) -> Kernel fails DesignError {
   claim if succeeds { result.exchange.wiring.follows(design) }
   claim if succeeds { result.exchange.has_limits_of(design) }
   claim if succeeds { result.exchange.runners.all(runner => not runner.is_open) }
+  claim if succeeds { result.overdue.since.all(deadline => deadline is none) }
   claim if succeeds {
     every i, task in design.tasks { result.contenders[i].follows(task) }
   }
@@ -412,6 +413,7 @@ spec fn Kernel.has_recorded(self, event: Event, before: Exchange) -> Bool {
   time >= @tape.end or match action {
     :publish => @tape.tasks[member].has(time, before.runners[member].is_on_time())
     :sample => @tape.sensors[member].has(time, @exchange.sensor_values(member))
+      and @tape.sensors[member].misses(time) == @exchange.has_missed
     :drive => @tape.motors[member].has(time, @exchange.motor_values(member))
     :release => true
   }
@@ -443,6 +445,23 @@ fn Kernel.act_before(edit self, end: Ticks, edit robot: any Robot) -> Event? {
     )
   } else {
     @exchange.brakes == old @exchange.brakes
+  }
+
+  // Only a task's own deadline starts or ends the time that it's overdue.
+  claim if result is some(event) and event.action is :publish {
+    @overdue.has_counted(
+      old @overdue,
+      event.member,
+      event.time,
+      (old @exchange).runners[event.member].is_on_time(),
+    )
+  } else {
+    identical(@overdue, old @overdue)
+  }
+
+  // A missed sample changes no channel's value and no age.
+  claim if result is some(event) and event.action is :sample and @exchange.has_missed {
+    keeps_latest(old @exchange.rings, @exchange.rings) and @ages == old @ages
   }
 
   claim @tape.end == old @tape.end
