@@ -413,5 +413,7 @@ in `run`. If those 20 tasks each remember 1,000 jobs of all 2,000 sensors, it's 
 Recording adds a copy of each reading and motor update. With 40 tasks, a recorded job cost about 80 ns,
 and so did a replayed one.
 
-An age limit adds another look at each of its motor's sensors. `motor_stop` and `restart` search the
-motors' names in order, which took about 4 µs with 10,000 motors.
+An age limit adds another look at each of its motor's sensors, and while any task is overdue, at each
+task that can reach it. With 100,000 tasks behind each of 1,000 motors, that took a round from 16 ms to
+94 ms. The list of those tasks takes 4 bytes for each, and motors whose channels have one writer share
+it. `motor_stop` and `restart` search the motors' names in order, which took about 4 µs with 10,000 motors.

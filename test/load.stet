@@ -1,8 +1,8 @@
 // Times the kernel's own work, on chains of tasks whose computations do next to nothing. It also
 // checks each run's results, and panics if they're wrong. A tick is a microsecond.
 import letkernel {
-  AgeLimit, Channel, Design, Device, Job, Kernel, Motor, Outputs, Recording, Replay, Robot, Sensor,
-  Task, Ticks, TimeSource,
+  AgeLimit, Channel, Design, Device, Job, Kernel, Motor, MotorStop, Outputs, Recording, Replay,
+  Robot, Sensor, Task, Ticks, TimeSource, Work,
 }
 
 const periods = [1000, 2000, 5000, 10_000, 20_000, 50_000, 100_000, 200_000]
@@ -170,6 +170,78 @@ fn measure_stops(title: Str, design: Design, until: Ticks) {
   )
 }
 
+// A planner that reads no sensor heads one long chain, whose last task also reads a sensor. Each of
+// the motors reads that task.
+fn planned(task_count: Size, motor_count: Size) -> Design {
+  var design = Design { sensors: [Sensor { name: "eye", writes: "seen", period: 1000 }] }
+  design.channels.push(Channel { name: "seen" })
+  for link in 0..task_count {
+    name = "{link}"
+    design.channels.push(Channel { name })
+    design.tasks.push(Task {
+      name,
+      period: 1000,
+      reads: ["{max(link - 1, 0)}"],
+      writes: [name],
+      compute: pass_on,
+    })
+  }
+
+  design.tasks[0].priority = -1
+  design.tasks[task_count - 1].reads.push("seen")
+  age_limit = AgeLimit { ticks: 5000, safe_values: [-1] }
+  for motor in 0..motor_count {
+    design.motors.push(Motor {
+      name: "{motor}",
+      reads: "{task_count - 1}",
+      period: 1000,
+      age_limit,
+    })
+  }
+
+  design
+}
+
+// It misses every other sample.
+data Flicker {}
+
+Flicker is Robot {
+  fn has_reading(edit self, _sensor: Device, time: Ticks) -> Bool { time % 2000 == 0 }
+  fn sample(edit self, _sensor: Device, time: Ticks, edit values: [Int]) { values[0] = time }
+  fn drive(edit self, _motor: Device, _time: Ticks, _values: [Int]) {}
+}
+
+// The planner's jobs are late from the tenth on, so it's overdue at the last seven updates.
+fn measure_overdue(title: Str, design: Design) {
+  start = Clock.monotonic_micros()
+  var kernel = Kernel.new(design), robot = Flicker {}
+  kernel.record(16_001)
+  ready = Clock.monotonic_micros()
+  kernel.simulate(edit robot, 10_000, slow_planner)
+  overdue = Clock.monotonic_micros()
+  kernel.simulate(edit robot, 16_001, slow_planner)
+  end = Clock.monotonic_micros()
+
+  stop = MotorStop { time: 16_000, cause: :task("0") }
+  if design.motors.any(motor => kernel.motor_stop(motor.name) != stop) {
+    panic("a motor has the wrong stop")
+  }
+
+  var replay = Replay.new(design, Recording.from_text(kernel.recording().to_text()))
+  replay.run(16_001, (_, _, _) => {})
+  if replay.difference_count() > 0 or replay.compared_count() != 17 * design.motors.size {
+    panic("the replay isn't like the run")
+  }
+
+  Console.print(
+    "{title}: set up in {(ready - start) / 1000} ms, {(overdue - ready) / 10} µs a round, and {(end - overdue) / 7} while one is overdue"
+  )
+}
+
+fn slow_planner(work: Work) -> Ticks {
+  if work.task == 0 and work.job >= 9 { 2000 } else { 0 }
+}
+
 fn main() {
   hour = 3600 * 1_000_000
   measure("40 tasks, 4 rates", chains(4, chain => periods[chain]), hour, 40)
@@ -186,4 +258,5 @@ fn main() {
     with_age_limits(chains(10_000, chain => 200_000 + chain)),
     hour / 1000,
   )
+  measure_overdue("100,000 tasks behind each of 1,000 motors", planned(100_000, 1000))
 }
