@@ -42,7 +42,8 @@
   address. `slots_needed` gives the count either way.
 - Each channel is a plain ring that moves on one slot at each publication, and "the fewest slots" is the
   fewest for such a ring.
-- A late job is dropped at its deadline, so it can't delay its task's next job or keep its input slots.
+- A late job is dropped at its deadline, and can't keep its input slots. In a simulation it can't delay
+  its task's next job. In real time its step that's under way still runs to its end, and so can.
 - A computation is a Stet function from integer arrays to integer arrays, which can't use a port.
 - Where several routes lead from one sensor to a motor, both the newest and the oldest age are reported.
 - At one instant, tasks publish, then sensors sample, then motors are driven, and then jobs are
