@@ -27,6 +27,15 @@ test "a device that's alone in its period leaves all of it" {
   expect Kernel.new(logging(11, 5, wheel_period: 20)) fails :step_too_long("logger")
 }
 
+test "devices of different periods can together leave a step no room, and that's accepted" {
+  var design = logging(6, 5, wheel_period: 20)
+  design.motors.push(Motor { name: "arm", reads: "power", period: 40, offset: 15 })
+  design.motors.push(Motor { name: "leg", reads: "power", period: 40, offset: 35 })
+  var kernel = Kernel.new(design), robot = Patchy {}, clock = ScriptedClock {}
+  kernel.run(edit robot, 1001, edit clock)
+  expect kernel.task_reports().map(report => report.late) == [100, 10]
+}
+
 test "a replay refuses a step that fits no gap too" {
   var kernel = Kernel.new(logging(5, 5)), robot = Patchy {}
   kernel.record(100)
