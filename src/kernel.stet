@@ -500,6 +500,9 @@ fn Kernel.act_before(edit self, end: Ticks, edit robot: any Robot) -> Event? {
       @ages.release(member)
       @contenders[member].remaining = none
       @ready.put(member, @exchange.runners[member].deadline(), @contenders[member].level)
+
+      // Without this step, the claim about the jobs needs the prover's longer search.
+      prove @exchange.has_jobs_after(old @exchange, event)
     }
   }
 
