@@ -166,11 +166,7 @@ fn main() {
   var kernel = Kernel.new(design), bench = Bench {}
   kernel.simulate(edit bench, 51, work => if work.job is 2 | 3 { 12 } else { 1 })
   if kernel.motor_stop("wheel") is some(stop) {
-    match stop.cause {
-      :sensor(name) => Console.print("stopped at {stop.time}, for the sensor {name}")
-      :task(name) => Console.print("stopped at {stop.time}, for the task {name}")
-    }
-
+    Console.print("stopped at {stop.time}, for {stop.cause}")
     kernel.restart("wheel")
   }
 
@@ -194,6 +190,7 @@ stopped at 40, for the sensor encoder
   or if it comes from no sensor. The count starts only at a missed deadline, so with periods of 10 and a
   limit of 20, a dead planner's last reading can still drive the motor when it's 40 ticks old. A task
   that's slow but on time is never overdue. `oldest_sample` shows such a sensor's data, but stops nothing.
+- A stop's `cause` is `:sensor(name)` or `:task(name)`.
 - After a restart, the next update is judged afresh. Restarting a motor that isn't stopped does nothing.
 - A stop changes no channel, job or other motor, and `data_ages` still describes the channel's value.
 - **This isn't a watchdog.** Ages go by declared instants, so in real time a stop waits for the step

@@ -8,6 +8,15 @@ import ./timing { Ticks }
 // The name of the sensor whose data was the oldest, or of the task that had been overdue longest.
 pub type StopCause = sensor(Text) | task(Text)
 
+StopCause is Shown {
+  fn text(self) -> Text {
+    match self {
+      :sensor(name) => "the sensor {name}"
+      :task(name) => "the task {name}"
+    }
+  }
+}
+
 // The update at which a motor stopped, and why.
 pub data MotorStop { time: Ticks, cause: StopCause }
 

@@ -31,6 +31,16 @@ ReplayError is Shown {
 // A sensor, a task or a motor, with its name.
 pub type Part = sensor(Text) | task(Text) | motor(Text)
 
+Part is Shown {
+  fn text(self) -> Text {
+    match self {
+      :sensor(name) => "the sensor {name}"
+      :task(name) => "the task {name}"
+      :motor(name) => "the motor {name}"
+    }
+  }
+}
+
 // A motor update that isn't as it was recorded, and the first position at which it isn't.
 pub data Difference { time: Ticks, motor: Text, position: Size, recorded: Int, replayed: Int }
 

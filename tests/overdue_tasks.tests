@@ -1,5 +1,5 @@
 import letkernel {
-  Channel, Design, Job, Kernel, Motor, MotorStop, Outputs, Recording, Task, Ticks, Work,
+  Channel, Design, Job, Kernel, Motor, MotorStop, Outputs, Recording, StopCause, Task, Ticks, Work,
 }
 import ./rig { add_up, busy }
 import ./steering { Patchy, replayed, slow_at, steering }
@@ -127,4 +127,8 @@ const older_text = `{"letkernel_recording":2,"end":71,"sensors":[`
 test "a replay of an older recording stops the motor for an overdue task too" {
   (replay, driven) = replayed(mapping(), Recording.from_text(older_text))
   expect driven == [0, 100, 100, 110, 110, 110, -1, -1] and replay.difference_count() == 2
+}
+
+test "a stop's cause prints with its kind" {
+  expect "{StopCause.sensor("a")}" == "the sensor a" and "{StopCause.task("a")}" == "the task a"
 }

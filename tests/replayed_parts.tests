@@ -1,4 +1,4 @@
-import letkernel { Channel, Design, Kernel, Motor, Recording, Replay, Sensor }
+import letkernel { Channel, Design, Kernel, Motor, Part, Recording, Replay, Sensor }
 import ./rig { busy }
 import ./steering { Patchy, replayed, slow_at, steering }
 
@@ -50,4 +50,9 @@ test "the lists are ready before any replaying, in their own orders, and tell ki
   replay = Replay.new(after, recorded(before))
   expect replay.new_parts() == [:task("z2"), :task("a2"), :motor("z"), :motor("a")]
   expect replay.ignored_parts() == [:sensor("z"), :sensor("a"), :motor("z2"), :motor("a2")]
+}
+
+test "a part prints with its kind" {
+  expect [Part.sensor("a"), :task("b"), :motor("c")].map(part => "{part}")
+    == ["the sensor a", "the task b", "the motor c"]
 }
