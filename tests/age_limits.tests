@@ -1,6 +1,6 @@
 import letkernel { AgeLimit, Channel, Kernel, Task }
-import ./rig { add_up }
-import ./steering { steering }
+import ./helpers/rig { add_up }
+import ./helpers/steering { steering }
 
 test "a motor needs as many safe values as its channel has" {
   var design = steering()

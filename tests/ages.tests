@@ -1,5 +1,5 @@
 import letkernel { AgeRange, Channel, DataAge, Design, Kernel, Sensor, Task }
-import ./rig { Rig, add_up, relay }
+import ./helpers/rig { Rig, add_up, relay }
 
 fn ages_after(design: Design, until: Int, late_jobs: [Int] = []) -> List<DataAge> {
   var kernel = Kernel.new(design), rig = Rig {}

@@ -1,8 +1,8 @@
 import letkernel { Design, Kernel, PositiveTicks, TaskReport, Ticks }
 import random
-import ./live { run_live }
-import ./rig { Rig, busy, relay }
-import ./worlds { random_design_with_steps }
+import ./helpers/live { run_live }
+import ./helpers/rig { Rig, busy, relay }
+import ./helpers/worlds { random_design_with_steps }
 
 // An urgent task copies a sensor to a motor every 10 ticks. An unrelated logger is released at 8.
 fn with_logger(longest_step: PositiveTicks?) -> Design {

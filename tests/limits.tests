@@ -1,5 +1,5 @@
 import letkernel { Kernel }
-import ./rig { relay }
+import ./helpers/rig { relay }
 
 const end_of_time = 1 << 61
 

@@ -1,5 +1,5 @@
 import letkernel { AgeRange, Channel, Design, Device, Job, Kernel, Outputs, Robot, Ticks }
-import ./rig { relay }
+import ./helpers/rig { relay }
 
 // Its sensor reads the instant that it's told.
 data Bench { commands: List<Int> = [] }

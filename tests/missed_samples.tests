@@ -1,6 +1,6 @@
 import letkernel { AgeRange, Channel, Design, Kernel, Motor, MotorStop, Sensor }
-import ./clocks { ScriptedClock }
-import ./steering { Patchy, steering }
+import ./helpers/clocks { ScriptedClock }
+import ./helpers/steering { Patchy, steering }
 
 test "a sensor that has no more readings stops the motor, in real time too" {
   var kernel = Kernel.new(steering()), robot = Patchy { dead_from: 30 }, clock = ScriptedClock {}

@@ -1,8 +1,8 @@
 import letkernel {
   Channel, Design, Job, Kernel, Motor, MotorStop, Outputs, Recording, StopCause, Task, Ticks, Work,
 }
-import ./rig { add_up, busy }
-import ./steering { Patchy, replayed, slow_at, steering }
+import ./helpers/rig { add_up, busy }
+import ./helpers/steering { Patchy, replayed, slow_at, steering }
 
 fn write_release(job: Job, edit outputs: Outputs) { outputs.at(0)[0] = job.release }
 

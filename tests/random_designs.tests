@@ -1,8 +1,10 @@
 import letkernel { Design, Kernel, PositiveTicks }
 import random { Rng }
-import ./clocks { ScriptedClock }
-import ./model { Outcome, event_count, run_model, run_model_by_clock }
-import ./worlds { Jitter, Recorder, random_design, random_design_with_steps, random_outages }
+import ./helpers/clocks { ScriptedClock }
+import ./helpers/model { Outcome, event_count, run_model, run_model_by_clock }
+import ./helpers/worlds {
+  Jitter, Recorder, random_design, random_design_with_steps, random_outages,
+}
 
 const run_length = 120
 

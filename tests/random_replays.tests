@@ -1,9 +1,11 @@
 import letkernel { Design, Device, Difference, Kernel, Part, Recording, Replay, Robot, Ticks }
 import random { Rng }
-import ./clocks { ScriptedClock }
-import ./live { run_live }
-import ./model { Outcome, replay_model, run_model }
-import ./worlds { Jitter, Recorder, changed_design, mix, random_design, random_design_with_steps }
+import ./helpers/clocks { ScriptedClock }
+import ./helpers/live { run_live }
+import ./helpers/model { Outcome, replay_model, run_model }
+import ./helpers/worlds {
+  Jitter, Recorder, changed_design, mix, random_design, random_design_with_steps,
+}
 
 const run_length = 120
 

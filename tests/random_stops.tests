@@ -2,9 +2,9 @@ import letkernel {
   AgeLimit, Design, Device, Job, Kernel, MotorStop, Outputs, Recording, Replay, Robot, Ticks,
 }
 import random { Rng }
-import ./clocks { ScriptedClock }
-import ./model { Restart, replay_model, run_model, run_model_by_clock }
-import ./worlds {
+import ./helpers/clocks { ScriptedClock }
+import ./helpers/model { Restart, replay_model, run_model, run_model_by_clock }
+import ./helpers/worlds {
   Jitter, Outages, Recorder, changed_design, design_with_hidden_routes, random_design,
   random_outages, reaches, with_age_limits,
 }

@@ -2,9 +2,9 @@ import letkernel { Design, Kernel }
 import random
 import sim
 import tasks
-import ./clocks { ScriptedClock }
-import ./rig { Rig, busy, relay }
-import ./worlds { Recorder, random_design }
+import ./helpers/clocks { ScriptedClock }
+import ./helpers/rig { Rig, busy, relay }
+import ./helpers/worlds { Recorder, random_design }
 
 // The relay reads the clock at the start and after each of three events, and then takes its step.
 fn clock_with_first_step_of(duration: Int) -> ScriptedClock {

@@ -1,5 +1,5 @@
 import letkernel { Device, Kernel, Recording, Robot, Ticks }
-import ./summing { one_slow_job, summing, summing_recording }
+import ./helpers/summing { one_slow_job, summing, summing_recording }
 
 // Users have files with this layout, so it has to stay readable.
 const saved_text = `{"letkernel_recording":1,"end":51,`

@@ -2,9 +2,9 @@ import letkernel {
   AgeRange, Channel, DataAge, Design, Difference, Job, Kernel, Motor, Outputs, Recording, Replay,
   Sensor, Task, TaskReport, Ticks,
 }
-import ./live { run_live }
-import ./rig { add_up, busy }
-import ./summing { Bench, summing, summing_recording }
+import ./helpers/live { run_live }
+import ./helpers/rig { add_up, busy }
+import ./helpers/summing { Bench, summing, summing_recording }
 
 // Replays up to `until`, and returns the first value of each update that this motor gets on the
 // way.

@@ -1,5 +1,5 @@
 import letkernel { Channel, Design, Difference, Kernel, Recording, Sensor, Ticks }
-import ./steering { Patchy, replayed, steering }
+import ./helpers/steering { Patchy, replayed, steering }
 
 // Records a run until 81 that misses these samples, and restarts the wheel at 60. It also returns
 // what the wheel got.

@@ -1,6 +1,6 @@
 import letkernel { Channel, Design, Kernel, Motor, Part, Recording, Replay, Sensor }
-import ./rig { busy }
-import ./steering { Patchy, replayed, slow_at, steering }
+import ./helpers/rig { busy }
+import ./helpers/steering { Patchy, replayed, slow_at, steering }
 
 // Records a run until 61, in which the jobs 20 and 30 are late.
 fn recorded(design: Design = steering()) -> Recording {

@@ -1,5 +1,5 @@
 import letkernel { Channel, Design, Device, Kernel, Motor, Robot, Sensor, TaskReport, Ticks }
-import ./rig { Rig, add_up, busy, relay }
+import ./helpers/rig { Rig, add_up, busy, relay }
 
 test "an output appears at the deadline, however soon the job finishes" {
   var design = relay(), rig = Rig {}

@@ -1,9 +1,9 @@
 import letkernel { Channel, Design, Kernel, Motor, PositiveTicks, Replay, Sensor, Task, Ticks }
 import random
-import ./clocks { ScriptedClock }
-import ./model { run_model_by_clock }
-import ./rig { busy }
-import ./steering { Patchy, steering }
+import ./helpers/clocks { ScriptedClock }
+import ./helpers/model { run_model_by_clock }
+import ./helpers/rig { busy }
+import ./helpers/steering { Patchy, steering }
 
 // The encoder has a period of 10, and an urgent logger declares its step.
 fn logging(step: PositiveTicks, wheel_offset: Ticks, wheel_period: PositiveTicks = 10) -> Design {

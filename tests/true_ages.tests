@@ -2,7 +2,7 @@
 // place for each sensor, which holds the time of the oldest sample that went into it.
 import letkernel { Channel, Design, Device, Job, Kernel, Outputs, Robot, Ticks }
 import random { Rng }
-import ./worlds { Jitter, Outages, random_design, random_outages }
+import ./helpers/worlds { Jitter, Outages, random_design, random_outages }
 
 const no_sample = Int.max_value()
 
