@@ -1,13 +1,6 @@
-import letkernel { AgeRange, Channel, Design, Device, Job, Kernel, Outputs, Robot, Ticks }
+import letkernel { AgeRange, Channel, Design, Job, Kernel, Outputs }
+import ./helpers/bench { Bench }
 import ./helpers/rig { relay }
-
-// Its sensor reads the instant that it's told.
-data Bench { commands: List<Int> = [] }
-
-Bench is Robot {
-  fn sample(edit self, _sensor: Device, time: Ticks, edit values: [Int]) { values[0] = time }
-  fn drive(edit self, _motor: Device, _time: Ticks, values: [Int]) { @commands.push(values[0]) }
-}
 
 fn delay(job: Job, edit outputs: Outputs) {
   outputs.at(0)[0] = job.input(1)[0]
@@ -34,7 +27,7 @@ fn seen_by(until: Int, design: Design, late_jobs: [Int] = []) -> Seen {
   kernel.simulate(edit bench, until, work => if late_jobs.has(work.job) { 99 } else { 1 })
   age = kernel.data_ages()[0]
   Seen {
-    commands: bench.commands,
+    commands: bench.driven,
     newest: figures(age.newest_sample),
     oldest: figures(age.oldest_sample),
   }

@@ -1,9 +1,10 @@
 import letkernel { AgeRange, Channel, Design, Kernel, Motor, MotorStop, Sensor }
+import ./helpers/bench { Bench }
 import ./helpers/clocks { ScriptedClock }
-import ./helpers/steering { Patchy, steering }
+import ./helpers/steering { steering }
 
 test "a sensor that has no more readings stops the motor, in real time too" {
-  var kernel = Kernel.new(steering()), robot = Patchy { dead_from: 30 }, clock = ScriptedClock {}
+  var kernel = Kernel.new(steering()), robot = Bench { dead_from: 30 }, clock = ScriptedClock {}
   if each(false, true) {
     kernel.run(edit robot, 71, edit clock)
   } else {
@@ -17,7 +18,7 @@ test "a sensor that has no more readings stops the motor, in real time too" {
 }
 
 test "a missed sample stops nothing while the last reading is within the limit" {
-  var kernel = Kernel.new(steering()), robot = Patchy { missed: [30] }
+  var kernel = Kernel.new(steering()), robot = Bench { missed: [30] }
   kernel.simulate(edit robot, 71, _ => 1)
   expect robot.driven == [0, 100, 110, 120, 120, 140, 150, 160]
   expect kernel.motor_stop("wheel") is none
@@ -26,7 +27,7 @@ test "a missed sample stops nothing while the last reading is within the limit" 
 test "a sensor that never has a reading leaves its channel's first value, which has no age" {
   var design = steering()
   design.channels[0].initial = [7]
-  var kernel = Kernel.new(design), robot = Patchy { dead_from: 0 }
+  var kernel = Kernel.new(design), robot = Bench { dead_from: 0 }
   kernel.simulate(edit robot, 41, _ => 1)
   expect robot.driven == [0, 107, 107, -1, -1]
   expect kernel.motor_stop("wheel") == MotorStop { time: 30, cause: :sensor("encoder") }
@@ -41,7 +42,7 @@ test "a channel with just one slot keeps its value through missed samples" {
   }
 
   expect design.slots_needed().get("speed") == 1
-  var kernel = Kernel.new(design), robot = Patchy { missed: [20, 30] }
+  var kernel = Kernel.new(design), robot = Bench { missed: [20, 30] }
   kernel.simulate(edit robot, 41, _ => 1)
   expect robot.driven == [0, 10, 10, 10, 40]
 }

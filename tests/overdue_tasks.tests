@@ -1,8 +1,9 @@
 import letkernel {
   Channel, Design, Job, Kernel, Motor, MotorStop, Outputs, Recording, StopCause, Task, Ticks, Work,
 }
+import ./helpers/bench { Bench }
 import ./helpers/rig { add_up, busy }
-import ./helpers/steering { Patchy, replayed, slow_at, steering }
+import ./helpers/steering { replayed, slow_at, steering }
 
 fn write_release(job: Job, edit outputs: Outputs) { outputs.at(0)[0] = job.release }
 
@@ -31,7 +32,7 @@ fn slow_from_20(work: Work) -> Ticks {
 
 test "a task that stays overdue stops the motor though another route is fresh, and after a restart" {
   design = mapping(does_map_read: each(true, false))
-  var kernel = Kernel.new(design), robot = Patchy {}
+  var kernel = Kernel.new(design), robot = Bench {}
   kernel.record(100)
   kernel.simulate(edit robot, 71, slow_from_20)
   expect robot.driven == [0, 100, 100, 110, 110, 110, -1, -1]
@@ -47,7 +48,7 @@ test "a task that stays overdue stops the motor though another route is fresh, a
 }
 
 test "a task that publishes at an update's instant is no longer overdue at it" {
-  var kernel = Kernel.new(mapping()), robot = Patchy {}
+  var kernel = Kernel.new(mapping()), robot = Bench {}
   kernel.simulate(edit robot, 71, work => if work.task == 1 {
     slow_at(work, [20, 30, 40])
   } else {
@@ -59,7 +60,7 @@ test "a task that publishes at an update's instant is no longer overdue at it" {
 }
 
 test "a stop for a task holds once the task has recovered, until a restart" {
-  var kernel = Kernel.new(mapping()), robot = Patchy {}
+  var kernel = Kernel.new(mapping()), robot = Bench {}
   kernel.simulate(edit robot, 61, slow_from_20)
   kernel.simulate(edit robot, 91, _ => 1)
   expect kernel.motor_stop("wheel") == MotorStop { time: 60, cause: :task("map") }
@@ -70,7 +71,7 @@ test "a stop for a task holds once the task has recovered, until a restart" {
 }
 
 test "if a sensor's age is over the limit at the same update, the stop names the sensor" {
-  var kernel = Kernel.new(mapping()), robot = Patchy { dead_from: 40 }
+  var kernel = Kernel.new(mapping()), robot = Bench { dead_from: 40 }
   kernel.simulate(edit robot, 71, slow_from_20)
   expect kernel.motor_stop("wheel") == MotorStop { time: 60, cause: :sensor("encoder") }
 }
@@ -79,7 +80,7 @@ test "a task that can't reach the motor never stops it" {
   var design = steering()
   design.tasks.push(busy("logger", 10, priority: -1))
   if each(false, true) { design.tasks[1].reads = ["speed", "power"] }
-  var kernel = Kernel.new(design), robot = Patchy {}
+  var kernel = Kernel.new(design), robot = Bench {}
   kernel.simulate(edit robot, 1001, work => if work.task == 1 { 12 } else { 1 })
   expect kernel.task_reports()[1].late == 100 and kernel.motor_stop("wheel") is none
 }
@@ -99,7 +100,7 @@ test "the stop names the task that has been overdue longest, and the first decla
 
   design.tasks[1].reads = ["way"]
   design.motors[0].offset = 100
-  var kernel = Kernel.new(design), robot = Patchy {}
+  var kernel = Kernel.new(design), robot = Bench {}
   kernel.simulate(edit robot, 101, slow_from_20)
   expect kernel.motor_stop("wheel") == MotorStop { time: 100, cause: :task(name) }
 }
@@ -108,7 +109,7 @@ test "an overdue task doesn't stop a motor with no limit, or one whose limit it'
   var design = mapping()
   design.motors.push(Motor { name: "dial", reads: "power", period: 10 })
   design.motors.push(Motor { ..steering(limit: 40).motors[0], name: "arm" })
-  var kernel = Kernel.new(design), robot = Patchy {}
+  var kernel = Kernel.new(design), robot = Bench {}
   kernel.simulate(edit robot, 71, slow_from_20)
   expect ["wheel", "dial", "arm"].map(name => kernel.motor_stop(name)?.time) == [60, none, none]
 }

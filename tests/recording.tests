@@ -1,6 +1,7 @@
 import letkernel { Design, Kernel, LateJob }
+import ./helpers/bench { Bench }
 import ./helpers/rig { busy }
-import ./helpers/summing { Bench, one_slow_job, summing, summing_recording }
+import ./helpers/summing { one_slow_job, summing, summing_recording }
 
 test "a recording ends at the present instant or the limit, and lists the late jobs before that" {
   (limit, end, is_listed) = each((100, 51, true), (31, 31, true), (30, 30, false), (0, 0, false))

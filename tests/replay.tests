@@ -2,9 +2,10 @@ import letkernel {
   AgeRange, Channel, DataAge, Design, Difference, Job, Kernel, Motor, Outputs, Recording, Replay,
   Sensor, Task, TaskReport, Ticks,
 }
+import ./helpers/bench { Bench }
 import ./helpers/live { run_live }
 import ./helpers/rig { add_up, busy }
-import ./helpers/summing { Bench, summing, summing_recording }
+import ./helpers/summing { summing, summing_recording }
 
 // Replays up to `until`, and returns the first value of each update that this motor gets on the
 // way.

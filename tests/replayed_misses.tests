@@ -1,5 +1,6 @@
 import letkernel { Channel, Design, Difference, Kernel, Recording, Sensor, Ticks }
-import ./helpers/steering { Patchy, replayed, steering }
+import ./helpers/bench { Bench }
+import ./helpers/steering { replayed, steering }
 
 // Records a run until 81 that misses these samples, and restarts the wheel at 60. It also returns
 // what the wheel got.
@@ -8,7 +9,7 @@ fn recorded(
   limit: Ticks = 100,
   design: Design = steering(),
 ) -> (Recording, List<Int>) {
-  var kernel = Kernel.new(design), robot = Patchy { missed: copy missed }
+  var kernel = Kernel.new(design), robot = Bench { missed: copy missed }
   kernel.record(limit)
   kernel.simulate(edit robot, 60, _ => 1)
   kernel.restart("wheel")

@@ -1,10 +1,11 @@
 import letkernel { Channel, Design, Kernel, Motor, Part, Recording, Replay, Sensor }
+import ./helpers/bench { Bench }
 import ./helpers/rig { busy }
-import ./helpers/steering { Patchy, replayed, slow_at, steering }
+import ./helpers/steering { replayed, slow_at, steering }
 
 // Records a run until 61, in which the jobs 20 and 30 are late.
 fn recorded(design: Design = steering()) -> Recording {
-  var kernel = Kernel.new(design), robot = Patchy {}
+  var kernel = Kernel.new(design), robot = Bench {}
   kernel.record(61)
   kernel.simulate(edit robot, 61, work => slow_at(work, [20, 30]))
   kernel.recording()

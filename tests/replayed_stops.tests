@@ -1,6 +1,6 @@
 import letkernel { Design, Difference, Kernel, Recording, Ticks }
+import ./helpers/bench { Bench }
 import ./helpers/steering { replayed, slow_at, steering }
-import ./helpers/summing { Bench }
 
 // Records a run until 71, in which the wheel stops at 40, and is restarted at each of these times.
 fn recorded(restart_times: [Ticks], limit: Ticks = 100, design: Design = steering()) -> Recording {

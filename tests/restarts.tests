@@ -1,6 +1,6 @@
 import letkernel { Kernel, Motor, MotorStop }
+import ./helpers/bench { Bench }
 import ./helpers/steering { slow_at, steering }
-import ./helpers/summing { Bench }
 
 test "restarting a motor that isn't stopped does nothing" {
   var design = steering()

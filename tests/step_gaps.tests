@@ -1,9 +1,10 @@
 import letkernel { Channel, Design, Kernel, Motor, PositiveTicks, Replay, Sensor, Task, Ticks }
 import random
+import ./helpers/bench { Bench }
 import ./helpers/clocks { ScriptedClock }
 import ./helpers/model { run_model_by_clock }
 import ./helpers/rig { busy }
-import ./helpers/steering { Patchy, steering }
+import ./helpers/steering { steering }
 
 // The encoder has a period of 10, and an urgent logger declares its step.
 fn logging(step: PositiveTicks, wheel_offset: Ticks, wheel_period: PositiveTicks = 10) -> Design {
@@ -31,13 +32,13 @@ test "devices of different periods can together leave a step no room, and that's
   var design = logging(6, 5, wheel_period: 20)
   design.motors.push(Motor { name: "arm", reads: "power", period: 40, offset: 15 })
   design.motors.push(Motor { name: "leg", reads: "power", period: 40, offset: 35 })
-  var kernel = Kernel.new(design), robot = Patchy {}, clock = ScriptedClock {}
+  var kernel = Kernel.new(design), robot = Bench {}, clock = ScriptedClock {}
   kernel.run(edit robot, 1001, edit clock)
   expect kernel.task_reports().map(report => report.late) == [100, 10]
 }
 
 test "a replay refuses a step that fits no gap too" {
-  var kernel = Kernel.new(logging(5, 5)), robot = Patchy {}
+  var kernel = Kernel.new(logging(5, 5)), robot = Bench {}
   kernel.record(100)
   kernel.simulate(edit robot, 100, _ => 1)
   expect Replay.new(logging(6, 5), kernel.recording()) fails :step_too_long("logger")

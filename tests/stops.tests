@@ -1,9 +1,9 @@
 import letkernel {
   AgeLimit, AgeRange, Channel, Design, Kernel, Motor, MotorError, MotorStop, Sensor,
 }
+import ./helpers/bench { Bench }
 import ./helpers/clocks { ScriptedClock }
 import ./helpers/steering { slow_at, steering }
-import ./helpers/summing { Bench }
 
 // Returns the kernel, and what its motors got.
 fn simulated(design: Design, until: Int, slow_jobs: [Int]) -> (Kernel, List<Int>) {

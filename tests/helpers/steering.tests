@@ -1,7 +1,6 @@
 // A small design whose motor has an age limit: a task steers a wheel by an encoder's readings.
 import letkernel {
-  AgeLimit, Channel, Design, Device, Job, Motor, Outputs, Recording, Replay, Robot, Sensor, Task,
-  Ticks, Work,
+  AgeLimit, Channel, Design, Job, Motor, Outputs, Recording, Replay, Sensor, Task, Ticks, Work,
 }
 
 fn steer(job: Job, edit outputs: Outputs) { outputs.at(0)[0] = job.input(0)[0] + 100 }
@@ -21,19 +20,6 @@ pub fn steering(limit: Int = 20) -> Design {
 // The jobs with these releases are late.
 pub fn slow_at(work: Work, releases: [Int]) -> Ticks {
   if releases.has(work.job * 10) { 12 } else { 1 }
-}
-
-// Each sensor reads the instant that it's told, except at the `missed` ones and from `dead_from`
-// on. The first value of each motor update is kept.
-pub data Patchy { missed: List<Int> = [], dead_from: Int = Int.max_value(), driven: List<Int> = [] }
-
-pub Patchy is Robot {
-  fn has_reading(edit self, _sensor: Device, time: Ticks) -> Bool {
-    time < @dead_from and not @missed.has(time)
-  }
-
-  fn sample(edit self, _sensor: Device, time: Ticks, edit values: [Int]) { values.fill(time) }
-  fn drive(edit self, _motor: Device, _time: Ticks, values: [Int]) { @driven.push(values[0]) }
 }
 
 // Returns the replay at its end, and what its motors got.

@@ -1,7 +1,6 @@
 // A small design whose runs the tests record and replay: a task adds up an encoder's readings.
-import letkernel {
-  Channel, Design, Device, Kernel, Motor, Recording, Robot, Sensor, Task, Ticks, Work,
-}
+import letkernel { Channel, Design, Kernel, Motor, Recording, Sensor, Task, Ticks, Work }
+import ./bench { Bench }
 import ./rig { add_up }
 
 pub fn summing() -> Design {
@@ -19,14 +18,6 @@ pub fn summing() -> Design {
     ],
     motors: [Motor { name: "wheel", reads: "total", period: 10 }],
   }
-}
-
-// Each sensor reads the instant that it's told, and the first value of each motor update is kept.
-pub data Bench { driven: List<Int> = [] }
-
-pub Bench is Robot {
-  fn sample(edit self, _sensor: Device, time: Ticks, edit values: [Int]) { values.fill(time) }
-  fn drive(edit self, _motor: Device, _time: Ticks, values: [Int]) { @driven.push(values[0]) }
 }
 
 // The job that's released at 20 is late.
