@@ -1,21 +1,7 @@
-import letkernel { Channel, Design, Difference, Kernel, Recording, Sensor, Ticks }
-import ./helpers/bench { Bench }
-import ./helpers/steering { replayed, steering }
+import letkernel { Channel, Difference, Recording, Sensor }
+import ./helpers/steering { Trial, recorded, recorded_run, replayed, steering }
 
-// Records a run until 81 that misses these samples, and restarts the wheel at 60. It also returns
-// what the wheel got.
-fn recorded(
-  missed: [Int],
-  limit: Ticks = 100,
-  design: Design = steering(),
-) -> (Recording, List<Int>) {
-  var kernel = Kernel.new(design), robot = Bench { missed: copy missed }
-  kernel.record(limit)
-  kernel.simulate(edit robot, 60, _ => 1)
-  kernel.restart("wheel")
-  kernel.simulate(edit robot, 81, _ => 1)
-  (kernel.recording(), robot.driven)
-}
+const outage = Trial { until: 81, missed: [30, 40], restarts: [60] }
 
 // Users have files with this layout, so it has to stay readable.
 const saved_text = `{"letkernel_recording":3,"end":81,"sensors":[`
@@ -28,7 +14,7 @@ const saved_text = `{"letkernel_recording":3,"end":81,"sensors":[`
   + `"restarts":[false,false,false,false,false,false,true,false,false]}]}`
 
 test "a recording's text has the missed samples, and a replay misses the same ones" {
-  (recording, driven) = recorded([30, 40])
+  (recording, driven) = recorded_run(outage, steering(), limit: 100)
   expect driven == [0, 100, 110, 120, 120, -1, 150, 160, 170]
   expect recording.to_text() == saved_text
 
@@ -46,17 +32,17 @@ test "a replay judges the missed samples by its own limit" {
 test "a sample that's missed in a replay keeps the first value of the replay's own design" {
   var design = steering()
   design.channels[0].initial = [7]
-  expect replayed(design, recorded([0], limit: 21).0).1 == [0, 107, 110]
+  expect replayed(design, recorded(Trial { ..outage, missed: [0] }, limit: 21)).1 == [0, 107, 110]
 }
 
 test "a recording that ends before any sample is missed keeps the earlier layouts" {
   var design = steering()
   version = each(1, 2)
   if version == 1 { design.motors[0].age_limit = none }
-  text = recorded([30, 40], 30, design).0.to_text()
+  text = recorded(outage, design, limit: 30).to_text()
   expect text.starts_with(`{"letkernel_recording":` + "{version},") and not text.contains("missed")
 
-  longer = recorded([30, 40], 31, design).0.to_text()
+  longer = recorded(outage, design, limit: 31).to_text()
   expect longer.starts_with(`{"letkernel_recording":3,`) and Recording.from_text(longer) succeeds
 }
 
@@ -64,7 +50,7 @@ test "only a sensor that missed a sample has a list of them, even if it has no v
   var design = steering()
   design.channels.push(Channel { name: "beat", initial: [] })
   design.sensors.push(Sensor { name: "pulse", writes: "beat", period: 50, offset: 5 })
-  text = recorded([55], design: design).0.to_text()
+  text = recorded(Trial { ..outage, missed: [55] }, design).to_text()
   expect text.count("missed") == 1 and text.contains(`"values":[],"missed":[false,true]`)
 }
 

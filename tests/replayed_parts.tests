@@ -1,18 +1,11 @@
-import letkernel { Channel, Design, Kernel, Motor, Part, Recording, Replay, Sensor }
-import ./helpers/bench { Bench }
+import letkernel { Channel, Motor, Part, Replay, Sensor }
 import ./helpers/rig { busy }
-import ./helpers/steering { replayed, slow_at, steering }
+import ./helpers/steering { Trial, recorded, replayed, steering }
 
-// Records a run until 61, in which the jobs 20 and 30 are late.
-fn recorded(design: Design = steering()) -> Recording {
-  var kernel = Kernel.new(design), robot = Bench {}
-  kernel.record(61)
-  kernel.simulate(edit robot, 61, work => slow_at(work, [20, 30]))
-  kernel.recording()
-}
+const stall = Trial { until: 61, slow: [20, 30] }
 
 test "a design's own replay lists nothing, and counts the updates that it has compared so far" {
-  var replay = Replay.new(steering(), recorded())
+  var replay = Replay.new(steering(), recorded(stall))
   expect replay.new_parts().is_empty() and replay.ignored_parts().is_empty()
   for (until, count) in [(0, 0), (25, 3), (61, 7)] {
     replay.run(until, (_, _, _) => {})
@@ -24,7 +17,7 @@ test "a replay says that a renamed task and motor are new, and that it compared 
   var design = steering()
   design.tasks[0].name = "drive"
   design.motors[0].name = "left"
-  (replay, _) = replayed(design, recorded())
+  (replay, _) = replayed(design, recorded(stall))
   expect replay.new_parts() == [:task("drive"), :motor("left")]
   expect replay.ignored_parts() == [:task("steer"), :motor("wheel")]
   expect replay.compared_count() == 0 and replay.difference_count() == 0
@@ -33,7 +26,7 @@ test "a replay says that a renamed task and motor are new, and that it compared 
 test "with only its task renamed, a motor is still compared" {
   var design = steering()
   design.tasks[0].name = "drive"
-  (replay, _) = replayed(design, recorded())
+  (replay, _) = replayed(design, recorded(stall))
   expect replay.new_parts() == [:task("drive")] and replay.ignored_parts() == [:task("steer")]
   expect replay.compared_count() == 7 and replay.difference_count() == 4
 }
@@ -48,7 +41,7 @@ test "the lists are ready before any replaying, in their own orders, and tell ki
     after.motors.push(Motor { name, reads: "power", period: 10 })
   }
 
-  replay = Replay.new(after, recorded(before))
+  replay = Replay.new(after, recorded(stall, before))
   expect replay.new_parts() == [:task("z2"), :task("a2"), :motor("z"), :motor("a")]
   expect replay.ignored_parts() == [:sensor("z"), :sensor("a"), :motor("z2"), :motor("a2")]
 }

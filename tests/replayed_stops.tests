@@ -1,18 +1,9 @@
-import letkernel { Design, Difference, Kernel, Recording, Ticks }
-import ./helpers/bench { Bench }
-import ./helpers/steering { replayed, slow_at, steering }
+import letkernel { Difference, Kernel, Recording, Ticks }
+import ./helpers/steering { Trial, recorded, replayed, steering }
 
-// Records a run until 71, in which the wheel stops at 40, and is restarted at each of these times.
-fn recorded(restart_times: [Ticks], limit: Ticks = 100, design: Design = steering()) -> Recording {
-  var kernel = Kernel.new(design), bench = Bench {}
-  kernel.record(limit)
-  for time in restart_times {
-    kernel.simulate(edit bench, time, work => slow_at(work, [20, 30]))
-    kernel.restart("wheel")
-  }
-
-  kernel.simulate(edit bench, 71, work => slow_at(work, [20, 30]))
-  kernel.recording()
+// The wheel stops at 40, and is restarted at each of these times.
+fn stall(restarts: [Ticks]) -> Trial {
+  Trial { until: 71, slow: [20, 30], restarts: copy restarts }
 }
 
 // Users have files with this layout, so it has to stay readable.
@@ -25,7 +16,7 @@ const saved_text = `{"letkernel_recording":2,"end":71,"sensors":[`
   + `"restarts":[false,false,false,false,false,false,true,false]}]}`
 
 test "a recording's text has the safe values and the restarts, and reads back" {
-  expect recorded([each(51, 60)]).to_text() == saved_text
+  expect recorded(stall([each(51, 60)])).to_text() == saved_text
   expect Recording.from_text(saved_text).to_text() == saved_text
 }
 
@@ -43,36 +34,38 @@ test "text whose restarts no run could have written is refused" {
 
 test "a replay stops and restarts a motor as the run did" {
   (time, last_values) = each((50, [140, 150, 160]), (51, [-1, 150, 160]), (71, [-1, -1, -1]))
-  (replay, driven) = replayed(steering(), Recording.from_text(recorded([time]).to_text()))
+  (replay, driven) = replayed(steering(), Recording.from_text(recorded(stall([time])).to_text()))
   expect driven[..5] == [0, 100, 110, 110, -1] and driven[5..] == last_values
   expect replay.difference_count() == 0
 }
 
 test "a restart that does nothing isn't recorded" {
-  expect recorded([0, 31, 51, 51, 61]).to_text() == saved_text
+  expect recorded(stall([0, 31, 51, 51, 61])).to_text() == saved_text
 }
 
 test "a restart is recorded only if the update after it is" {
   limit = each(0, 45, 51, 55, 60)
-  expect recorded([51], limit).to_text() == recorded([], limit).to_text()
-  expect replayed(steering(), recorded([51], limit: 61)).1 == [0, 100, 110, 110, -1, -1, 150]
+  expect recorded(stall([51]), limit: limit).to_text()
+    == recorded(stall([]), limit: limit).to_text()
+  expect replayed(steering(), recorded(stall([51]), limit: 61)).1 == [0, 100, 110, 110, -1, -1, 150]
 }
 
 test "a replay with no limit shows what the channel held" {
   var design = steering()
   design.motors[0].age_limit = none
-  (replay, driven) = replayed(design, recorded([51]))
+  (replay, driven) = replayed(design, recorded(stall([51])))
   expect driven == [0, 100, 110, 110, 110, 140, 150, 160] and replay.difference_count() == 2
 }
 
 test "a replay with a tighter limit has the same restarts" {
-  expect replayed(steering(limit: 10), recorded([51])).1 == [0, 100, 110, -1, -1, -1, 150, 160]
+  expect replayed(steering(limit: 10), recorded(stall([51]))).1
+    == [0, 100, 110, -1, -1, -1, 150, 160]
 }
 
 test "a limit can be tried on a recording that had none" {
   var design = steering()
   design.motors[0].age_limit = none
-  (replay, driven) = replayed(steering(), recorded([51], design: design))
+  (replay, driven) = replayed(steering(), recorded(stall([51]), design))
   expect driven == [0, 100, 110, 110, -1, -1, -1, -1]
   expect replay.first_difference()
     == Difference { time: 40, motor: "wheel", position: 0, recorded: 110, replayed: -1 }
