@@ -1,7 +1,7 @@
 import letkernel { Design, Kernel, PositiveTicks }
 import random { Rng }
 import ./helpers/clocks { ScriptedClock }
-import ./helpers/model { Outcome, event_count, run_model, run_model_by_clock }
+import ./helpers/model { Outcome, arrived_ages, event_count, run_model, run_model_by_clock }
 import ./helpers/worlds {
   Jitter, Recorder, random_design, random_design_with_steps, random_outages,
 }
@@ -112,9 +112,7 @@ fn expect_outcome(kernel: Kernel, robot: Recorder, expected: Outcome) {
   expect kernel.task_reports() == expected.reports
   expect kernel.worst_lag == expected.worst_lag
     and kernel.worst_device_lag == expected.worst_device_lag
-
-  arrived = kernel.data_ages().filter(age => age.newest_sample is not none)
-  expect Map.of(arrived, age => ((age.motor, age.sensor), age)) == expected.ages
+  expect arrived_ages(kernel.data_ages()) == expected.ages
 }
 
 // Returns what the motors got, or none if a job was late.

@@ -1,8 +1,8 @@
 import letkernel { Design, Device, Difference, Kernel, Part, Recording, Replay, Robot, Ticks }
 import random { Rng }
-import ./helpers/clocks { ScriptedClock }
+import ./helpers/clocks { stalling_clock }
 import ./helpers/live { run_live }
-import ./helpers/model { Outcome, replay_model, run_model }
+import ./helpers/model { Outcome, arrived_ages, replay_model, run_model }
 import ./helpers/worlds {
   Jitter, Recorder, changed_design, mix, random_design, random_design_with_steps,
 }
@@ -48,11 +48,7 @@ test "any run replays with the same commands, reports and ages, however it was r
   }
 
   jitter = Jitter { seed, most: rng.below(5) }
-  var clock = ScriptedClock {
-    delays: List.filled_by(2000, _ => if rng.below(15) == 0 { rng.below(12) } else { 0 }),
-    oversleeps: List.filled_by(200, _ => rng.below(7) - 3),
-  }
-
+  var clock = stalling_clock(edit rng)
   var kernel = Kernel.new(design)
   var robot = Noisy { rng: random.new(seed), percent_missed: each(0, rng.below(101)) }
   kernel.record(run_length + rng.below(2) * rng.below(50))
@@ -186,8 +182,7 @@ test "any changed design replays as the plain model does" {
     var replay = Replay.new(changed, kernel.recording())
     expect replay_in_parts(edit replay, limit, edit rng).updates == expected.updates
     expect replay.task_reports() == expected.reports
-    arrived = replay.data_ages().filter(age => age.newest_sample is not none)
-    expect Map.of(arrived, age => ((age.motor, age.sensor), age)) == expected.ages
+    expect arrived_ages(replay.data_ages()) == expected.ages
 
     all = differences(changed, recorded, expected)
     expect replay.difference_count() == all.size and replay.first_difference() == all.first()

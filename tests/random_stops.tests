@@ -1,9 +1,8 @@
-import letkernel {
-  AgeLimit, Design, Device, Job, Kernel, MotorStop, Outputs, Recording, Replay, Robot, Ticks,
-}
+import letkernel { AgeLimit, Design, Job, Kernel, MotorStop, Outputs, Recording, Replay, Robot }
 import random { Rng }
-import ./helpers/clocks { ScriptedClock }
+import ./helpers/clocks { stalling_clock }
 import ./helpers/model { Restart, replay_model, run_model, run_model_by_clock }
+import ./helpers/tracer { Tracer }
 import ./helpers/worlds {
   Jitter, Outages, Recorder, changed_design, design_with_hidden_routes, random_design,
   random_outages, reaches, with_age_limits,
@@ -120,11 +119,7 @@ test "they do in real time too, with stalls, and the run replays with the same c
   var rng = random.new(seed)
   design = with_age_limits(random_design(edit rng), edit rng)
   restarts = random_restarts(design, edit rng)
-  var clock = ScriptedClock {
-    delays: List.filled_by(2000, _ => if rng.below(15) == 0 { rng.below(12) } else { 0 }),
-    oversleeps: List.filled_by(200, _ => rng.below(7) - 3),
-  }
-
+  var clock = stalling_clock(edit rng)
   var model_clock = copy clock
   stops = restarts.map(restart => restart.time) + [run_length]
   outages = random_outages(design, run_length, edit rng)
@@ -215,25 +210,6 @@ fn keep_newest(job: Job, edit outputs: Outputs, input_count: Int, output_count: 
   }
 }
 
-// Keeps the values of each motor's latest update. In an outage it fills in nothing.
-data Tracer { outages: Outages, latest: Map<Text, List<Int>> = Map() }
-
-Tracer is Robot {
-  fn has_reading(edit self, sensor: Device, time: Ticks) -> Bool {
-    not @outages.has((sensor.name, time))
-  }
-
-  fn sample(edit self, sensor: Device, time: Ticks, edit values: [Int]) {
-    if not @has_reading(sensor, time) { return }
-    values.fill(unreached)
-    values[sensor.index] = time
-  }
-
-  fn drive(edit self, motor: Device, _time: Ticks, values: [Int]) {
-    @latest[motor.name] = copy values
-  }
-}
-
 test "no motor with a limit is driven on data that's older, even if it's always restarted" (
   seed: u32,
 ) {
@@ -252,13 +228,13 @@ test "no motor with a limit is driven on data that's older, even if it's always 
   design = with_age_limits(traced, edit rng)
   jitter = Jitter { seed, most: rng.below(4) }
   var kernel = Kernel.new(design)
-  var robot = Tracer { outages: random_outages(design, run_length, edit rng) }
+  var robot = Tracer { blank: unreached, outages: random_outages(design, run_length, edit rng) }
   for now in 0..run_length {
     robot.latest.clear()
     kernel.simulate(edit robot, now + 1, work => jitter.of(work))
     for motor in design.motors {
       limit = motor.age_limit else continue
-      values = robot.latest.get(motor.name) else continue
+      (_, values) = robot.latest.get(motor.name) else continue
       expect values == limit.safe_values
         or values.all(newest => newest == unreached or now - newest <= limit.ticks)
       kernel.restart(motor.name)

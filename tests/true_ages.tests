@@ -1,8 +1,9 @@
 // Compares the oldest ages with the data itself, with no model of the kernel's rule. A value has a
 // place for each sensor, which holds the time of the oldest sample that went into it.
-import letkernel { Channel, Design, Device, Job, Kernel, Outputs, Robot, Ticks }
+import letkernel { Channel, Design, Job, Kernel, Outputs }
 import random { Rng }
-import ./helpers/worlds { Jitter, Outages, random_design, random_outages }
+import ./helpers/tracer { Tracer }
+import ./helpers/worlds { Jitter, random_design, random_outages }
 
 const no_sample = Int.max_value()
 
@@ -54,40 +55,28 @@ fn traced_design(edit rng: Rng) -> Design {
   design
 }
 
-// Keeps the age of the oldest data in each motor's latest value, by the motor and the sensor.
-// In an outage it fills in nothing.
-data Tracer { outages: Outages, ages: Map<(Text, Text), Int> = Map() }
-
-Tracer is Robot {
-  fn has_reading(edit self, sensor: Device, time: Ticks) -> Bool {
-    not @outages.has((sensor.name, time))
-  }
-
-  fn sample(edit self, sensor: Device, time: Ticks, edit values: [Int]) {
-    if not @has_reading(sensor, time) { return }
-    values.fill(no_sample)
-    values[sensor.index] = time
-  }
-
-  fn drive(edit self, motor: Device, time: Ticks, values: [Int]) {
-    for sensor, oldest in values {
-      if oldest != no_sample { @ages[(motor.name, "s{sensor}")] = time - oldest }
-    }
-  }
-}
-
 test "the oldest age is that of the oldest data in a motor's value, whatever is late or missed" (
   seed: u32,
 ) {
   var rng = random.new(seed)
   design = traced_design(edit rng)
-  var kernel = Kernel.new(design), robot = Tracer { outages: random_outages(design, 150, edit rng) }
+  var kernel = Kernel.new(design)
+  var robot = Tracer { blank: no_sample, outages: random_outages(design, 150, edit rng) }
   jitter = Jitter { seed, most: rng.below(4) }
+
+  // The age of the oldest data in each motor's latest value, by the motor and the sensor.
+  var true_ages = Map<(Text, Text), Int>()
   for until in 1..=150 {
     kernel.simulate(edit robot, until, work => jitter.of(work))
+    for motor, (time, values) in robot.latest {
+      for sensor, oldest in values {
+        if oldest != no_sample { true_ages[(motor, "s{sensor}")] = time - oldest }
+      }
+    }
+
     reported = kernel.data_ages().filter_map(
       age => age.oldest_sample.map(range => ((age.motor, age.sensor), Int(range.latest)))
     )
-    expect Map.of_pairs(reported) == robot.ages
+    expect Map.of_pairs(reported) == true_ages
   }
 }

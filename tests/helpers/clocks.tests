@@ -1,6 +1,7 @@
 // A clock for testing runs in real time. A computation can't reach a clock, so the time that a step
 // takes passes at the reading that follows it.
 import letkernel { Ticks, TimeSource }
+import random { Rng }
 
 pub data ScriptedClock {
   time: Ticks = 0,
@@ -22,5 +23,13 @@ pub ScriptedClock is TimeSource {
   fn wait_until(edit self, time: Ticks) {
     @time = max(@time, time + (@oversleeps.get(@waits) else 0))
     @waits += 1
+  }
+}
+
+// It stalls now and then, and its waits end up to 3 ticks early or late.
+pub fn stalling_clock(edit rng: Rng) -> ScriptedClock {
+  ScriptedClock {
+    delays: List.filled_by(2000, _ => if rng.below(15) == 0 { rng.below(12) } else { 0 }),
+    oversleeps: List.filled_by(200, _ => rng.below(7) - 3),
   }
 }

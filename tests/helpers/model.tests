@@ -23,6 +23,12 @@ pub data Outcome {
   restarts: List<Restart> = [],
 }
 
+// Returns a kernel's or a replay's ages in the form that an Outcome has.
+pub fn arrived_ages(ages: [DataAge]) -> Map<(Text, Text), DataAge> {
+  arrived = ages.filter(age => age.newest_sample is not none)
+  Map.of(arrived, age => ((age.motor, age.sensor), age))
+}
+
 // A restart between a call that runs until `time` and the next call.
 pub data Restart { time: Int, motor: Text }
 
