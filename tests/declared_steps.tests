@@ -92,8 +92,8 @@ test "steps that keep to their lengths delay no device, and change no command un
   for _ in 0..200 {
     design = random_design_with_steps(edit rng)
     durations = design.tasks.map(task => Ticks(rng.below((task.longest_step else 0) + 1)))
-    stops = (List.filled_by(rng.below(20), _ => Ticks(rng.below(150))) + [150]).sorted()
-    (kernel, robot) = run_live(design, durations, stops)
+    call_ends = (List.filled_by(rng.below(20), _ => Ticks(rng.below(150))) + [150]).sorted()
+    (kernel, robot) = run_live(design, durations, call_ends)
     expect robot.worst_delay == 0 and kernel.task_reports().all(report => report.overruns == 0)
     if kernel.task_reports().any(report => report.late > 0) { continue }
 

@@ -72,13 +72,13 @@ test "any design runs in real time as the model does, with stalls and inexact wa
     oversleeps: List.filled_by(200, _ => rng.below(2) * (rng.below(7) - 3)),
   }
 
-  stops = (List.filled_by(rng.below(6), _ => rng.below(run_length)) + [run_length]).sorted()
+  call_ends = (List.filled_by(rng.below(6), _ => rng.below(run_length)) + [run_length]).sorted()
   var kernel = Kernel.new(design)
   var robot = Recorder {}
   var clock = copy script
   var model_clock = copy script
-  for until in stops { kernel.run(edit robot, until, edit clock) }
-  expect_outcome(kernel, robot, run_model_by_clock(design, edit model_clock, stops))
+  for until in call_ends { kernel.run(edit robot, until, edit clock) }
+  expect_outcome(kernel, robot, run_model_by_clock(design, edit model_clock, call_ends))
 }
 
 test "if each step takes a tick, a run in real time has a simulation's late jobs and commands" {

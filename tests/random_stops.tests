@@ -121,13 +121,13 @@ test "they do in real time too, with stalls, and the run replays with the same c
   restarts = random_restarts(design, edit rng)
   var clock = stalling_clock(edit rng)
   var model_clock = copy clock
-  stops = restarts.map(restart => restart.time) + [run_length]
+  call_ends = restarts.map(restart => restart.time) + [run_length]
   outages = random_outages(design, run_length, edit rng)
-  expected = run_model_by_clock(design, edit model_clock, stops, restarts, outages)
+  expected = run_model_by_clock(design, edit model_clock, call_ends, restarts, outages)
 
   var kernel = Kernel.new(design), robot = Recorder { outages }
   kernel.record(run_length)
-  for index, until in stops {
+  for index, until in call_ends {
     kernel.run(edit robot, until, edit clock)
     if restarts.get(index) is some(restart) { kernel.restart(restart.motor) }
   }

@@ -73,19 +73,19 @@ StepClock is TimeSource {
   }
 }
 
-// Runs up to each of `stops` in turn. `durations` says how long each task's steps take. With a
+// Runs up to each of `call_ends` in turn. `durations` says how long each task's steps take. With a
 // limit, the run is recorded.
 pub fn run_live(
   design: Design,
   durations: [Ticks],
-  stops: [Ticks],
+  call_ends: [Ticks],
   limit: Ticks? = none,
 ) -> (Kernel, LiveRobot) {
   var kernel = Kernel.new(design), robot = LiveRobot {}
   var clock = StepClock { model: Model.new(design), durations: copy durations }
   if limit is some(end) { kernel.record(end) }
   with Present = Dial {} {
-    for until in stops {
+    for until in call_ends {
       clock.until = until
       clock.free_readings += 1
       kernel.run(edit robot, until, edit clock)

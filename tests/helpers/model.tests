@@ -111,17 +111,18 @@ pub fn replay_model(design: Design, recorded: Outcome, until: Int) -> Outcome {
   model.outcome
 }
 
-// Runs in real time, up to each of `stops` in turn. It reads the clock at the start of each run,
-// and after each event, step and wait, so a script gives it the same delays as it gives the kernel.
+// Runs in real time, up to each of `call_ends` in turn. It reads the clock at the start of each
+// run, and after each event, step and wait, so a script gives it the same delays as it gives the
+// kernel.
 pub fn run_model_by_clock(
   design: Design,
   edit clock: ScriptedClock,
-  stops: [Int],
+  call_ends: [Int],
   restarts: [Restart] = [],
   outages: Outages = Set(),
 ) -> Outcome {
   var model = Model.new(design, outages), instant = 0
-  for until in stops {
+  for until in call_ends {
     var time = clock.now()
     while instant < until or time < until {
       if instant <= time {
