@@ -25,6 +25,13 @@ test "a motor that no sensor can reach is refused, but only if it has a limit" {
   expect Kernel.new(design) succeeds
 }
 
+test "a motor with no sensor and the wrong number of safe values is refused for the values" {
+  var design = steering()
+  design.tasks[0].reads = []
+  design.motors[0].age_limit = AgeLimit { ticks: 20, safe_values: [-1, -1] }
+  expect Kernel.new(design) fails :wrong_safe_value_count("wheel")
+}
+
 test "a loop of tasks reaches a motor only if a sensor feeds it" {
   var design = steering()
   design.channels.push(Channel { name: "plan" })

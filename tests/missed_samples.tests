@@ -1,6 +1,7 @@
-import letkernel { AgeRange, Channel, Design, Kernel, Motor, MotorStop, Sensor }
+import letkernel { AgeRange, Channel, Design, Kernel, Motor, MotorStop, Sensor, Task }
 import ./helpers/bench { Bench }
 import ./helpers/clocks { ScriptedClock }
+import ./helpers/rig { busy }
 import ./helpers/steering { steering }
 
 test "a sensor that has no more readings stops the motor, in real time too" {
@@ -45,4 +46,20 @@ test "a channel with just one slot keeps its value through missed samples" {
   var kernel = Kernel.new(design), robot = Bench { missed: [20, 30] }
   kernel.simulate(edit robot, 41, _ => 1)
   expect robot.driven == [0, 10, 10, 10, 40]
+}
+
+test "a missed sample still holds a declared step back, and its delay counts in the lag" {
+  design = Design {
+    channels: [Channel { name: "speed" }],
+    sensors: [Sensor { name: "encoder", writes: "speed", period: 10 }],
+    tasks: [Task { ..busy("logger", 40), offset: 8, longest_step: 7 }],
+    motors: [Motor { name: "wheel", reads: "speed", period: 100 }],
+  }
+
+  (oversleep, response) = each((0, 2), (1, 3))
+  var kernel = Kernel.new(design), robot = Bench { dead_from: 0 }
+  var clock = ScriptedClock { oversleeps: List.filled(20, oversleep) }
+  kernel.run(edit robot, 49, edit clock)
+  expect kernel.task_reports()[0].worst_response == response
+  expect kernel.worst_device_lag == oversleep
 }

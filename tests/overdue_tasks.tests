@@ -114,6 +114,19 @@ test "an overdue task doesn't stop a motor with no limit, or one whose limit it'
   expect ["wheel", "dial", "arm"].map(name => kernel.motor_stop(name)?.time) == [60, none, none]
 }
 
+test "a task that's renamed in a replay is never overdue, so its motor isn't stopped" {
+  var design = mapping(), kernel = Kernel.new(mapping()), robot = Bench {}
+  kernel.record(71)
+  kernel.simulate(edit robot, 71, slow_from_20)
+  expect kernel.motor_stop("wheel")?.time == 60
+
+  design.tasks[1].name = "chart"
+  (replay, driven) = replayed(design, kernel.recording())
+  expect driven == [0, 100, 100, 110, 120, 130, 140, 150]
+  expect replay.compared_count() == 8 and replay.difference_count() == 4
+  expect replay.first_difference()?.time == 40
+}
+
 // This was recorded before tasks were judged, so its wheel was never stopped.
 const older_text = `{"letkernel_recording":2,"end":71,"sensors":[`
   + `{"name":"encoder","period":10,"offset":0,"width":1,"values":[0,10,20,30,40,50,60,70]}],`

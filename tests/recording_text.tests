@@ -47,6 +47,28 @@ test "text that no run could have written is refused" {
   expect Recording.from_text(saved_text.replace(right, wrong)) fails :bad_text(_)
 }
 
+test "a refusal says what's wrong with the text" {
+  twin = `{"name":"wheel","period":10,"offset":99,"width":1,"values":[]},`
+  (right, wrong, expected) = each(
+    ("40,50]", "40]", "a sensor has the wrong number of values"),
+    ("false,", "", "a task has the wrong number of jobs"),
+    ("40,80]", "40]", "a motor has the wrong number of values"),
+    ("40,80]", `40,80],"restarts":[]`, "a motor has the wrong number of restarts"),
+    ("40,50]", `40,50],"restarts":[]`, "a sensor can't be restarted"),
+    (
+      "40,50]",
+      `40,50],"missed":[]`,
+      "a sensor has the wrong number of entries for its missed samples",
+    ),
+    ("40,80]", `40,80],"missed":[]`, "a motor can't miss a sample"),
+    (`recording":1`, `recording":2`, "the layout isn't that version's"),
+    (`"motors":[`, `"motors":[` + twin, "the name wheel is there twice"),
+  )
+
+  expect Recording.from_text(saved_text.replace(right, wrong)) fails :bad_text(reason)
+    and reason == expected
+}
+
 data Extremes {}
 
 Extremes is Robot {

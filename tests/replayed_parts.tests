@@ -46,6 +46,17 @@ test "the lists are ready before any replaying, in their own orders, and tell ki
   expect replay.ignored_parts() == [:sensor("z"), :sensor("a"), :motor("z2"), :motor("a2")]
 }
 
+test "if several parts have changed, the refusal names a sensor, else a task, else a motor" {
+  var design = steering()
+  recording = recorded(Trial { until: 61 })
+  design.motors[0].period = 20
+  expect Replay.new(design, recording) fails :changed_motor("wheel")
+  design.tasks[0].period = 20
+  expect Replay.new(design, recording) fails :changed_task("steer")
+  design.sensors[0].period = 20
+  expect Replay.new(design, recording) fails :changed_sensor("encoder")
+}
+
 test "a part prints with its kind" {
   expect [Part.sensor("a"), :task("b"), :motor("c")].map(part => "{part}")
     == ["the sensor a", "the task b", "the motor c"]

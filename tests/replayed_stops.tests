@@ -1,5 +1,5 @@
 import letkernel { Difference, Kernel, Recording, Ticks }
-import ./helpers/steering { Trial, recorded, replayed, steering }
+import ./helpers/steering { Trial, recorded, recorded_run, replayed, steering }
 
 // The wheel stops at 40, and is restarted at each of these times.
 fn stall(restarts: [Ticks]) -> Trial {
@@ -60,6 +60,16 @@ test "a replay with no limit shows what the channel held" {
 test "a replay with a tighter limit has the same restarts" {
   expect replayed(steering(limit: 10), recorded(stall([51]))).1
     == [0, 100, 110, -1, -1, -1, 150, 160]
+}
+
+test "a restart that the run didn't need isn't there in a replay with a tighter limit" {
+  trial = Trial { ..stall([51]), until: 81 }
+  (recording, driven) = recorded_run(trial, steering(limit: 1000), limit: 100)
+  expect driven == [0, 100, 110, 110, 110, 140, 150, 160, 170]
+
+  (replay, driven_again) = replayed(steering(), recording)
+  expect driven_again == [0, 100, 110, 110, -1, -1, -1, -1, -1]
+  expect replay.compared_count() == 9 and replay.difference_count() == 5
 }
 
 test "a limit can be tried on a recording that had none" {

@@ -1,5 +1,6 @@
 import letkernel { Kernel, Motor, MotorStop }
 import ./helpers/bench { Bench }
+import ./helpers/rig { add_up }
 import ./helpers/steering { slow_at, steering }
 
 test "restarting a motor that isn't stopped does nothing" {
@@ -49,4 +50,15 @@ test "restarting an unknown motor is an error that restarts nothing, and the run
   expect kernel.restart("encoder") fails :unknown_motor("encoder")
   kernel.simulate(edit bench, 61, _ => 1)
   expect bench.driven == [0, 100, 110, 110, -1, -1, -1]
+}
+
+test "a task's memory goes on adding up while its motor is stopped" {
+  var design = steering()
+  design.tasks[0].reads.push("power")
+  design.tasks[0].compute = add_up(_, _, 2, 1)
+  var kernel = Kernel.new(design), bench = Bench {}
+  kernel.simulate(edit bench, 61, work => slow_at(work, [20, 30]))
+  kernel.restart("wheel")
+  kernel.simulate(edit bench, 71, work => slow_at(work, [20, 30]))
+  expect bench.driven == [0, 0, 10, 10, -1, -1, -1, 160]
 }

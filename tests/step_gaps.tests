@@ -37,6 +37,25 @@ test "devices of different periods can together leave a step no room, and that's
   expect kernel.task_reports().map(report => report.late) == [100, 10]
 }
 
+test "a step that's as long as a whole gap never starts on a clock that moves as it's read" {
+  var design = steering()
+  design.sensors[0].period = 1000
+  design.tasks[0] = Task { ..design.tasks[0], period: 1000, longest_step: 1000 }
+  design.motors[0] = Motor { ..design.motors[0], period: 1000, age_limit: none }
+  (gain, on_time, late) = each((0, 10, 0), (1, 0, 10))
+  var kernel = Kernel.new(design), robot = Bench {}
+  var clock = ScriptedClock { delays: List.filled(200, gain) }
+  kernel.run(edit robot, 10_001, edit clock)
+  expect kernel.task_reports().map(report => (report.on_time, report.late)) == [(on_time, late)]
+}
+
+test "if several steps fit no gap, the refusal names the task that was declared first" {
+  var design = steering()
+  design.tasks.push(Task { ..busy("z", 100), longest_step: 11 })
+  design.tasks.push(Task { ..busy("a", 100), longest_step: 12 })
+  expect Kernel.new(design) fails :step_too_long("z")
+}
+
 test "a replay refuses a step that fits no gap too" {
   var kernel = Kernel.new(logging(5, 5)), robot = Bench {}
   kernel.record(100)

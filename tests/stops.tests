@@ -103,6 +103,24 @@ test "a motor stops in real time too" {
   expect kernel.motor_stop("wheel") == MotorStop { time: 40, cause: :sensor("encoder") }
 }
 
+test "a late job delays its task's next ones in real time, and can stop a motor only there" {
+  var twin = Kernel.new(steering()), bench = Bench {}
+  twin.simulate(edit bench, 81, work => if work.job == 2 { 15 } else { 9 })
+  expect twin.task_reports()[0].late == 1
+  expect bench.driven == [0, 100, 110, 110, 130, 140, 150, 160, 170]
+
+  // This is how many readings come before each step's. Only the first two steps end before a wait.
+  var clock = ScriptedClock {}
+  for job, free_readings in [4, 5, 5, 4, 4, 4, 4, 4, 4] {
+    clock.delays += List.filled(free_readings, 0) + [if job == 2 { 15 } else { 9 }]
+  }
+
+  var kernel = Kernel.new(steering())
+  kernel.run(edit bench, 81, edit clock)
+  expect kernel.task_reports().map(report => (report.late, report.on_time)) == [(5, 3)]
+  expect kernel.motor_stop("wheel") == MotorStop { time: 40, cause: :sensor("encoder") }
+}
+
 test "asking about an unknown motor is an error, and the run can go on" {
   var kernel = Kernel.new(steering()), bench = Bench {}
   expect kernel.motor_stop("fan") fails :unknown_motor("fan")
