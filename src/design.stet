@@ -1,5 +1,6 @@
 // What a user declares, and the check that joins its parts by their channels' names.
 import ./job { Job, Outputs }
+import ./names { RepeatedName, check_unique, positions }
 import ./timing { PositiveTicks, Ticks, Windows, most_overlaps }
 
 // An array of integers with one writer and any number of readers. It holds `initial` until its
@@ -265,10 +266,7 @@ spec fn are_named(numbers: [Size], names: [Text], channels: [Channel]) -> Bool {
 internal fn Design.wiring(self) -> Wiring fails DesignError {
   claim if succeeds { result.is_valid() and result.follows(self) }
 
-  channels = positions(@channels.map(channel => channel.name))
-  _ = positions(@sensors.map(sensor => sensor.name))
-  _ = positions(@tasks.map(task => task.name))
-  _ = positions(@motors.map(motor => motor.name))
+  channels = @check_names() catch e { fail DesignError.duplicate_name(e.name) }
   @check_steps()
 
   sensors = @sensors.map(sensor => sensor.node(channels))
@@ -293,18 +291,18 @@ internal fn Design.wiring(self) -> Wiring fails DesignError {
   wiring
 }
 
-fn positions(names: [Text]) -> Map<Text, Size> {
+// Refuses a name that's there twice among the things of one kind. Returns the channels' positions,
+// since only channels are referred to by name.
+fn Design.check_names(self) -> Map<Text, Size> fails RepeatedName {
   claim if succeeds {
-    every name, position in result { names.get(position) == name }
+    every name, position in result { @channels.get(position)?.name == name }
   }
 
-  var found = Map<Text, Size>()
-  for position, name in names {
-    if found.has(name) { fail DesignError.duplicate_name(name) }
-    found[name] = position
-  }
-
-  found
+  channels = positions(@channels.map(channel => channel.name))
+  check_unique(@sensors.map(sensor => sensor.name))
+  check_unique(@tasks.map(task => task.name))
+  check_unique(@motors.map(motor => motor.name))
+  channels
 }
 
 fn find_channel(channels: Map<Text, Size>, name: Str) -> Size {

@@ -1,6 +1,7 @@
 // Stands in for the robot and the processor in a replay. It has the recorded tracks that match a
 // design, in that design's order, and compares each motor update with the recorded one.
 import ./exchange { Device, Robot }
+import ./names { match_names }
 import ./recording { DeviceTrack, Recording, TaskTrack }
 import ./timing { Ticks }
 
@@ -67,41 +68,52 @@ internal fn Player.new(wanted: Recording, recording: Recording) -> Player fails 
   }
 
   claim if succeeds { result.lists_unmatched(wanted, recording) }
+  claim if succeeds {
+    every part: Part {
+      result.new_parts.has(part) == (has_part(wanted, part) and not has_part(recording, part))
+        and result.ignored_parts.has(part)
+          == (has_part(recording, part) and not has_part(wanted, part))
+    }
+  }
 
-  sensors = positions(recording.sensors.map(track => track.name))
-  tasks = positions(recording.tasks.map(track => track.name))
-  motors = positions(recording.motors.map(track => track.name))
+  sensors = match_names(wanted.sensors.map(one => one.name), recording.sensors.map(one => one.name))
+  tasks = match_names(wanted.tasks.map(one => one.name), recording.tasks.map(one => one.name))
+  motors = match_names(wanted.motors.map(one => one.name), recording.motors.map(one => one.name))
   Player {
     end: recording.end,
-    sensors: wanted.sensors.map(sensor => {
-      position = sensors.get(sensor.name) else fail ReplayError.new_sensor(sensor.name)
-      track = recording.sensors[position]
+    sensors: List.filled_by(wanted.sensors.size, i => {
+      sensor = wanted.sensors[i]
+      track = recording.sensors[sensors.partners[i] else fail ReplayError.new_sensor(sensor.name)]
       if not track.matches(sensor) { fail ReplayError.changed_sensor(sensor.name) }
       track
     }),
-    tasks: wanted.tasks.map(task => {
-      track = recording.tasks[try tasks.get(task.name)]
-      if not track.matches(task) { fail ReplayError.changed_task(task.name) }
+    tasks: List.filled_by(wanted.tasks.size, i => {
+      track = recording.tasks[try tasks.partners[i]]
+      if not track.matches(wanted.tasks[i]) { fail ReplayError.changed_task(track.name) }
       track
     }),
-    motors: wanted.motors.map(motor => {
-      track = recording.motors[try motors.get(motor.name)]
-      if not track.matches(motor) { fail ReplayError.changed_motor(motor.name) }
+    motors: List.filled_by(wanted.motors.size, i => {
+      track = recording.motors[try motors.partners[i]]
+      if not track.matches(wanted.motors[i]) { fail ReplayError.changed_motor(track.name) }
       track
     }),
-    new_parts: only_in(wanted, recording),
-    ignored_parts: only_in(recording, wanted),
+    new_parts: parts_of([], tasks.only_wanted, motors.only_wanted),
+    ignored_parts: parts_of(sensors.only_offered, tasks.only_offered, motors.only_offered),
   }
 }
 
-// Returns the parts of one recording that the other doesn't have, in order.
-fn only_in(recording: Recording, other: Recording) -> List<Part> {
+fn parts_of(sensors: [Text], tasks: [Text], motors: [Text]) -> List<Part> {
   claim every part: Part {
-    result.has(part) == (has_part(recording, part) and not has_part(other, part))
+    result.has(part) == match part {
+      :sensor(name) => sensors.has(name)
+      :task(name) => tasks.has(name)
+      :motor(name) => motors.has(name)
+    }
   }
 
-  known = Set.of(parts_of(other))
-  parts_of(recording).filter(part => not known.has(part))
+  sensors.map(name => Part.sensor(name))
+    + tasks.map(name => Part.task(name))
+    + motors.map(name => Part.motor(name))
 }
 
 spec fn has_part(recording: Recording, part: Part) -> Bool {
@@ -110,14 +122,6 @@ spec fn has_part(recording: Recording, part: Part) -> Bool {
     :task(name) => recording.tasks.any(track => track.name == name)
     :motor(name) => recording.motors.any(track => track.name == name)
   }
-}
-
-fn parts_of(recording: Recording) -> List<Part> {
-  claim every part: Part { result.has(part) == has_part(recording, part) }
-
-  recording.sensors.map(track => Part.sensor(track.name))
-    + recording.tasks.map(track => Part.task(track.name))
-    + recording.motors.map(track => Part.motor(track.name))
 }
 
 // Whether each part has the recorded track with its name, times and size. Only a task or a motor
@@ -167,15 +171,6 @@ spec fn Player.lists_unmatched(self, wanted: Recording, recording: Recording) ->
     and every track in recording.motors {
       @ignored_parts.has(:motor(track.name)) == wanted.motors.all(motor => motor.name != track.name)
     }
-}
-
-fn positions(names: [Text]) -> Map<Text, Size> {
-  claim every name, position in result { names.get(position) == name }
-  claim every name in names { result.has(name) }
-
-  var found = Map<Text, Size>()
-  for position, name in names { found[name] = position }
-  found
 }
 
 // Whether this deadline is before the end, and the task is new or was recorded as meeting it.

@@ -5,6 +5,7 @@
 // motor has a track, with one entry for each of its instants before the recording's end.
 import json { Json }
 import ./design { Design, Wiring, addressable_bytes }
+import ./names { RepeatedName, check_unique }
 import ./timing { PositiveTicks, Ticks }
 
 pub type RecordingError =
@@ -117,9 +118,10 @@ pub fn Recording.to_text(self) -> Text {
 // Reads what `to_text` returned, as a text or as the bytes of a file.
 pub fn Recording.from_text(text: [u8]) -> Recording fails RecordingError {
   recording = json.decode_strict<Recording>(text) catch e { fail RecordingError.bad_text("{e}") }
-  check_names(recording.sensors.map(track => track.name))
-  check_names(recording.tasks.map(track => track.name))
-  check_names(recording.motors.map(track => track.name))
+  recording.check_names() catch e {
+    fail RecordingError.bad_text("the name {e.name} is there twice")
+  }
+
   recording
 }
 
@@ -129,15 +131,10 @@ pub proof fn text_loses_nothing(recording: Recording) {
 }
 
 // A replay finds each track by its name, so it couldn't tell which of two was meant.
-fn check_names(names: [Text]) fails RecordingError {
-  var seen = Set<Text>()
-  for name in names {
-    if seen.has(name) {
-      fail RecordingError.bad_text("the name {name} is there twice")
-    }
-
-    seen.add(name)
-  }
+fn Recording.check_names(self) fails RepeatedName {
+  check_unique(@sensors.map(track => track.name))
+  check_unique(@tasks.map(track => track.name))
+  check_unique(@motors.map(track => track.name))
 }
 
 // A recording that ends at 0, with an empty track for each part of the design, in the same order.
