@@ -101,6 +101,16 @@ pub fn Design.slots_needed(self) -> Map<Text, Int> fails DesignError {
   by_name
 }
 
+// Returns how many values a sensor's reading has.
+internal fn Design.sensor_width(self, wiring: Wiring, sensor: Size) -> Size {
+  @channels[wiring.sensors[sensor].writes[0]].initial.size
+}
+
+// Returns how many values a motor's update has.
+internal fn Design.motor_width(self, wiring: Wiring, motor: Size) -> Size {
+  @channels[wiring.motors[motor].reads[0]].initial.size
+}
+
 // A 64-bit processor has addresses for 2^48 bytes, and an Int takes 8.
 internal const addressable_bytes = 1 << 48
 const addressable_ints = addressable_bytes / 8

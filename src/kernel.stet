@@ -5,13 +5,14 @@ import ./brake {
   MotorError, MotorStop, StopCause, has_judged, has_restarted, have_same_limits, stay_stopped,
 }
 import ./calendar { Action, Calendar, Event }
-import ./design { Design, DesignError, Task }
+import ./design { Design, DesignError, Task, addressable_bytes }
 import ./exchange { Device, Exchange, Robot }
 import ./overdue { Overdue }
 import ./player { Player }
 import ./queue { Queue, Rank }
 import ./recording { Recording, RecordingError }
 import ./runner { TaskReport, keeps_latest }
+import ./tape { Tape }
 import ./timing { PositiveTicks, Ticks }
 
 // A real clock, which counts ticks from the start of the run and never goes backward.
@@ -52,8 +53,8 @@ pub type Kernel {
   ready: Queue,
   ages: Ages,
   overdue: Overdue,
-  // It ends at the limit that `record` was given, or else at 0, and is filled in up to `now`.
-  tape: Recording,
+  // Its limit is the one that `record` was given, or else 0, and it's filled in up to `now`.
+  tape: Tape,
   is_recording: Bool = false,
 }
   // The calendar has each member down for its first declared instant that hasn't been acted on.
@@ -136,7 +137,7 @@ pub fn Kernel.new(design: Design) -> Kernel fails DesignError {
     ready: Queue.new(design.tasks.size),
     ages: Ages.new(design, wiring),
     overdue: Overdue.new(design, wiring),
-    tape: Recording.empty(design, wiring),
+    tape: Tape.new(design, wiring),
   }
 }
 
@@ -344,11 +345,12 @@ fn Kernel.restart_motor(edit self, motor: Size) -> Bool {
 // Sets aside the room to record everything before `limit`. The run can go on past that.
 pub fn Kernel.record(edit self, limit: Ticks) fails RecordingError {
   claim identical(self, Kernel { ..old self, tape: @tape, is_recording: @is_recording })
-  claim if fails { identical(self, old self) } else { @is_recording and @tape.end == limit }
+  claim if fails { identical(self, old self) } else { @is_recording and @tape.limit == limit }
   claim if old @now > 0 or old @is_recording { fails }
 
   if @now > 0 { fail RecordingError.already_started }
   if @is_recording { fail RecordingError.already_recording }
+  if @tape.bytes_needed(limit) > addressable_bytes { fail RecordingError.too_large }
   @tape = @tape.with_room(limit)
   @is_recording = true
 }
@@ -357,11 +359,11 @@ pub fn Kernel.record(edit self, limit: Ticks) fails RecordingError {
 pub fn Kernel.recording(self) -> Recording fails RecordingError {
   claim succeeds == @is_recording
   claim if succeeds {
-    result.end == min(@now, @tape.end) and result.agrees_with(@tape, result.end)
+    result.end == min(@now, @tape.limit) and result.copies(@tape)
   }
 
   if not @is_recording { fail RecordingError.not_recording }
-  @tape.before(min(@now, @tape.end))
+  Recording.of(@tape, min(@now, @tape.limit))
 }
 
 fn Kernel.work_until(edit self, end: Ticks, duration: fn(Work) -> Ticks) {
@@ -410,11 +412,11 @@ fn Kernel.end_step(edit self, task: Size, time: Ticks) {
 // Whether the tape has what this event did, unless it's past the limit.
 spec fn Kernel.has_recorded(self, event: Event, before: Exchange) -> Bool {
   Event { action, member, time } = event
-  time >= @tape.end or match action {
+  time >= @tape.limit or match action {
     :publish => @tape.tasks[member].has(time, before.runners[member].is_on_time())
-    :sample => @tape.sensors[member].has(time, @exchange.sensor_values(member))
+    :sample => @tape.sensors[member].readings.has(time, @exchange.sensor_values(member))
       and @tape.sensors[member].misses(time) == @exchange.has_missed
-    :drive => @tape.motors[member].has(time, @exchange.motor_values(member))
+    :drive => @tape.motors[member].updates.has(time, @exchange.motor_values(member))
     :release => true
   }
 }
@@ -464,7 +466,7 @@ fn Kernel.act_before(edit self, end: Ticks, edit robot: any Robot) -> Event? {
     keeps_latest(old @exchange.rings, @exchange.rings) and @ages == old @ages
   }
 
-  claim @tape.end == old @tape.end
+  claim @tape.limit == old @tape.limit
     and if result is some(event) {
       @tape.agrees_with(old @tape, event.time) and @has_recorded(event, old @exchange)
     }
@@ -479,19 +481,19 @@ fn Kernel.act_before(edit self, end: Ticks, edit robot: any Robot) -> Event? {
       is_on_time = @exchange.close_job(member, proof_only(time))
       if is_on_time { @ages.publish(member) } else { @ready.remove(member) }
       @overdue.count_deadline(member, time, is_on_time)
-      if time < @tape.end { @tape.keep_outcome(member, time, is_on_time) }
+      if time < @tape.limit { @tape.keep_outcome(member, time, is_on_time) }
     }
     :sample => {
       has_reading = @exchange.sample(member, time, edit robot)
       if has_reading { @ages.sample(member, time) }
-      if time < @tape.end {
+      if time < @tape.limit {
         @tape.keep_sample(member, time, @exchange.sensor_values(member), is_missed: not has_reading)
       }
     }
     :drive => {
       @exchange.drive(member, time, @ages, @overdue, edit robot)
       @ages.drive(member, time)
-      if time < @tape.end {
+      if time < @tape.limit {
         @tape.keep_update(member, time, @exchange.motor_values(member))
       }
     }

@@ -1,9 +1,11 @@
 // Stands in for the robot and the processor in a replay. It has the recorded tracks that match a
 // design, in that design's order, and compares each motor update with the recorded one.
+import ./design { Design, Wiring }
 import ./exchange { Device, Robot }
-import ./names { match_names }
-import ./recording { DeviceTrack, Recording, TaskTrack }
+import ./names { Matching, match_names }
+import ./recording { Recording }
 import ./timing { Ticks }
+import ./track { MotorTrack, SensorTrack, TaskTrack }
 
 // A case with a text holds the name that's at fault.
 pub type ReplayError =
@@ -50,10 +52,10 @@ data Mismatch { time: Ticks, motor: Size, position: Size, recorded: Int, replaye
 
 internal type Player {
   internal readonly end: Ticks,
-  sensors: List<DeviceTrack>,
+  sensors: List<SensorTrack>,
   // A task or a motor that's new has no track.
   tasks: List<TaskTrack?>,
-  motors: List<DeviceTrack?>,
+  motors: List<MotorTrack?>,
   internal readonly new_parts: List<Part>,
   internal readonly ignored_parts: List<Part>,
   internal readonly compared_count: Int = 0,
@@ -61,45 +63,103 @@ internal type Player {
   first: Mismatch? = none,
 }
 
-// `wanted` is an empty recording of the design to replay.
-internal fn Player.new(wanted: Recording, recording: Recording) -> Player fails ReplayError {
+internal fn Player.new(design: Design, wiring: Wiring, recording: Recording) -> Player
+    fails ReplayError {
+  proved require wiring.is_valid() and wiring.follows(design)
   claim if succeeds {
-    result.end == recording.end and result.follows(wanted, recording)
+    result.end == recording.end
+      and are_sensor_tracks(result.sensors, design, wiring, recording)
+      and are_task_tracks(result.tasks, design, recording)
+      and are_motor_tracks(result.motors, design, wiring, recording)
   }
 
-  claim if succeeds { result.lists_unmatched(wanted, recording) }
-  claim if succeeds {
-    every part: Part {
-      result.new_parts.has(part) == (has_part(wanted, part) and not has_part(recording, part))
-        and result.ignored_parts.has(part)
-          == (has_part(recording, part) and not has_part(wanted, part))
-    }
-  }
+  claim if succeeds { result.lists_unmatched(design, recording) }
 
-  sensors = match_names(wanted.sensors.map(one => one.name), recording.sensors.map(one => one.name))
-  tasks = match_names(wanted.tasks.map(one => one.name), recording.tasks.map(one => one.name))
-  motors = match_names(wanted.motors.map(one => one.name), recording.motors.map(one => one.name))
+  (sensors, sensor_names) = match_sensors(design, wiring, recording)
+  (tasks, task_names) = match_tasks(design, recording)
+  (motors, motor_names) = match_motors(design, wiring, recording)
   Player {
     end: recording.end,
-    sensors: List.filled_by(wanted.sensors.size, i => {
-      sensor = wanted.sensors[i]
-      track = recording.sensors[sensors.partners[i] else fail ReplayError.new_sensor(sensor.name)]
-      if not track.matches(sensor) { fail ReplayError.changed_sensor(sensor.name) }
-      track
-    }),
-    tasks: List.filled_by(wanted.tasks.size, i => {
-      track = recording.tasks[try tasks.partners[i]]
-      if not track.matches(wanted.tasks[i]) { fail ReplayError.changed_task(track.name) }
-      track
-    }),
-    motors: List.filled_by(wanted.motors.size, i => {
-      track = recording.motors[try motors.partners[i]]
-      if not track.matches(wanted.motors[i]) { fail ReplayError.changed_motor(track.name) }
-      track
-    }),
-    new_parts: parts_of([], tasks.only_wanted, motors.only_wanted),
-    ignored_parts: parts_of(sensors.only_offered, tasks.only_offered, motors.only_offered),
+    sensors,
+    tasks,
+    motors,
+    new_parts: parts_of(sensor_names.only_wanted, task_names.only_wanted, motor_names.only_wanted),
+    ignored_parts: parts_of(
+      sensor_names.only_offered, task_names.only_offered, motor_names.only_offered,
+    ),
   }
+}
+
+// Each of these three returns the recorded tracks in the design's order, and how the names paired
+// up.
+fn match_sensors(
+  design: Design,
+  wiring: Wiring,
+  recording: Recording,
+) -> (List<SensorTrack>, Matching) {
+  proved require wiring.is_valid() and wiring.follows(design)
+  claim if succeeds { are_sensor_tracks(result.0, design, wiring, recording) }
+  claim if succeeds {
+    every name: Text { lists(result.1, name, :sensor(name), design, recording) }
+  }
+
+  names = match_names(design.sensors.map(sensor => sensor.name), recording.sensor_names())
+  tracks = List.filled_by(design.sensors.size, i => {
+    sensor = design.sensors[i]
+    track = recording.sensor(names.partners[i] else fail ReplayError.new_sensor(sensor.name))
+    if not track.readings.has_shape(sensor.period, sensor.offset, design.sensor_width(wiring, i)) {
+      fail ReplayError.changed_sensor(sensor.name)
+    }
+
+    track
+  })
+
+  (tracks, names)
+}
+
+fn match_tasks(design: Design, recording: Recording) -> (List<TaskTrack?>, Matching) {
+  claim if succeeds { are_task_tracks(result.0, design, recording) }
+  claim if succeeds {
+    every name: Text { lists(result.1, name, :task(name), design, recording) }
+  }
+
+  names = match_names(design.tasks.map(task => task.name), recording.task_names())
+  tracks: List<TaskTrack?> = List.filled_by(design.tasks.size, i => {
+    task = design.tasks[i]
+    track = recording.tasks[try names.partners[i]]
+    if not track.has_times(task.period, task.offset, task.deadline else task.period) {
+      fail ReplayError.changed_task(task.name)
+    }
+
+    track
+  })
+
+  (tracks, names)
+}
+
+fn match_motors(
+  design: Design,
+  wiring: Wiring,
+  recording: Recording,
+) -> (List<MotorTrack?>, Matching) {
+  proved require wiring.is_valid() and wiring.follows(design)
+  claim if succeeds { are_motor_tracks(result.0, design, wiring, recording) }
+  claim if succeeds {
+    every name: Text { lists(result.1, name, :motor(name), design, recording) }
+  }
+
+  names = match_names(design.motors.map(motor => motor.name), recording.motor_names())
+  tracks: List<MotorTrack?> = List.filled_by(design.motors.size, i => {
+    motor = design.motors[i]
+    track = recording.motor(try names.partners[i])
+    if not track.updates.has_shape(motor.period, motor.offset, design.motor_width(wiring, i)) {
+      fail ReplayError.changed_motor(motor.name)
+    }
+
+    track
+  })
+
+  (tracks, names)
 }
 
 fn parts_of(sensors: [Text], tasks: [Text], motors: [Text]) -> List<Part> {
@@ -116,61 +176,93 @@ fn parts_of(sensors: [Text], tasks: [Text], motors: [Text]) -> List<Part> {
     + motors.map(name => Part.motor(name))
 }
 
-spec fn has_part(recording: Recording, part: Part) -> Bool {
-  match part {
-    :sensor(name) => recording.sensors.any(track => track.name == name)
-    :task(name) => recording.tasks.any(track => track.name == name)
-    :motor(name) => recording.motors.any(track => track.name == name)
+// Whether each sensor has the recorded track with its name, times and size.
+spec fn are_sensor_tracks(
+  tracks: [SensorTrack],
+  design: Design,
+  wiring: Wiring,
+  recording: Recording,
+) -> Bool {
+  tracks.size == design.sensors.size and every i, track in tracks {
+    recording.sensor_tracks().has(track) and track.describes(design, wiring, i)
   }
 }
 
-// Whether each part has the recorded track with its name, times and size. Only a task or a motor
-// can have none, and only if no recorded one has its name.
-spec fn Player.follows(self, wanted: Recording, recording: Recording) -> Bool {
-  @sensors.size == wanted.sensors.size
-    and @tasks.size == wanted.tasks.size
-    and @motors.size == wanted.motors.size
-    and (every i, sensor in wanted.sensors {
-      recording.sensors.has(@sensors[i])
-        and DeviceTrack { ..sensor, values: @sensors[i].values, missed: @sensors[i].missed }
-          == @sensors[i]
+// The same for the tasks, except that one has none if no recorded task has its name.
+spec fn are_task_tracks(tracks: [TaskTrack?], design: Design, recording: Recording) -> Bool {
+  tracks.size == design.tasks.size and every i, task in design.tasks {
+    if tracks[i] is some(track) {
+      recording.tasks.has(track) and track.describes(task)
+    } else {
+      not is_recorded(:task(task.name), recording)
+    }
+  }
+}
+
+spec fn are_motor_tracks(
+  tracks: [MotorTrack?],
+  design: Design,
+  wiring: Wiring,
+  recording: Recording,
+) -> Bool {
+  tracks.size == design.motors.size and every i, motor in design.motors {
+    if tracks[i] is some(track) {
+      recording.motor_tracks().has(track) and track.describes(design, wiring, i)
+    } else {
+      not is_recorded(:motor(motor.name), recording)
+    }
+  }
+}
+
+// Whether the new parts are just those that only the design has, which are those with no track, and
+// the ignored parts just those that only the recording has.
+spec fn Player.lists_unmatched(self, design: Design, recording: Recording) -> Bool {
+  @tasks.size == design.tasks.size
+    and @motors.size == design.motors.size
+    and (every i, task in design.tasks { @new_parts.has(:task(task.name)) == (@tasks[i] is none) })
+    and (every i, motor in design.motors {
+      @new_parts.has(:motor(motor.name)) == (@motors[i] is none)
     })
-    and (every i, task in wanted.tasks {
-      if @tasks[i] is some(track) {
-        recording.tasks.has(track) and TaskTrack { ..task, on_time: track.on_time } == track
-      } else {
-        recording.tasks.all(track => track.name != task.name)
-      }
-    })
-    and every i, motor in wanted.motors {
-      if @motors[i] is some(track) {
-        recording.motors.has(track)
-          and DeviceTrack { ..motor, values: track.values, restarts: track.restarts } == track
-      } else {
-        recording.motors.all(track => track.name != motor.name)
-      }
+    and every part: Part {
+      @new_parts.has(part) == is_new(part, design, recording)
+        and @ignored_parts.has(part) == is_ignored(part, design, recording)
     }
 }
 
-// Whether a part is listed as new just if it has no track, and a recorded one as ignored just if
-// the design has none of its kind and name.
-spec fn Player.lists_unmatched(self, wanted: Recording, recording: Recording) -> Bool {
-  @tasks.size == wanted.tasks.size
-    and @motors.size == wanted.motors.size
-    and (every i, task in wanted.tasks { @new_parts.has(:task(task.name)) == (@tasks[i] is none) })
-    and (every i, motor in wanted.motors {
-      @new_parts.has(:motor(motor.name)) == (@motors[i] is none)
-    })
-    and (every track in recording.sensors {
-      @ignored_parts.has(:sensor(track.name))
-        == wanted.sensors.all(sensor => sensor.name != track.name)
-    })
-    and (every track in recording.tasks {
-      @ignored_parts.has(:task(track.name)) == wanted.tasks.all(task => task.name != track.name)
-    })
-    and every track in recording.motors {
-      @ignored_parts.has(:motor(track.name)) == wanted.motors.all(motor => motor.name != track.name)
-    }
+// Whether this part's name is left over on just the side that has the part, if only one does.
+spec fn lists(
+  names: Matching,
+  name: Text,
+  part: Part,
+  design: Design,
+  recording: Recording,
+) -> Bool {
+  names.only_wanted.has(name) == is_new(part, design, recording)
+    and names.only_offered.has(name) == is_ignored(part, design, recording)
+}
+
+spec fn is_new(part: Part, design: Design, recording: Recording) -> Bool {
+  is_declared(part, design) and not is_recorded(part, recording)
+}
+
+spec fn is_ignored(part: Part, design: Design, recording: Recording) -> Bool {
+  is_recorded(part, recording) and not is_declared(part, design)
+}
+
+spec fn is_declared(part: Part, design: Design) -> Bool {
+  match part {
+    :sensor(name) => design.sensors.any(sensor => sensor.name == name)
+    :task(name) => design.tasks.any(task => task.name == name)
+    :motor(name) => design.motors.any(motor => motor.name == name)
+  }
+}
+
+spec fn is_recorded(part: Part, recording: Recording) -> Bool {
+  match part {
+    :sensor(name) => recording.sensor_tracks().any(track => track.readings.name == name)
+    :task(name) => recording.tasks.any(track => track.name == name)
+    :motor(name) => recording.motor_tracks().any(track => track.updates.name == name)
+  }
 }
 
 // Whether this deadline is before the end, and the task is new or was recorded as meeting it.
@@ -204,9 +296,9 @@ pub Player is Robot {
   }
 
   fn sample(edit self, sensor: Device, time: Ticks, edit values: [Int]) {
-    claim @sensors[sensor.index].has(time, values)
+    claim @sensors[sensor.index].readings.has(time, values)
 
-    values.copy_from(@sensors[sensor.index].at(time))
+    values.copy_from(@sensors[sensor.index].readings.at(time))
   }
 
   fn drive(edit self, motor: Device, time: Ticks, values: [Int]) {
@@ -214,7 +306,7 @@ pub Player is Robot {
 
     track = @motors[motor.index] else return
     @compared_count += 1
-    recorded = track.at(time)
+    recorded = track.updates.at(time)
     if values == recorded { return }
     @difference_count += 1
 
@@ -234,5 +326,5 @@ pub Player is Robot {
 internal fn Player.first_difference(self) -> Difference? {
   Mismatch { time, motor, position, recorded, replayed } = try @first
   track = @motors[motor] else panic("only a recorded motor is compared")
-  Difference { time, motor: track.name, position, recorded, replayed }
+  Difference { time, motor: track.updates.name, position, recorded, replayed }
 }

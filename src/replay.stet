@@ -16,7 +16,7 @@ pub type Replay { kernel: Kernel, player: Player }
 // memory that replaying takes.
 pub fn Replay.new(design: Design, recording: Recording) -> Replay fails DesignError | ReplayError {
   // A mismatch is refused before any slots are allocated for it.
-  player = Player.new(Recording.empty(design, design.wiring()), recording)
+  player = Player.new(design, design.wiring(), recording)
   Replay { kernel: Kernel.new(design), player }
 }
 
