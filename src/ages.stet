@@ -1,11 +1,12 @@
 // Follows sample times along the channels, to say how old the sensor data is at each motor.
 //
-// A source is a sensor or a task, and the sensors are numbered first. Each source keeps a stamp for
-// each sensor that can reach it. A job merges its inputs' stamps at its release, and the result is
-// published with its outputs, so a late job leaves the old stamps as it leaves the old values. A
-// task's memory is added as it publishes, so a late job is no part of that either.
-import ./design { Design, Node, Wiring }
+// Each writer, which is a sensor or a task, keeps a stamp for each sensor that can reach it. A job
+// merges its inputs' stamps at its release, and the result is published with its outputs, so a late
+// job leaves the old stamps as it leaves the old values. A task's memory is added as it publishes,
+// so a late job is no part of that either.
+import ./design { Design, Wiring }
 import ./recent { Recent }
+import ./routes { Numbering }
 import ./timing { Ticks }
 
 // An age in ticks, at a motor's latest update and over all of its updates so far.
@@ -26,53 +27,54 @@ data Stamp { newest: Int, oldest: Int }
 // Merging this with another stamp gives that other stamp.
 const no_samples = Stamp { newest: -1, oldest: Int.max_value() }
 
-// A source that a task reads, and the position among the task's stamps of each of the source's.
-data Feed { source: Size, positions: List<u32> }
+// A writer that a task reads, and the position among the task's stamps of each of the writer's.
+data Feed { writer: Size, positions: List<u32> }
 
 // Which of a task's earlier on-time jobs can affect its outputs. For the last few, each sensor has
 // a record of the oldest sample that each of them read.
 type Memory = no_jobs | all_jobs | last_jobs(List<Recent>)
 
 data TaskStamps { feeds: List<Feed>, pending: List<Stamp>, memory: Memory }
-data MotorAges { source: Size, ages: List<DataAge> }
+data MotorAges { writer: Size, ages: List<DataAge> }
 
 internal type Ages {
-  sensor_count: Size,
+  numbering: Numbering,
   published: List<List<Stamp>>,
   tasks: List<TaskStamps>,
   motors: List<MotorAges>,
 }
 
 internal fn Ages.new(design: Design, wiring: Wiring) -> Ages {
-  sources = wiring.sensors + wiring.tasks
-  suppliers =
-    List.filled_by(sources.size, source => suppliers_of(source, sources[source], wiring.writers))
-  upstream = upstream_sensors(wiring.sensors.size, suppliers)
+  numbering = Numbering.new(wiring)
+  upstream = routes.sensors_reaching(wiring)
   published = upstream.map(sensors => List.filled(sensors.size, no_samples))
 
   tasks = List.filled_by(wiring.tasks.size, task => {
-    source = wiring.sensors.size + task
-    feeds = suppliers[source].map(supplier => {
-      Feed { source: supplier, positions: positions_in(upstream[source], upstream[supplier]) }
+    writer = numbering.of_task(task)
+    inputs = routes.writers_read_by(wiring, task)
+
+    // The task's Memory stands for its own channels, so they aren't among its feeds.
+    feeds = inputs.filter_map(other => {
+      if other == writer { return none }
+      Feed { writer: other, positions: positions_in(upstream[writer], upstream[other]) }
     })
 
-    has_memory = sources[source].reads.any(channel => wiring.writers[channel] == source)
-    remembers = if has_memory { design.tasks[task].remembers } else { 0 }
+    remembers = if inputs.has(writer) { design.tasks[task].remembers } else { 0 }
     TaskStamps {
       feeds,
-      pending: published[source],
-      memory: Memory.new(remembers, upstream[source].size),
+      pending: published[writer],
+      memory: Memory.new(remembers, upstream[writer].size),
     }
   })
 
   motors = List.filled_by(wiring.motors.size, index => {
-    source = wiring.writers[wiring.motors[index].reads[0]]
+    writer = routes.writer_for(wiring, index)
     motor = design.motors[index].name
-    ages = upstream[source].map(sensor => DataAge { motor, sensor: design.sensors[sensor].name })
-    MotorAges { source, ages }
+    ages = upstream[writer].map(sensor => DataAge { motor, sensor: design.sensors[sensor].name })
+    MotorAges { writer, ages }
   })
 
-  Ages { sensor_count: wiring.sensors.size, published, tasks, motors }
+  Ages { numbering, published, tasks, motors }
 }
 
 fn Memory.new(job_count: Int?, sensor_count: Size) -> Memory {
@@ -81,44 +83,19 @@ fn Memory.new(job_count: Int?, sensor_count: Size) -> Memory {
   :last_jobs(List.filled_by(sensor_count, _ => Recent.new(earlier + 1)))
 }
 
-// Returns the other sources that a source reads. Its Memory stands for its own channels.
-fn suppliers_of(source: Size, node: Node, writers: [Size]) -> List<Size> {
-  Set.of(node.reads.map(channel => writers[channel])).keys().filter(other => other != source)
-}
-
-// Returns the sensors that can reach each source, in ascending order.
-fn upstream_sensors(sensor_count: Size, suppliers: [List<Size>]) -> List<List<Size>> {
-  var readers = List.filled(suppliers.size, List<Size>())
-  for source, others in suppliers {
-    for other in others { readers[other].push(source) }
-  }
-
-  var upstream = List.filled(suppliers.size, List<Size>())
-  for sensor in 0..sensor_count {
-    var to_visit: List<Size> = [sensor]
-    while to_visit.pop() is some(source) {
-      if upstream[source].last() == sensor { continue }
-      upstream[source].push(sensor)
-      to_visit.extend(readers[source])
-    }
-  }
-
-  upstream
-}
-
 fn positions_in(ascending: [Size], wanted: [Size]) -> List<u32> {
   wanted.map(sensor => u32(ascending.partition_point(other => other < sensor)))
 }
 
 internal fn Ages.sample(edit self, sensor: Size, time: Ticks) {
-  @published[sensor][0] = Stamp { newest: time, oldest: time }
+  @published[@numbering.of_sensor(sensor)][0] = Stamp { newest: time, oldest: time }
 }
 
 internal fn Ages.release(edit self, task: Size) {
   edit stamps = @tasks[task]
   stamps.pending.fill(no_samples)
   for feed in stamps.feeds {
-    for at, input in @published[feed.source] {
+    for at, input in @published[feed.writer] {
       edit merged = stamps.pending[feed.positions[at]]
       merged.newest = max(merged.newest, input.newest)
       merged.oldest = min(merged.oldest, input.oldest)
@@ -127,7 +104,7 @@ internal fn Ages.release(edit self, task: Size) {
 }
 
 internal fn Ages.publish(edit self, task: Size) {
-  edit published = @published[@sensor_count + task]
+  edit published = @published[@numbering.of_task(task)]
   edit stamps = @tasks[task]
 
   // A memory never has a newer sample than the task's other inputs.
@@ -146,7 +123,7 @@ internal fn Ages.publish(edit self, task: Size) {
 
 internal fn Ages.drive(edit self, motor: Size, time: Ticks) {
   edit entry = @motors[motor]
-  for at, stamp in @published[entry.source] {
+  for at, stamp in @published[entry.writer] {
     if stamp == no_samples { continue }
     edit age = entry.ages[at]
     age.newest_sample = including(age.newest_sample, time - stamp.newest)
@@ -162,7 +139,7 @@ fn including(range: AgeRange?, age: Ticks) -> AgeRange {
 // For each sensor that reaches a motor, the age of its newest sample behind the channel's value.
 internal spec fn Ages.newest_ages(self, motor: Size, time: Int) -> [Int] {
   entry = @motors.get(motor) else return []
-  stamps = @published.get(entry.source) else return []
+  stamps = @published.get(entry.writer) else return []
   stamps.map(stamp => if stamp.newest < 0 { time } else { time - stamp.newest })
 }
 
@@ -179,7 +156,7 @@ internal fn Ages.stalest(self, motor: Size, time: Ticks) -> (Size, Int) {
 
   claim is_first_greatest(ages, result.0) and result.1 == ages[result.0]
 
-  stamps = @published[@motors[motor].source]
+  stamps = @published[@motors[motor].writer]
   position = stamps.find_min_by(stamp => stamp.sampled_at()) else panic("no sensor reaches a motor")
   (position, time - stamps[position].sampled_at())
 }

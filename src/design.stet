@@ -1,6 +1,7 @@
 // What a user declares, and the check that joins its parts by their channels' names.
 import ./job { Job, Outputs }
 import ./names { RepeatedName, check_unique, positions }
+import ./routes
 import ./timing { PositiveTicks, Ticks, Windows, most_overlaps }
 
 // An array of integers with one writer and any number of readers. It holds `initial` until its
@@ -153,15 +154,16 @@ fn longest_gap(period: PositiveTicks, offsets: [Ticks]) -> Int {
 fn Design.check_age_limits(self, wiring: Wiring) fails DesignError {
   if @motors.all(motor => motor.age_limit is none) { return }
 
-  is_reached = wiring.reached_writers()
+  is_reached = routes.reached_by_sensors(wiring)
   for index, motor in @motors {
     limit = motor.age_limit else continue
-    channel = wiring.motors[index].reads[0]
-    if limit.safe_values.size != @channels[channel].initial.size {
+    if limit.safe_values.size != @motor_width(wiring, index) {
       fail DesignError.wrong_safe_value_count(motor.name)
     }
 
-    if not is_reached[wiring.writers[channel]] { fail DesignError.no_sensor_reaches(motor.name) }
+    if not is_reached[routes.writer_for(wiring, index)] {
+      fail DesignError.no_sensor_reaches(motor.name)
+    }
   }
 }
 
@@ -173,27 +175,9 @@ internal data Wiring {
   sensors: List<Node>,
   tasks: List<Node>,
   motors: List<Node>,
-  // Each channel's writer, as a position among the sensors and then the tasks.
+  // Each channel's writer, as a position among the sensors and then the tasks (`routes.Numbering`).
   writers: List<Size>,
   slots: List<Int>,
-}
-
-// Returns whether each sensor, and then each task, can have any sensor's data in its outputs.
-fn Wiring.reached_writers(self) -> List<Bool> {
-  var readers = List.filled(@sensors.size + @tasks.size, List<Size>())
-  for task, node in @tasks {
-    for channel in node.reads { readers[@writers[channel]].push(@sensors.size + task) }
-  }
-
-  var is_reached = List.filled(readers.size, false)
-  var to_visit: List<Size> = List.filled_by(@sensors.size, sensor => sensor)
-  while to_visit.pop() is some(writer) {
-    if is_reached[writer] { continue }
-    is_reached[writer] = true
-    to_visit.extend(readers[writer])
-  }
-
-  is_reached
 }
 
 internal spec fn Wiring.nodes(self) -> [Node] { @sensors + @tasks + @motors }

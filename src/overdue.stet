@@ -2,6 +2,7 @@
 // it misses until it next publishes.
 import ./ages { is_first_greatest }
 import ./design { Design, Wiring }
+import ./routes
 import ./timing { Ticks }
 
 internal type Overdue {
@@ -20,25 +21,11 @@ internal fn Overdue.new(design: Design, wiring: Wiring) -> Overdue {
   var by_writer = Map<Size, Frozen<List<u32>>>()
   upstream = List.filled_by(design.motors.size, motor => {
     if design.motors[motor].age_limit is none { return no_tasks }
-    writer = wiring.writers[wiring.motors[motor].reads[0]]
-    by_writer.get_or_insert_by(writer, () => Frozen.of(tasks_reaching(writer, wiring)))
+    writer = routes.writer_for(wiring, motor)
+    by_writer.get_or_insert_by(writer, () => Frozen.of(routes.tasks_reaching(wiring, writer)))
   })
 
   Overdue { since: List.filled(design.tasks.size, none), upstream }
-}
-
-// Returns the tasks whose outputs can reach this writer's, including itself if it's a task.
-fn tasks_reaching(writer: Size, wiring: Wiring) -> List<u32> {
-  var found = Set<u32>(), to_visit: List<Size> = [writer]
-  while to_visit.pop() is some(source) {
-    // The sensors are numbered first, and read nothing.
-    task = u32.of(source - wiring.sensors.size) else continue
-    if found.has(task) { continue }
-    found.add(task)
-    for channel in wiring.tasks[task].reads { to_visit.push(wiring.writers[channel]) }
-  }
-
-  found.keys()
 }
 
 // Whether this deadline has been counted for its own task, and nothing else has changed.
