@@ -231,6 +231,12 @@ internal fn Exchange.compute_step(edit self, task: Size) {
   @runners[task].compute_step(@rings)
 }
 
+internal fn Exchange.count_overrun(edit self, task: Size) {
+  claim @has_waited(old self) and @rings == old @rings and @has_same_jobs(old self, but: task)
+
+  @runners[task].count_overrun()
+}
+
 internal fn Exchange.finish_job(edit self, task: Size, time: Ticks) {
   claim @has_waited(old self) and @rings == old @rings and @has_same_jobs(old self, but: task)
   claim task < @runners.size and @runners[task].finished_at == time

@@ -33,7 +33,6 @@ type Contender {
   level: u32,
   priority: ProofOnly<Int>,
   longest_step: PositiveTicks?,
-  overruns: Int = 0,
   // In a simulation, the ticks that its step still needs, once that has started.
   remaining: Ticks? = none,
 }
@@ -201,7 +200,10 @@ pub fn Kernel.run(edit self, edit robot: any Robot, until: Ticks, edit clock: an
       start = time
       @run_step(entry.member, proof_only(start))
       time = read_clock(edit clock, start)
-      @contenders[entry.member].count_overrun(time - start)
+      if @contenders[entry.member].is_overrun(time - start) {
+        @exchange.count_overrun(entry.member)
+      }
+
       @end_step(entry.member, time)
       continue
     } else {
@@ -282,8 +284,8 @@ fn Kernel.run_step(edit self, task: Size, start: ProofOnly<Ticks>) {
   @compute_step(task)
 }
 
-fn Contender.count_overrun(edit self, duration: Ticks) {
-  if @longest_step is some(length) and duration > length { @overruns += 1 }
+fn Contender.is_overrun(self, duration: Ticks) -> Bool {
+  @longest_step is some(length) and duration > length
 }
 
 fn read_clock(edit clock: any TimeSource, last: Ticks) -> Ticks {
@@ -294,9 +296,7 @@ fn read_clock(edit clock: any TimeSource, last: Ticks) -> Ticks {
 
 // Returns a report for each task, in the design's order.
 pub fn Kernel.task_reports(self) -> List<TaskReport> {
-  List.filled_by(@contenders.size, task => {
-    TaskReport { ..@exchange.runners[task].report, overruns: @contenders[task].overruns }
-  })
+  @exchange.runners.map(runner => runner.report)
 }
 
 // Returns an entry for each motor and each sensor that can reach it, in the design's order.

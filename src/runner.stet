@@ -114,6 +114,8 @@ internal fn Runner.compute_step(edit self, rings: [Ring]) {
   @step += 1
 }
 
+internal fn Runner.count_overrun(edit self) { @report.overruns += 1 }
+
 internal fn Runner.finish_job(edit self, now: Ticks) { @finished_at = now }
 
 // Publishes all of the job's outputs, or none if it's late. Returns whether it was on time.
