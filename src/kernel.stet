@@ -5,15 +5,15 @@ import ./brake {
   MotorError, MotorStop, StopCause, has_judged, has_restarted, have_same_limits, stay_stopped,
 }
 import ./calendar { Action, Calendar, Event }
-import ./design { Design, DesignError, Task, addressable_bytes }
+import ./design { Design, DesignError, addressable_bytes }
 import ./exchange { Device, Exchange, Robot }
 import ./overdue { Overdue }
 import ./player { Player }
-import ./queue { Queue, Rank }
 import ./recording { Recording, RecordingError }
 import ./runner { TaskReport, keeps_latest }
+import ./scheduler { Scheduler }
 import ./tape { Tape }
-import ./timing { PositiveTicks, Ticks }
+import ./timing { Ticks }
 
 // A real clock, which counts ticks from the start of the run and never goes backward.
 pub trait TimeSource {
@@ -27,16 +27,6 @@ pub trait TimeSource {
 // from 0.
 pub data Work { task: Size, job: Int, step: Int }
 
-// Where a task stands in the competition for the processor.
-type Contender {
-  // 0 is the highest priority in the design.
-  level: u32,
-  priority: ProofOnly<Int>,
-  longest_step: PositiveTicks?,
-  // In a simulation, the ticks that its step still needs, once that has started.
-  remaining: Ticks? = none,
-}
-
 pub type Kernel {
   // Everything before this instant has happened.
   pub readonly now: Ticks = 0,
@@ -48,8 +38,7 @@ pub type Kernel {
   last_reading: Ticks = 0,
   calendar: Calendar,
   exchange: Exchange,
-  contenders: List<Contender>,
-  ready: Queue,
+  scheduler: Scheduler,
   ages: Ages,
   overdue: Overdue,
   // Its limit is the one that `record` was given, or else 0, and it's filled in up to `now`.
@@ -63,18 +52,9 @@ pub type Kernel {
     }
   }
   claim @calendar.is_clear_before(@now)
-  // The queue has just the jobs that are between their release and their deadline, and unfinished.
-  claim @contenders.size == @exchange.runners.size and are_ranked(@contenders)
-  claim every task: Size {
-    @ready.rank(task)
-      == if @exchange.runners.get(task) is some(runner) and runner.is_waiting() {
-        Rank { level: @contenders[task].level, time: runner.due() }
-      } else {
-        none
-      }
-  }
+  claim @scheduler.has_waiting_jobs(@exchange.runners)
   // Each task keeps the priority and the longest step that it declared.
-  claim every method { have_same_declarations(old @contenders, @contenders) }
+  claim every method { @scheduler.has_same_declarations(old @scheduler) }
   // Each motor keeps its age limit, and only a restart ends a stop. A replay makes the recorded
   // ones.
   claim every method { have_same_limits(old @exchange.brakes, @exchange.brakes) }
@@ -82,37 +62,10 @@ pub type Kernel {
     stay_stopped(old @exchange.brakes, @exchange.brakes)
   }
 
-spec fn have_same_declarations(before: [Contender], after: [Contender]) -> Bool {
-  after.size == before.size and every i, one in before {
-    after[i].priority == one.priority and after[i].longest_step == one.longest_step
-  }
-}
-
-// Whether a higher priority always has a lower level.
-spec fn are_ranked(contenders: [Contender]) -> Bool {
-  every one in contenders {
-    every other in contenders { (one.priority > other.priority) == (one.level < other.level) }
-  }
-}
-
-// Whether this task has a job waiting, and no other such job has a higher priority, or the same
-// priority and an earlier deadline, or both of those the same and an earlier place in the design.
-spec fn Kernel.is_most_urgent(self, task: Size) -> Bool {
-  @exchange.runners.get(task) is some(runner)
-    and runner.is_waiting()
-    and every other, rival in @exchange.runners {
-      lead = @contenders[task].priority - @contenders[other].priority
-      not rival.is_waiting()
-        or lead > 0
-        or (lead == 0
-          and (runner.due() < rival.due() or (runner.due() == rival.due() and task <= other)))
-    }
-}
-
 // Whether a step that starts at this time, and keeps to its task's declared length, is over before
 // any sensor or motor is due.
 spec fn Kernel.has_room(self, task: Size, start: Int) -> Bool {
-  if @contenders.get(task)?.longest_step is some(length) {
+  if @scheduler.declared_step(task) is some(length) {
     @calendar.has_no_device_before(start + length)
   }
 }
@@ -123,42 +76,17 @@ pub fn Kernel.new(design: Design) -> Kernel fails DesignError {
   claim if succeeds { result.exchange.has_limits_of(design) }
   claim if succeeds { result.exchange.runners.all(runner => not runner.is_open) }
   claim if succeeds { result.overdue.since.all(deadline => deadline is none) }
-  claim if succeeds {
-    every i, task in design.tasks { result.contenders[i].follows(task) }
-  }
+  claim if succeeds { result.scheduler.follows(design.tasks) }
 
   wiring = design.wiring()
   design.check_room(wiring.slots)
   Kernel {
     calendar: Calendar.new(wiring),
     exchange: Exchange.new(design, wiring),
-    contenders: contenders_for(design.tasks),
-    ready: Queue.new(design.tasks.size),
+    scheduler: Scheduler.new(design.tasks),
     ages: Ages.new(design, wiring),
     overdue: Overdue.new(design, wiring),
     tape: Tape.new(design, wiring),
-  }
-}
-
-fn contenders_for(tasks: [Task]) -> List<Contender> {
-  claim result.size == tasks.size and every i, task in tasks { result[i].follows(task) }
-  claim are_ranked(result)
-
-  ascending = tasks.map(task => task.priority).sorted()
-  tasks.map(task => Contender.new(task, ascending))
-}
-
-spec fn Contender.follows(self, task: Task) -> Bool {
-  @priority == task.priority and @longest_step == task.longest_step
-}
-
-fn Contender.new(task: Task, ascending: [Int]) -> Contender {
-  priority = task.priority
-  higher_count = ascending.size - ascending.partition_point(other => other <= priority)
-  Contender {
-    level: u32(higher_count),
-    priority: proof_only(priority),
-    longest_step: task.longest_step,
   }
 }
 
@@ -196,15 +124,13 @@ pub fn Kernel.run(edit self, edit robot: any Robot, until: Ticks, edit clock: an
       if event.action is :sample | :drive { @worst_device_lag = max(@worst_device_lag, lag) }
     } else if time >= until {
       break
-    } else if @ready.first() is some(entry) and @step_fits(entry.member, time) {
+    } else if @scheduler.first() is some(task) and @step_fits(task, time) {
       start = time
-      @run_step(entry.member, proof_only(start))
+      @run_step(task, proof_only(start))
       time = read_clock(edit clock, start)
-      if @contenders[entry.member].is_overrun(time - start) {
-        @exchange.count_overrun(entry.member)
-      }
+      if @is_overrun(task, time - start) { @exchange.count_overrun(task) }
 
-      @end_step(entry.member, time)
+      @end_step(task, time)
       continue
     } else {
       clock.wait_until(@calendar.next_time(limit: until))
@@ -271,21 +197,21 @@ fn Kernel.compute_job(edit self, task: Size, time: Ticks) {
 fn Kernel.step_fits(self, task: Size, start: Ticks) -> Bool {
   claim result == @has_room(task, start)
 
-  length = @contenders[task].longest_step else return true
+  length = @scheduler.longest_step(task) else return true
   next = @calendar.next_device_time() else return true
   start + length <= next
 }
 
 // Takes a step in real time. `start` is the clock's latest reading.
 fn Kernel.run_step(edit self, task: Size, start: ProofOnly<Ticks>) {
-  proved require @is_most_urgent(task), @has_room(task, start)
+  proved require @scheduler.is_most_urgent(task, @exchange.runners), @has_room(task, start)
   claim identical(self, Kernel { ..old self, exchange: @exchange })
 
   @compute_step(task)
 }
 
-fn Contender.is_overrun(self, duration: Ticks) -> Bool {
-  @longest_step is some(length) and duration > length
+fn Kernel.is_overrun(self, task: Size, duration: Ticks) -> Bool {
+  @scheduler.longest_step(task) is some(length) and duration > length
 }
 
 fn read_clock(edit clock: any TimeSource, last: Ticks) -> Ticks {
@@ -371,12 +297,11 @@ fn Kernel.work_until(edit self, end: Ticks, duration: fn(Work) -> Ticks) {
   proved require @now <= end and @calendar.is_clear_before(end)
   claim @now == end
 
-  while @ready.first() is some(entry) {
-    task = entry.member
-    needed = @contenders[task].remaining else duration(@next_work(task))
+  while @scheduler.first() is some(task) {
+    needed = @scheduler.remaining(task) else duration(@next_work(task))
     available = end - @now
     if needed > available {
-      @contenders[task].remaining = needed - available
+      @scheduler.set_remaining(task, needed - available)
       break
     }
 
@@ -394,7 +319,7 @@ fn Kernel.next_work(self, task: Size) -> Work {
 }
 
 fn Kernel.compute_step(edit self, task: Size) {
-  proved require @is_most_urgent(task)
+  proved require @scheduler.is_most_urgent(task, @exchange.runners)
   claim identical(self, Kernel { ..old self, exchange: @exchange })
 
   @exchange.compute_step(task)
@@ -403,10 +328,10 @@ fn Kernel.compute_step(edit self, task: Size) {
 fn Kernel.end_step(edit self, task: Size, time: Ticks) {
   claim @now == old @now and @calendar == old @calendar
 
-  @contenders[task].remaining = none
+  @scheduler.set_remaining(task, none)
   if @exchange.runners[task].has_steps_left() { return }
   @exchange.finish_job(task, time)
-  @ready.remove(task)
+  @scheduler.remove(task)
 }
 
 // Whether the tape has what this event did, unless it's past the limit.
@@ -479,7 +404,7 @@ fn Kernel.act_before(edit self, end: Ticks, edit robot: any Robot) -> Event? {
   match action {
     :publish => {
       is_on_time = @exchange.close_job(member, proof_only(time))
-      if is_on_time { @ages.publish(member) } else { @ready.remove(member) }
+      if is_on_time { @ages.publish(member) } else { @scheduler.remove(member) }
       @overdue.count_deadline(member, time, is_on_time)
       if time < @tape.limit { @tape.keep_outcome(member, time, is_on_time) }
     }
@@ -500,8 +425,7 @@ fn Kernel.act_before(edit self, end: Ticks, edit robot: any Robot) -> Event? {
     :release => {
       @exchange.release_job(member, time)
       @ages.release(member)
-      @contenders[member].remaining = none
-      @ready.put(member, @exchange.runners[member].deadline(), @contenders[member].level)
+      @scheduler.add(member, @exchange.runners[member].deadline())
 
       // Without this step, the claim about the jobs needs the prover's longer search.
       prove @exchange.has_jobs_after(old @exchange, event)

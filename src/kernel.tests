@@ -1,6 +1,6 @@
 import sim
 import tasks
-import ./design { Channel, Sensor }
+import ./design { Channel, Sensor, Task }
 import ./exchange { Device }
 import ./job { Job, Outputs }
 
