@@ -1,18 +1,17 @@
 // The kernel: it acts on the calendar's events, and gives the time between them to the most urgent
 // job.
-import ./ages { Ages, DataAge }
+import ./ages { DataAge }
 import ./brake {
   MotorError, MotorStop, StopCause, has_judged, has_restarted, have_same_limits, stay_stopped,
 }
 import ./calendar { Action, Calendar, Event }
 import ./design { Design, DesignError, addressable_bytes }
 import ./exchange { Device, Exchange, Robot }
-import ./overdue { Overdue }
+import ./history { History }
 import ./player { Player }
 import ./recording { Recording, RecordingError }
 import ./runner { TaskReport, keeps_latest }
 import ./scheduler { Scheduler }
-import ./tape { Tape }
 import ./timing { Ticks }
 
 // A real clock, which counts ticks from the start of the run and never goes backward.
@@ -39,10 +38,7 @@ pub type Kernel {
   calendar: Calendar,
   exchange: Exchange,
   scheduler: Scheduler,
-  ages: Ages,
-  overdue: Overdue,
-  // Its limit is the one that `record` was given, or else 0, and it's filled in up to `now`.
-  tape: Tape,
+  history: History,
   is_recording: Bool = false,
 }
   // The calendar has each member down for its first declared instant that hasn't been acted on.
@@ -75,7 +71,10 @@ pub fn Kernel.new(design: Design) -> Kernel fails DesignError {
   claim if succeeds { result.exchange.wiring.follows(design) }
   claim if succeeds { result.exchange.has_limits_of(design) }
   claim if succeeds { result.exchange.runners.all(runner => not runner.is_open) }
-  claim if succeeds { result.overdue.since.all(deadline => deadline is none) }
+  claim if succeeds {
+    result.history.overdue.since.all(deadline => deadline is none)
+  }
+
   claim if succeeds { result.scheduler.follows(design.tasks) }
 
   wiring = design.wiring()
@@ -84,9 +83,7 @@ pub fn Kernel.new(design: Design) -> Kernel fails DesignError {
     calendar: Calendar.new(wiring),
     exchange: Exchange.new(design, wiring),
     scheduler: Scheduler.new(design.tasks),
-    ages: Ages.new(design, wiring),
-    overdue: Overdue.new(design, wiring),
-    tape: Tape.new(design, wiring),
+    history: History.new(design, wiring),
   }
 }
 
@@ -226,7 +223,7 @@ pub fn Kernel.task_reports(self) -> List<TaskReport> {
 }
 
 // Returns an entry for each motor and each sensor that can reach it, in the design's order.
-pub fn Kernel.data_ages(self) -> List<DataAge> { @ages.report() }
+pub fn Kernel.data_ages(self) -> List<DataAge> { @history.ages.report() }
 
 // Returns when and why a motor stopped, or none if it isn't stopped.
 pub fn Kernel.motor_stop(self, name: Str) -> MotorStop? fails MotorError {
@@ -238,7 +235,7 @@ pub fn Kernel.motor_stop(self, name: Str) -> MotorStop? fails MotorError {
   motor = @exchange.find_motor(name) else fail MotorError.unknown_motor(name)
   stop = try @exchange.brakes[motor]?.stop
   cause: StopCause = match stop.cause {
-    :sensor(position) => :sensor(@ages.sensor_name(motor, position))
+    :sensor(position) => :sensor(@history.ages.sensor_name(motor, position))
     :task(task) => :task(@exchange.runners[task].report.name)
   }
 
@@ -251,13 +248,13 @@ pub fn Kernel.restart(edit self, name: Str) fails MotorError {
   claim if (old @exchange).find_motor(name) is some(index)
       and (old @exchange.brakes)[index]?.stop is not none {
     has_restarted(old @exchange.brakes, @exchange.brakes, index)
-      and @tape.agrees_with(old @tape, @now)
+      and @history.tape.agrees_with(old @history.tape, @now)
   } else {
     identical(self, old self)
   }
 
   motor = @exchange.find_motor(name) else fail MotorError.unknown_motor(name)
-  if @restart_motor(motor) { @tape.keep_restart(motor, @now) }
+  if @restart_motor(motor) { @history.tape.keep_restart(motor, @now) }
 }
 
 // Returns whether the motor was stopped.
@@ -270,14 +267,20 @@ fn Kernel.restart_motor(edit self, motor: Size) -> Bool {
 
 // Sets aside the room to record everything before `limit`. The run can go on past that.
 pub fn Kernel.record(edit self, limit: Ticks) fails RecordingError {
-  claim identical(self, Kernel { ..old self, tape: @tape, is_recording: @is_recording })
-  claim if fails { identical(self, old self) } else { @is_recording and @tape.limit == limit }
+  claim identical(self, Kernel { ..old self, history: @history, is_recording: @is_recording })
+  claim identical(@history, History { ..old @history, tape: @history.tape })
+  claim if fails {
+    identical(self, old self)
+  } else {
+    @is_recording and @history.tape.limit == limit
+  }
+
   claim if old @now > 0 or old @is_recording { fails }
 
   if @now > 0 { fail RecordingError.already_started }
   if @is_recording { fail RecordingError.already_recording }
-  if @tape.bytes_needed(limit) > addressable_bytes { fail RecordingError.too_large }
-  @tape = @tape.with_room(limit)
+  if @history.tape.bytes_needed(limit) > addressable_bytes { fail RecordingError.too_large }
+  @history.tape = @history.tape.with_room(limit)
   @is_recording = true
 }
 
@@ -285,11 +288,11 @@ pub fn Kernel.record(edit self, limit: Ticks) fails RecordingError {
 pub fn Kernel.recording(self) -> Recording fails RecordingError {
   claim succeeds == @is_recording
   claim if succeeds {
-    result.end == min(@now, @tape.limit) and result.copies(@tape)
+    result.end == min(@now, @history.tape.limit) and result.copies(@history.tape)
   }
 
   if not @is_recording { fail RecordingError.not_recording }
-  Recording.of(@tape, min(@now, @tape.limit))
+  Recording.of(@history.tape, min(@now, @history.tape.limit))
 }
 
 fn Kernel.work_until(edit self, end: Ticks, duration: fn(Work) -> Ticks) {
@@ -334,67 +337,11 @@ fn Kernel.end_step(edit self, task: Size, time: Ticks) {
   @scheduler.remove(task)
 }
 
-// Whether the tape has what this event did, unless it's past the limit.
-spec fn Kernel.has_recorded(self, event: Event, before: Exchange) -> Bool {
-  Event { action, member, time } = event
-  time >= @tape.limit or match action {
-    :publish => @tape.tasks[member].has(time, before.runners[member].is_on_time())
-    :sample => @tape.sensors[member].readings.has(time, @exchange.sensor_values(member))
-      and @tape.sensors[member].misses(time) == @exchange.has_missed
-    :drive => @tape.motors[member].updates.has(time, @exchange.motor_values(member))
-    :release => true
-  }
-}
-
 // Acts on the next event and returns it, if it comes before `end`.
 fn Kernel.act_before(edit self, end: Ticks, edit robot: any Robot) -> Event? {
-  claim @now == old @now and if result is none { @calendar.is_clear_before(end) }
-  claim if result is some(event) {
-    event.time < end and (old @exchange).is_next(event.action, event.member, event.time)
-  }
-
-  claim if result is some(event) {
-    @exchange.has_jobs_after(old @exchange, event)
-  } else {
-    identical(@exchange, old @exchange)
-  }
-
-  // Each update is judged by the ages and the overdue tasks of that moment, and nothing else stops
-  // a motor.
-  claim if result is some(event) and event.action is :drive {
-    has_judged(
-      old @exchange.brakes,
-      @exchange.brakes,
-      event.member,
-      (old @ages).newest_ages(event.member, event.time),
-      (old @overdue).delays(event.member, event.time),
-      event.time,
-    )
-  } else {
-    @exchange.brakes == old @exchange.brakes
-  }
-
-  // Only a task's own deadline starts or ends the time that it's overdue.
-  claim if result is some(event) and event.action is :publish {
-    @overdue.has_counted(
-      old @overdue,
-      event.member,
-      event.time,
-      (old @exchange).runners[event.member].is_on_time(),
-    )
-  } else {
-    identical(@overdue, old @overdue)
-  }
-
-  // A missed sample changes no channel's value and no age.
-  claim if result is some(event) and event.action is :sample and @exchange.has_missed {
-    keeps_latest(old @exchange.rings, @exchange.rings) and @ages == old @ages
-  }
-
-  claim @tape.limit == old @tape.limit
-    and if result is some(event) {
-      @tape.agrees_with(old @tape, event.time) and @has_recorded(event, old @exchange)
-    }
+  claim @now == old @now
+  claim if result is none { @calendar.is_clear_before(end) and identical(self, old self) }
+  claim if result is some(event) { event.time < end and @has_acted_on(event, old self) }
 
   event = try @calendar.take_before(end)
   Event { action, member, time } = event
@@ -404,34 +351,52 @@ fn Kernel.act_before(edit self, end: Ticks, edit robot: any Robot) -> Event? {
   match action {
     :publish => {
       is_on_time = @exchange.close_job(member, proof_only(time))
-      if is_on_time { @ages.publish(member) } else { @scheduler.remove(member) }
-      @overdue.count_deadline(member, time, is_on_time)
-      if time < @tape.limit { @tape.keep_outcome(member, time, is_on_time) }
+      if not is_on_time { @scheduler.remove(member) }
+      @history.note_deadline(member, time, is_on_time)
     }
     :sample => {
       has_reading = @exchange.sample(member, time, edit robot)
-      if has_reading { @ages.sample(member, time) }
-      if time < @tape.limit {
-        @tape.keep_sample(member, time, @exchange.sensor_values(member), is_missed: not has_reading)
-      }
+      @history.note_sample(member, time, has_reading, @exchange)
     }
     :drive => {
-      @exchange.drive(member, time, @ages, @overdue, edit robot)
-      @ages.drive(member, time)
-      if time < @tape.limit {
-        @tape.keep_update(member, time, @exchange.motor_values(member))
-      }
+      @exchange.drive(member, time, @history.ages, @history.overdue, edit robot)
+      @history.note_update(member, time, @exchange)
     }
     :release => {
       @exchange.release_job(member, time)
-      @ages.release(member)
       @scheduler.add(member, @exchange.runners[member].deadline())
-
-      // Without this step, the claim about the jobs needs the prover's longer search.
-      prove @exchange.has_jobs_after(old @exchange, event)
+      @history.note_release(member)
     }
   }
 
   prove @exchange.has_acted(old @exchange, action, member)
   event
+}
+
+// All that one event has to do, and to leave alone. A new rule about events belongs here.
+spec fn Kernel.has_acted_on(self, event: Event, before: Kernel) -> Bool {
+  before.exchange.is_next(event.action, event.member, event.time)
+    and @exchange.has_jobs_after(before.exchange, event)
+    and @has_braked(event, before)
+    and @ignores_a_miss(event, before)
+    and @history.has_counted(before.history, event, before.exchange)
+    and @history.has_recorded(event, before.exchange, @exchange)
+    and @history.tape.agrees_with(before.history.tape, event.time)
+}
+
+// Whether an update was judged by the ages and the overdue tasks of that moment. No other event
+// stops a motor.
+spec fn Kernel.has_braked(self, event: Event, before: Kernel) -> Bool {
+  Event { action, member, time } = event
+  if action is not :drive { return @exchange.brakes == before.exchange.brakes }
+  ages = before.history.ages.newest_ages(member, time)
+  delays = before.history.overdue.delays(member, time)
+  has_judged(before.exchange.brakes, @exchange.brakes, member, ages, delays, time)
+}
+
+// Whether a missed sample has changed no channel's value and no age.
+spec fn Kernel.ignores_a_miss(self, event: Event, before: Kernel) -> Bool {
+  if event.action is :sample and @exchange.has_missed {
+    keeps_latest(before.exchange.rings, @exchange.rings) and @history.ages == before.history.ages
+  }
 }
