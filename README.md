@@ -358,7 +358,7 @@ a run is and whichever jobs are late:
 
 **Where the proofs stop.** They say nothing of a run that panics or never returns. They're checked with
 the robots, clocks and computations in this package, and not again with yours. The claims about the
-clock and the robot use ones that can give any readings (src/preemption.stet and src/devices.stet).
+clock and the robot use ones that can give any readings (src/clock_proofs.stet and src/robot_proofs.stet).
 
 **Checked by the compiler:** if your own code allocates no memory, then nor does a run, recorded or
 not, or `replay.run`. test/no_copies.stet has those claims, and also tests that large channels are

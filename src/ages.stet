@@ -5,6 +5,7 @@
 // job leaves the old stamps as it leaves the old values. A task's memory is added as it publishes,
 // so a late job is no part of that either.
 import ./design { Design, Wiring }
+import ./greatest { is_first_greatest }
 import ./recent { Recent }
 import ./routes { Numbering }
 import ./timing { Ticks }
@@ -141,12 +142,6 @@ internal spec fn Ages.newest_ages(self, motor: Size, time: Int) -> [Int] {
   entry = @motors.get(motor) else return []
   stamps = @published.get(entry.writer) else return []
   stamps.map(stamp => if stamp.newest < 0 { time } else { time - stamp.newest })
-}
-
-internal spec fn is_first_greatest(ages: [Int], position: Int) -> Bool {
-  0 <= position < ages.size and every other, age in ages {
-    age < ages[position] or (age == ages[position] and other >= position)
-  }
 }
 
 // Among the sensors that reach a motor, returns the position of the one whose newest sample is the

@@ -1,7 +1,8 @@
 // Stops a motor whose data has gone stale, or that depends on a task that stays overdue. Only a
 // motor with an age limit has a brake.
-import ./ages { Ages, is_first_greatest }
+import ./ages { Ages }
 import ./design { AgeLimit }
+import ./greatest { is_first_greatest }
 import ./overdue { Overdue }
 import ./timing { Ticks }
 

@@ -73,7 +73,7 @@ test "a deadline may equal the period, but not exceed it" {
   expect design.slots_needed() fails :deadline_after_period("steer")
 }
 
-test "a step may be as long as the shortest period of a sensor or a motor, and no longer" {
+test "a step has to fit a gap in every period, whether its device is a sensor or a motor" {
   var design = rover()
   (sensor_period, motor_period) = each((4, 9), (9, 4))
   design.sensors[0].period = sensor_period

@@ -1,7 +1,7 @@
 // Says how long the tasks behind a motor have been overdue. A task is overdue from a deadline that
 // it misses until it next publishes.
-import ./ages { is_first_greatest }
 import ./design { Design, Wiring }
+import ./greatest { is_first_greatest }
 import ./routes
 import ./timing { Ticks }
 
@@ -48,6 +48,7 @@ internal fn Overdue.count_deadline(edit self, task: Size, deadline: Ticks, is_on
   claim @has_counted(old self, task, deadline, is_on_time)
 
   if is_on_time {
+    // Usually no task is overdue, and the first check saves each job a visit to the list.
     if @overdue_count > 0 and @since[task].take() is not none { @overdue_count -= 1 }
   } else if @since[task] is none {
     @since[task] = deadline
