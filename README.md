@@ -1,14 +1,21 @@
 # letkernel
-A kernel for robot experiments that have to repeat. You declare periodic tasks, their integer
-computations and the channels between them, and it runs them preemptively on one processor under
-*logical execution time*: a job reads its inputs at its release, and its outputs are published at its
-deadline, however soon it finished. So as long as no job is late, the same sensor readings give the
-same motor commands, whatever the execution times. A late job is dropped and publishes nothing.
-A motor can stop itself when its data goes stale, or a task behind it stays late.
-You can record a run, and replay it later with the same code or a changed controller.
+letkernel is a Stet package for robot experiments that have to repeat, even when their code takes varying
+time. You declare periodic tasks, their integer computations and the channels between them, and it runs
+them preemptively on one processor, in a simulation or in real time.
+
+It uses *logical execution time*. Each period releases one *job* of a task. The job reads its inputs at
+its release, and its outputs are published at its deadline, however soon it finished. So as long as no
+job is late, the same sensor readings give the same motor commands, whatever the execution times. A late
+job is dropped and publishes nothing.
+
+The kernel also reports how old the sensor data is at each motor, and can stop a motor when its data goes
+stale or a task behind it stays late. You can record a run, and replay it later with the same code or a
+changed controller. Nothing has been tried on hardware yet.
 
 ## A first program
-Add the package to your project with `stet add DIR lab/letkernel`, where DIR is this folder.
+In an empty folder, run `stet new . tool empty` and then `stet add DIR lab/letkernel`, where DIR is this
+package's folder. Save this program as src/main.stet, and run it with `stet run src/main.stet`. It
+simulates a sensor, a controller and a motor for 40 ticks, and prints the lines below it.
 
 ```stet
 import lab/letkernel { Channel, Design, Device, Job, Kernel, Motor, Outputs, Robot, Sensor, Task, Ticks }
@@ -64,8 +71,8 @@ Time is in ticks of a length that you choose, from 0 to 2^61. Anything periodic 
   first, then the earliest deadline, and then the task that was declared first. So with no priorities
   you get earliest-deadline-first scheduling.
 - Its **computation** is a named function, with any settings bound as in `pid(_, _, gains)`. The
-  compiler refuses one that uses a clock or any other port. `job.input(i)` and `outputs.at(i)` follow
-  the order of `reads` and `writes`. Outputs start at zero in each job.
+  compiler refuses one that uses a clock or any other port. `job.input(i)` and `outputs.at(i)` are arrays
+  of `Int`s, in the order of `reads` and `writes`. Outputs start at zero in each job.
 - To **remember** something, such as an integral, a task reads a channel that it writes. See Ages for
   declaring how much it `remembers`.
 - A long task can have several **steps**. It's then called once for each, with `job.step`. To run in
@@ -86,7 +93,12 @@ Time is in ticks of a length that you choose, from 0 to 2^61. Anything periodic 
 | `kernel.data_ages()` | Returns the latest, least and greatest age of each sensor's data at each motor that it reaches. |
 | `kernel.motor_stop(name)`, `kernel.restart(name)` | Say when and why a motor stopped, and restart it. Both fail with a `MotorError` for an unknown name. |
 
-Either way of running can be called again with a later `until`.
+Either way of running can be called again with a later `until`. At one instant, tasks publish, then
+sensors sample, then motors are driven, and then jobs are released.
+
+**A panic leaves the motors on their last command, and loses a recording that wasn't saved.** A
+computation panics if it overflows, for example. The kernel itself panics if the clock goes backward,
+within a run or between two, or if the clock or `until` is behind `kernel.now`.
 
 ## Steps in real time
 `run` has no interrupts, so a step that's under way delays a sample or a motor update until it ends.
@@ -103,6 +115,8 @@ Task { name: "map", period: 100, steps: 10, longest_step: 4, compute: draw_map }
 - Take the sensors and motors that share one period, once all have started. A design is refused if a
   step is longer than the longest gap between their instants, so split long work into more `steps`. A
   device that's alone in its period leaves that whole period.
+- **A step that's declared as long as a whole gap never starts on a clock that moves as it's read,** as
+  a real one does, though the design is accepted. Declare less than the gap.
 - **Devices of different periods can together still leave a step no room,** and that isn't refused. In
   `run` each of that task's jobs is then late, and keeps less urgent ones waiting.
 - A step that takes longer than declared, from the clock's reading before it to the one after, is an
@@ -190,9 +204,11 @@ stopped at 40, for the sensor encoder
   or if it comes from no sensor. The count starts only at a missed deadline, so with periods of 10 and a
   limit of 20, a dead planner's last reading can still drive the motor when it's 40 ticks old. A task
   that's slow but on time is never overdue. `oldest_sample` shows such a sensor's data, but stops nothing.
-- A stop's `cause` is `:sensor(name)` or `:task(name)`.
+- A stop's `cause` is `:sensor(name)` or `:task(name)`. The stop keeps its instant and cause until a restart.
 - After a restart, the next update is judged afresh. Restarting a motor that isn't stopped does nothing.
 - A stop changes no channel, job or other motor, and `data_ages` still describes the channel's value.
+- **A task with memory goes on adding up while its motor is stopped,** so the first command after a
+  restart can be very large.
 - **This isn't a watchdog.** Ages go by declared instants, so in real time a stop waits for the step
   that's under way, and the updates that the step delayed are judged as if they were on time.
 
@@ -268,7 +284,7 @@ at 20, wheel[0] was 10 and is 20
 | `recording.late_jobs()` | Returns each late job's task, number and deadline, in order of deadline and then of declaration. |
 | `recording.to_text()`, `Recording.from_text(text)` | Turn it into JSON and back. Text that's cut short, or isn't a recording, is refused. |
 | `Replay.new(design, recording)` | Checks the design, and matches it with the recording. |
-| `replay.run(until, on_update)` | Replays from `replay.now()` up to `until`, which can't be past the recording's end, and hands you each motor update. |
+| `replay.run(until, on_update)` | Replays from `replay.now()` up to `until`, which can't be earlier than that or past the recording's end, and hands you each motor update. |
 | `replay.task_reports()`, `replay.data_ages()` | Return what a kernel's do, with no response times or overruns. |
 | `replay.new_parts()` | Returns the tasks and then the motors that it treats as new, in the design's order. Each is a `Part`, such as `:task(name)`. |
 | `replay.ignored_parts()` | Returns the recorded sensors, tasks and then motors that it ignores, in the recording's order. |
@@ -277,6 +293,9 @@ at 20, wheel[0] was 10 and is 20
 
 Each refusal is a `RecordingError` or a `ReplayError` that you can catch, and changes nothing.
 `Replay.new` can also fail with a `DesignError`.
+
+**Each save of a recording copies everything from instant 0.** During a run in real time, that can make
+jobs late and stop a motor, so save once the run is over.
 
 A replay needs no clock and no robot. Each sample gives its recorded reading, or is missed if it was,
 and a job is late exactly if it was in the recording. A late job isn't computed, and nor is one whose
@@ -294,6 +313,8 @@ Sensors, tasks and motors are matched with the recorded ones by name, in any ord
 - A motor stops by the replay's own age limit, so you can try one on any recording. It's restarted
   wherever the recorded motor was, and its safe values are compared like any others. Overdue tasks are
   judged too, so a recording from before the kernel did that can replay with a stop that its run lacked.
+- **A restart that the run didn't need isn't there in a replay with a tighter limit,** since restarting a
+  motor that isn't stopped records nothing. In that replay the motor stays stopped.
 
 **A recording takes 8 bytes for each value of each sample and motor update, and 1 byte for each job,**
 beside its names. Each sample takes 1 byte more, in case it's missed, and so does each update of a motor
@@ -304,97 +325,59 @@ recording that you take is a copy of the part that's filled, and each `Replay` h
 matched. The text takes a byte more than each value's sign and digits, and 5 or 6 bytes for each of
 those single bytes. It has the samples' bytes only for a sensor that missed some.
 
-## What's proved, and what isn't
-**Proved of runs,** for every design that `Kernel.new` accepts, in both ways of running, however long
-a run is and whichever jobs are late:
-- **A slot is never rewritten while a job holds it.** Each step of a job sees what its inputs held at
-  its release.
-- **A late job publishes nothing,** and every channel keeps its value. A job that's on time publishes
-  all of its outputs, at its deadline. It's on time exactly if the kernel marked it as finished by then.
-  That it's marked after its last step, and no sooner, is only tested.
-- Only a publication or a sensor's sample changes a channel's value, and no step changes another job's
-  outputs.
-- Each deadline, sample, motor update and release happens once, with its declared time. They come in
-  order of time, and at one instant in the order just listed. When a run returns, none before `until`
-  is left.
-- A sample asks the robot once whether it has a reading, and if so for that reading, which becomes the
-  channel's value. **A missed sample changes no channel's value, and none of the sample times that ages
-  are counted from.**
-- A motor update gives the robot one command, which is the channel's latest value unless the motor is
-  stopped. That the robot is told the right name, and gets no other calls, is only tested.
-- **A motor gets its safe values exactly if it was already stopped, an age is over its limit, or a task
-  that was found to reach it has been overdue for longer than that.** The stop has that update's instant.
-  It's for the greatest age if any is over the limit, and otherwise for the task that has been overdue
-  longest, the first among equals. A motor with no limit never stops. The ages go by declared instants
-  and not by the clock. That the kernel works them out correctly, and finds just the tasks that can
-  reach the motor, is only tested.
-- A deadline that's missed makes its task overdue from then, unless it already is, and one that's met
-  ends that. No other deadline, sample, update or release changes it.
-- **Only a restart ends a stop,** or changes its instant or its cause. A restart changes no other
-  motor, and nothing at all if the motor isn't stopped or the name is unknown.
-- Each channel has one writer, and the number of slots that's given under Slots. Above the minimum of
-  two (one for a sensor), some read overlaps so many writes that one slot fewer wouldn't do.
-- Each step that's computed belongs to the most urgent job that has been released and hasn't finished.
-- **`run` starts a declared step only if it fits.** Going by the clock's latest reading, a step that
-  keeps to its declared length is over by the next sample or motor update.
-- `run` reads the clock between any two steps and after each wait, and never asks to wait past the next
-  event. A job's finishing time is a reading taken after its latest step.
+## What's proved, and what's only tested
+The table has a row for each rule that must always hold, numbered as in NOTES.md. What's proved holds for
+every design that `Kernel.new` accepts, in both ways of running, however long a run is and whichever jobs
+are late. A rule that's only tested can still have a piece that's proved.
 
-**Proved of recordings and replays:**
-- Each reading, missed sample, motor update and job's outcome before the limit is written to the
-  recording as it happens, and that write leaves earlier instants alone. `kernel.recording()` copies
-  what's there. That nothing else overwrites an entry in between is only tested.
-- A recording's text is never read back as a different recording. That it's accepted is only tested.
-- **In a replay, a job is late exactly if it was recorded as late,** and a sample is missed exactly if
-  it was recorded as missed. Any other gives its recorded reading. No late job is computed, and nor is
-  one whose deadline is at or after the recording's end.
-- A sensor, task or motor is matched only with a recorded one that has its name, times and size. Only a
-  task or a motor whose name wasn't recorded goes unmatched. A task or a motor is listed as new exactly
-  if it's unmatched, and a recorded part as ignored exactly if the design has none of its kind and name.
-  That `Replay.new` applies this matching to your design is only tested, and so is that the lists are in
-  order and have nothing else.
-- `replay.run` is refused exactly if `until` is past the recording's end or before `replay.now()`. That
+| Rule | Status | What's proved | What's only tested |
+|-|-|-|-|
+| 1. If no job is late, execution times change no command. | **Only tested** | `run` starts a declared step only if, by the clock's latest reading, it would end by the next sample or motor update. | The rule itself is tested, since no proof compares two runs. |
+| 2. A job sees its inputs as of its release, and publishes at its deadline. | **Proved** | Each step sees what its inputs held at the release, and only a job's deadline or a sample changes a channel. | |
+| 3. A late job or a missed sample leaves the last value. | **Mostly proved** | Neither changes any channel, and a missed sample changes no sample time. A job publishes all of its outputs just if it was marked as finished by its deadline. | A job is marked after its last step and no sooner, and a late one makes no data count as younger. |
+| 4. A slot is never rewritten while it's held. | **Proved** | The whole rule is proved. | |
+| 5. No channel has a spare slot. | **Proved** | Above the minimum of two slots (one for a sensor), one fewer wouldn't do. | `design.slots_needed()` returns those same numbers. |
+| 6. The most urgent job has the processor. | **Partly proved** | Each step that's computed belongs to the most urgent job that's waiting, and `run` reads the clock between any two steps. | `run` acts on a release as soon as it sees that it's due, and starts a step as soon as it fits. A simulation counts its steps' ticks correctly. |
+| 7. The reported ages are true. | **Only tested** | The earliest sample time among a task's remembered jobs is picked correctly. | The ages themselves are tested. |
+| 8. Stale data or an overdue task stops a motor until a restart. | **Partly proved** | A motor gets its safe values just if it was stopped, an age is over its limit, or a task that was found to reach it has been overdue for longer than that. Tasks count as overdue at just the right times, and only a restart ends a stop. | The ages are right, the sensors and tasks that reach a motor are found, and `replay.run` hands you the safe values. |
+| 9. A stop affects nothing else. | **Mostly proved** | It changes no channel, job or other motor, and a motor with no limit never stops. | It changes no age. |
+| 10. A replay gives the motors what the run did. | **Only tested** | Each reading, missed sample, update and job's outcome is recorded as it happens, and `kernel.recording()` copies what's there. A replay has just the recorded readings, missed samples and late jobs. | The rule itself is tested, with the same reports and ages. Restarts are recorded and replayed, and nothing overwrites an entry. |
+| 11. Recording changes nothing in a simulation. | **Only tested** | | The whole rule is tested. |
+| 12. A recording's text has the earliest layout that can hold it, and can be read. | **Only tested** | A text is never read back as a different recording. | The layout is the earliest, and the right texts are accepted. |
+| 13. A run or a replay allocates nothing. | **Checked by the compiler** | The compiler checks the rule, which holds if your own code allocates nothing. No claim covers the whole of a `restart`, which allocates only the error for an unknown name. | Large channels are quick to read. |
+
+**These are proved too:**
+- Each deadline, sample, motor update and release happens once, in order and with its declared time. When
+  a run returns, none before `until` is left. `run` never asks to wait past the next one, and a job's
+  finishing time is a reading of the clock that was taken after its latest step.
+- Each channel has one writer, and no step changes another job's outputs.
+- A sample asks the robot once whether it has a reading, and if so for that reading. An update gives the
+  robot one command, which is the channel's latest value unless the motor is stopped.
+- A stop has the instant of its update, and is for the greatest age or else the longest overdue task, the
+  first among equals. A restart changes no other motor, and nothing at all if it isn't needed.
+- A replay computes no late job, and none whose deadline is at or after the recording's end.
+- A part is matched only with a recorded one that has its name, times and size. It's listed as new or
+  ignored just if only the design or only the recording has it.
+- `replay.run` is refused just if `until` is past the recording's end or before `replay.now()`. That
   refusal changes nothing, and nor does one by `record`.
 
-**Where the proofs stop.** They say nothing of a run that panics or never returns. They're checked with
-the robots, clocks and computations in this package, and not again with yours. The claims about the
-clock and the robot use ones that can give any readings (src/clock_proofs.stet and src/robot_proofs.stet).
+**These are only tested too:**
+- The tests check which designs, changed designs and sizes of recording are accepted, and that
+  `Replay.new` applies the matching to your own design.
+- They check that a job's outputs start at zero, that no run acts on an instant early or goes past
+  `until`, and that the robot is told the right names and gets no other calls.
+- They check what the kernel and a replay report: the task reports, the lags, the cause that `motor_stop`
+  names, the late jobs, the differences, the number compared and the order of the lists of parts.
 
-**Checked by the compiler:** if your own code allocates no memory, then nor does a run, recorded or
-not, or `replay.run`. test/no_copies.stet has those claims, and also tests that large channels are
-quick to read. A restart allocates only the error for an unknown name, but no claim covers that whole
-call.
+The proofs say nothing of a run that panics or never returns. They're checked with the robots, clocks and
+computations in this package, and not again with yours. The claims about the clock and the robot use ones
+that can give any readings (src/clock_proofs.stet and src/robot_proofs.stet).
 
-**Checked at run time,** with a panic: that the clock never goes backward, within a run or between two,
-and that neither it nor `until` is behind `kernel.now`.
-
-**Only tested,** by examples and on random designs against a plain model that copies every value and
-moves one tick at a time:
-- **That the motors' commands don't depend on execution times.** The proofs above are the reasons for
-  it, but none of them compares two runs.
-- That a job's outputs start at zero, and how a simulation counts its steps' ticks.
-- That `run` acts on an instant, such as an urgent job's release, as soon as it sees that the clock has
-  reached it and no sooner, and that neither way of running goes past `until`.
-- That `run` starts a step as soon as it fits.
-- **The ages.** The oldest is also compared with the data itself, in designs whose values carry their
-  samples' times through loops, filters and late jobs. One part is proved: picking the earliest sample
-  time among the jobs that a task remembers (src/recent.stet).
-- Which sensors and tasks can reach a motor, and the kind and name that `motor_stop` gives. In designs
-  whose values carry their samples' times, the data itself shows that no sensor's newest sample at a
-  motor is over the limit, even through outages.
-- The task reports with their overruns, `worst_lag` and `worst_device_lag`, what `design.slots_needed()`
-  returns, and which designs are accepted.
-- **That a replay gives the motors what the run did,** with the same reports and ages, and **that
-  recording changes nothing in a simulation.** No proof compares two runs here either. That each restart
-  is recorded and replayed is only tested too.
-- The list of late jobs, a replay's differences and its number compared, and the values that
-  `replay.run` hands you, safe values included, with the same design or a changed one.
-- Which recordings are too large, which texts and changed designs are accepted, and that a run with no
-  missed sample keeps the earlier layouts.
-
-`run` is tested against that model and against `simulate`, with late jobs, by scripted clocks that stall
-and whose waits end early or late. It's also tested with live sensors, which read the present time.
-test/importer.sh releases the three programs above from a new project. Nothing has been tried on hardware.
+The tests run examples, and compare random designs with a plain model that copies every value and moves
+one tick at a time. They use clocks that stall and wake early or late, and live sensors. The ages and the
+age limits are also compared with the data itself, in designs whose values carry their samples' times.
+test/importer.sh runs the three programs above from a new project. To check everything, run
+`stet prove --thorough` and then `stet test --thorough --scripts`.
 
 ## Speed
 test/load.stet times the kernel's own work. On one core of our test machine a simulated job cost
